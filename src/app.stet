@@ -1,0 +1,44 @@
+// The state of the interface. Every change to the experiment goes through `App.change`.
+import ./experiment { Experiment, Refusal }
+
+pub type App {
+  pub readonly experiment: Experiment,
+  // The positions of the selected tile and factor.
+  pub tile: Size = 0,
+  pub factor: Size = 0,
+  // A message that stays on the screen until the next key.
+  pub notice: Text = "",
+  // The experiment as it was before each change, with the latest last.
+  history: List<Frozen<Experiment>> = [],
+}
+
+pub fn App.new(take start: Experiment) -> App { App { experiment: start } }
+
+// Makes all of a change, or else none of it and says why. Returns whether it was allowed.
+pub fn App.change(edit self, action: fn(edit Experiment) fails Refusal) -> Bool {
+  var changed = @experiment
+  action(edit changed) catch refusal {
+    @notice = refusal.message
+    return false
+  }
+
+  if changed != @experiment {
+    @history.push(Frozen.of(@experiment))
+    @switch_to(changed)
+  }
+
+  true
+}
+
+pub fn App.undo(edit self) {
+  match @history.pop() {
+    some(earlier) => @switch_to(earlier.value)
+    none => @notice = "There's nothing to undo."
+  }
+}
+
+fn App.switch_to(edit self, take next: Experiment) {
+  @experiment = next
+  @tile = min(@tile, max(@experiment.tiles.size - 1, 0))
+  @factor = min(@factor, @experiment.factors.size - 1)
+}

@@ -1,0 +1,76 @@
+// The table of tiles.
+import extra/term_ui as ui
+import extra/tui { Style }
+import /src/app { App }
+import /src/trial { Level, factor_letter }
+
+const number_width = 4
+const level_width = 2
+
+pub fn show(edit app: App) {
+  ui.panel("Tiles", height: :fill, () => {
+    ui.with_size((width, _) => tile_table(edit app, width))
+    ui.label(selected_cell(app), style: Style { color: :cyan })
+  })
+
+  if ui.is_pressed(:left) and app.factor > 0 { app.factor -= 1 }
+  if ui.is_pressed(:right) and app.factor + 1 < app.experiment.factors.size { app.factor += 1 }
+  if not app.experiment.tiles.is_empty() { selected_tile_keys(edit app) }
+  if ui.is_pressed(:char('n'), help: "new") { add_tile(edit app) }
+}
+
+fn selected_tile_keys(edit app: App) {
+  (row, factor) = (app.tile, app.factor)
+  if ui.is_pressed(:char(' '), help: "high/low") {
+    _ = app.change((edit study) => study.flip(row, factor))
+  }
+
+  if ui.is_pressed(:char('d'), help: "delete") {
+    _ = app.change((edit study) => study.remove_tile(row))
+  }
+}
+
+// The new tile starts as a copy of the selected one, so that it's easy to make a tile again.
+fn add_tile(edit app: App) {
+  all_low = List.filled(app.experiment.factors.size, Level.low)
+  levels = app.experiment.tiles.get(app.tile)?.levels else all_low
+  if app.change((edit study) => study.add_tile(levels)) { app.tile = app.experiment.tiles.size - 1 }
+}
+
+// Shows as many factors as fit in this width, with the selected one among them.
+fn tile_table(edit app: App, width: Size) {
+  room = max((width - number_width - 1) / (level_width + 1), 1)
+  first = max(app.factor + 1 - room, 0)
+  shown = List.filled_by(min(room, app.experiment.factors.size), at => first + at)
+  letters = shown.map(factor => factor_letter(factor))
+
+  var columns: List<ui.TableColumn> = [right_column("Tile", number_width)]
+  for letter in letters { columns.push(right_column(letter, level_width)) }
+
+  app.tile = ui.table_list("tiles", columns, app.experiment.tiles.size, app.tile, (row, column) => {
+    tile = app.experiment.tiles[row]
+    if column == 0 { return ui.label("{tile.number}", align: :right) }
+
+    factor = shown[column - 1]
+    level_cell(tile.levels[factor], is_selected: row == app.tile and factor == app.factor)
+  })
+}
+
+fn right_column(title: Str, width: Size) -> ui.TableColumn {
+  ui.TableColumn { title, width: :fixed(width), align: :right }
+}
+
+// The selected cell has a mark as well as a color, for a terminal that shows no colors.
+fn level_cell(level: Level, is_selected: Bool) {
+  if is_selected {
+    ui.label(">{level.mark}", style: Style { color: :cyan, bold: true })
+  } else {
+    ui.label(" {level.mark}")
+  }
+}
+
+fn selected_cell(app: App) -> Text {
+  tile = app.experiment.tiles.get(app.tile) else return "Press n to add a tile."
+  factor = app.experiment.factors[app.factor]
+  "{factor_letter(app.factor)} {factor.name}: {factor.describe(tile.levels[app.factor])}"
+}

@@ -1,0 +1,25 @@
+// The settings that one tile is made at.
+
+pub table Level | mark: Str {
+  low           | "-"
+  high          | "+"
+}
+
+pub fn Level.opposite(self) -> Level {
+  if self == :low { :high } else { :low }
+}
+
+// A level for each factor, in the factors' order.
+pub type Trial = List<Level>
+
+// I is left out, because in books on experiments it stands for the average.
+const letters = "ABCDEFGHJKLMNOPQRSTUVWXYZ"
+
+// Returns the short name of the factor at this position: A to Z, then A2 to Z2, and so on.
+pub fn factor_letter(factor: Size) -> Text {
+  letter = Char(letters[factor % letters.size])
+  round = factor / letters.size + 1
+  if round == 1 { "{letter}" } else { "{letter}{round}" }
+}
+
+expect [0, 7, 8, 24, 25, 51].map(factor => factor_letter(factor)).join(" ") == "A H J Z A2 B3"
