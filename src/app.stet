@@ -1,8 +1,10 @@
 // The state of the interface. Every change to the experiment goes through `App.change`.
+import ./effects { Group }
 import ./experiment { Experiment, Refusal }
 
 pub type App {
   pub readonly experiment: Experiment,
+  pub readonly groups: List<Group> = [],
   // The positions of the selected tile and factor.
   pub tile: Size = 0,
   pub factor: Size = 0,
@@ -12,7 +14,11 @@ pub type App {
   history: List<Frozen<Experiment>> = [],
 }
 
-pub fn App.new(take start: Experiment) -> App { App { experiment: start } }
+pub fn App.new(take start: Experiment) -> App {
+  var app = App { experiment: start }
+  app.switch_to(start)
+  app
+}
 
 // Makes all of a change, or else none of it and says why. Returns whether it was allowed.
 pub fn App.change(edit self, action: fn(edit Experiment) fails Refusal) -> Bool {
@@ -39,6 +45,8 @@ pub fn App.undo(edit self) {
 
 fn App.switch_to(edit self, take next: Experiment) {
   @experiment = next
+  trials = @experiment.tiles.map(tile => tile.levels)
+  @groups = effects.groups(effects.all(@experiment.factors.size), trials)
   @tile = min(@tile, max(@experiment.tiles.size - 1, 0))
   @factor = min(@factor, @experiment.factors.size - 1)
 }

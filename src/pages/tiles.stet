@@ -3,14 +3,19 @@ import extra/term_ui as ui
 import extra/tui { Style }
 import /src/app { App }
 import /src/trial { Level, factor_letter }
+import ./check
 
 const number_width = 4
 const level_width = 2
 
 pub fn show(edit app: App) {
-  ui.panel("Tiles", height: :fill, () => {
-    ui.with_size((width, _) => tile_table(edit app, width))
-    ui.label(selected_cell(app), style: Style { color: :cyan })
+  ui.row(height: :fill, () => {
+    ui.panel("Tiles", width: :fill, () => {
+      ui.with_size((width, _) => tile_table(edit app, width))
+      ui.label(selected_cell(app), style: Style { color: :cyan })
+    })
+
+    check.show(app)
   })
 
   if ui.is_pressed(:left) and app.factor > 0 { app.factor -= 1 }

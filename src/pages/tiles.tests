@@ -15,6 +15,6 @@ test "a new tile copies the selected one, and deleting one doesn't renumber the 
 }
 
 test "a narrow table follows the selected factor" {
-  var lab = Driver.new(Experiment.glaze_study(), (20, 24))
+  var lab = Driver.new(Experiment.glaze_study(), (40, 24))
   expect lab.press("n{right.repeat(9)}").contains("Tile  D  E  F  G")
 }

@@ -1,0 +1,101 @@
+// The effects that an experiment is about, and which of them a set of trials can't tell apart.
+import ./trial { Trial, factor_letter }
+
+// `main` is what one factor does, and `pair` is how much that depends on another factor.
+pub type Effect = average | main(Size) | pair(Size, Size)
+
+// Effects whose columns are identical or exactly opposite. Only `groups` can make one, and the
+// check and the estimates speak only of whole groups, so that no effect gets sole credit.
+pub type Group {
+  pub readonly effects: List<Effect>,
+  // Those whose columns are opposite to the first one's.
+  pub readonly opposed: List<Effect>,
+}
+
+// Returns the effects of this many factors, with the simplest first.
+pub fn all(factor_count: Size) -> List<Effect> {
+  var effects: List<Effect> = [:average]
+  for factor in 0..factor_count { effects.push(:main(factor)) }
+  for first in 0..factor_count {
+    for second in first + 1..factor_count { effects.push(:pair(first, second)) }
+  }
+
+  effects
+}
+
+// Returns whether the effect's column has a plus for this trial.
+pub fn Effect.is_plus(self, trial: Trial) -> Bool {
+  claim (if result { 1 } else { -1 }) == entry(self, trial)
+
+  match self {
+    :average => true
+    :main(factor) => trial[factor] == :high
+    :pair(first, second) => trial[first] == trial[second]
+  }
+}
+
+pub fn Effect.label(self) -> Text {
+  match self {
+    :average => "average"
+    :main(factor) => factor_letter(factor)
+    :pair(first, second) => factor_letter(first) + factor_letter(second)
+  }
+}
+
+// An entry of an effect's column as the textbooks define it: the product of its factors' signs.
+spec fn entry(effect: Effect, trial: Trial) -> Int {
+  match effect {
+    :average => 1
+    :main(factor) => sign(trial, factor)
+    :pair(first, second) => sign(trial, first) * sign(trial, second)
+  }
+}
+
+spec fn sign(trial: Trial, factor: Int) -> Int {
+  if trial.get(factor) == :high { 1 } else { -1 }
+}
+
+pub spec fn are_twins(a: Effect, b: Effect, trials: [Trial]) -> Bool {
+  (every trial in trials { entry(a, trial) == entry(b, trial) })
+    or (every trial in trials { entry(a, trial) == -entry(b, trial) })
+}
+
+fn cannot_tell_apart(a: Effect, b: Effect, trials: [Trial]) -> Bool {
+  claim result == are_twins(a, b, trials)
+
+  trials.all(trial => a.is_plus(trial) == b.is_plus(trial))
+    or trials.all(trial => a.is_plus(trial) != b.is_plus(trial))
+}
+
+// Sorts the effects into groups, keeping their order both among the groups and within each.
+pub fn groups(effects: [Effect], trials: [Trial]) -> List<Group> {
+  // No effect is left out.
+  claim every effect in effects {
+    any group in result { group.effects.has(effect) }
+  }
+
+  // Wherever an effect is, all of its twins are, and nothing else is.
+  claim every group in result {
+    every member in group.effects {
+      every other in effects { group.effects.has(other) == are_twins(member, other, trials) }
+    }
+  }
+
+  var found = List<Group>()
+  for effect in effects {
+    if found.any(group => group.effects.has(effect)) { continue }
+    twins = effects.filter(other => cannot_tell_apart(effect, other, trials))
+    opposed =
+      twins.filter(twin => trials.any(trial => twin.is_plus(trial) != effect.is_plus(trial)))
+    found.push(Group { effects: twins, opposed })
+  }
+
+  found
+}
+
+// Names all of the group's effects, as in "A = -BC".
+pub fn Group.label(self, separator: Str) -> Text {
+  @effects
+    .map(effect => if @opposed.has(effect) { "-{effect.label()}" } else { effect.label() })
+    .join(separator)
+}

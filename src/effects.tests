@@ -1,0 +1,22 @@
+import ./samples { sixteen_trials, trials_of }
+
+fn group_labels(factor_count: Size, trials: [Trial]) -> Text {
+  groups(all(factor_count), trials).map(group => group.label("=")).join(" ")
+}
+
+test "the textbook design has the textbook's alias chains" {
+  expect group_labels(7, sixteen_trials())
+    == "average A B C D E F G AB=CE=FG AC=BE=DG AD=CG=EF AE=BC=DF AF=BG=DE AG=BF=CD BD=CF=EG"
+}
+
+test "opposite columns are grouped, with a minus" {
+  expect group_labels(3, trials_of("--- +-+ -++ ++-")) == "average A=-BC B=-AC C=-AB"
+}
+
+test "a factor that never changes can't be told from the average" {
+  expect group_labels(2, trials_of("-- +-")) == "average=-B A=-AB"
+}
+
+test "every factor and every pair is an effect, once" {
+  expect all(4).map(effect => effect.label()).join(" ") == "average A B C D AB AC AD BC BD CD"
+}
