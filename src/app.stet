@@ -2,12 +2,17 @@
 import ./effects { Group }
 import ./experiment { Experiment, Refusal }
 
+// What an open dialog is asking for.
+pub type Question = gloss
+
 pub type App {
   pub readonly experiment: Experiment,
   pub readonly groups: List<Group> = [],
   // The positions of the selected tile and factor.
   pub tile: Size = 0,
   pub factor: Size = 0,
+  pub question: Question? = none,
+  pub typed: Text = "",
   // A message that stays on the screen until the next key.
   pub notice: Text = "",
   // The experiment as it was before each change, with the latest last.
@@ -36,6 +41,11 @@ pub fn App.change(edit self, action: fn(edit Experiment) fails Refusal) -> Bool 
   true
 }
 
+pub fn App.ask(edit self, question: Question, suggestion: Str = "") {
+  @question = question
+  @typed = suggestion
+}
+
 pub fn App.undo(edit self) {
   match @history.pop() {
     some(earlier) => @switch_to(earlier.value)
@@ -45,8 +55,7 @@ pub fn App.undo(edit self) {
 
 fn App.switch_to(edit self, take next: Experiment) {
   @experiment = next
-  trials = @experiment.tiles.map(tile => tile.levels)
-  @groups = effects.groups(effects.all(@experiment.factors.size), trials)
+  @groups = effects.groups(effects.all(@experiment.factors.size), @experiment.design())
   @tile = min(@tile, max(@experiment.tiles.size - 1, 0))
   @factor = min(@factor, @experiment.factors.size - 1)
 }

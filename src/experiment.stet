@@ -5,18 +5,35 @@ import ./trial { Level, Trial }
 pub data Factor { name: Text, low: Text, high: Text }
 
 // `number` is written on the tile, so it stays the same when other tiles come and go.
-pub data Tile { number: TileNumber, levels: Trial }
+// A broken tile keeps any gloss that it had, in case it was marked by mistake, but that isn't used.
+pub data Tile { number: TileNumber, levels: Trial, gloss: Gloss? = none, is_broken: Bool = false }
 pub type TileNumber = Int where it >= 1
+
+pub type Hundredths = Decimal(2)
+pub type Gloss = Hundredths where it >= 0
 
 pub type Experiment { pub readonly factors: List<Factor>, pub readonly tiles: List<Tile> = [] }
   claim @factors.size >= 1
   claim every tile in @tiles { tile.levels.size == @factors.size }
   claim every at in 1..@tiles.size { @tiles[at - 1].number < @tiles[at].number }
+  // Only entering or erasing a tile's own gloss can lose a measurement.
+  claim every method except [set_gloss] { keeps_measurements(old @tiles, @tiles) }
+
+spec fn keeps_measurements(was: [Tile], now: [Tile]) -> Bool {
+  every tile in was {
+    tile.gloss is none
+      or any kept in now { kept.number == tile.number and kept.gloss == tile.gloss }
+  }
+}
 
 // Why a change wasn't made.
 pub table Refusal | message: Str {
+  already_fired   | "That tile has been fired. Erase its result first if it's wrong."
+  tile_is_broken  | "That tile is marked as broken, so it can't be measured."
   out_of_numbers  | "There's no tile number left after the last one."
 }
+
+pub fn Tile.is_fired(self) -> Bool { @gloss is not none or @is_broken }
 
 pub fn Factor.describe(self, level: Level) -> Str {
   if level == :high { @high } else { @low }
@@ -48,6 +65,7 @@ pub fn Experiment.add_tile(edit self, take levels: Trial) {
 pub fn Experiment.remove_tile(edit self, row: Size) {
   require row < @tiles.size
 
+  if @tiles[row].is_fired() { fail Refusal.already_fired }
   _ = @tiles.remove(row)
 }
 
@@ -55,5 +73,37 @@ pub fn Experiment.remove_tile(edit self, row: Size) {
 pub fn Experiment.flip(edit self, row: Size, factor: Size) {
   require row < @tiles.size and factor < @factors.size
 
+  // A result stays with the settings that its tile was made at.
+  claim if (old @tiles)[row].is_fired() { @tiles == old @tiles }
+
+  if @tiles[row].is_fired() { fail Refusal.already_fired }
   @tiles[row].levels[factor] = @tiles[row].levels[factor].opposite()
+}
+
+// Enters a tile's gloss, or with none erases it.
+pub fn Experiment.set_gloss(edit self, row: Size, gloss: Gloss?) {
+  require row < @tiles.size
+  claim @tiles.size == (old @tiles).size
+  claim every other in 0..@tiles.size { other == row or @tiles[other] == (old @tiles)[other] }
+  claim if succeeds { @tiles[row] == Tile { ..(old @tiles)[row], gloss } }
+
+  if @tiles[row].is_broken and gloss is not none { fail Refusal.tile_is_broken }
+  @tiles[row].gloss = gloss
+}
+
+pub fn Experiment.toggle_broken(edit self, row: Size) {
+  require row < @tiles.size
+
+  @tiles[row].is_broken = not @tiles[row].is_broken
+}
+
+// Returns the trials that have given a measurement, or still can.
+pub fn Experiment.design(self) -> List<Trial> {
+  claim every levels in result {
+    any tile in @tiles { tile.levels == levels and not tile.is_broken }
+  }
+
+  claim result.size == @tiles.count(tile => not tile.is_broken)
+
+  @tiles.filter(tile => not tile.is_broken).map(tile => tile.levels)
 }

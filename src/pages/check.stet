@@ -1,9 +1,9 @@
 // The panel beside the table, which says what the tiles can tell apart.
 import extra/term_ui as ui
-import extra/tui { Style }
 import /src/app { App }
 import /src/effects { Group }
 import /src/trial { factor_letter }
+import /src/widgets { heading }
 
 pub fn show(app: App) {
   ui.panel(
@@ -11,13 +11,13 @@ pub fn show(app: App) {
     width: :fill,
     padding: (1, 0),
     () => ui.scroll("check", () => {
-      if app.experiment.tiles.is_empty() {
+      if app.experiment.design().is_empty() {
         ui.text("Nothing, until there are tiles.")
       } else {
         findings(app.groups)
       }
 
-      heading("Factors", :usual)
+      heading("Factors")
       names = app.experiment.factors.map(factor => factor.name)
       ui.text(List.filled_by(names.size, at => "{factor_letter(at)} {names[at]}").join(", "))
     }),
@@ -37,5 +37,3 @@ fn findings(groups: [Group]) {
     for group in shared { ui.text(group.label(" = ")) }
   }
 }
-
-fn heading(title: Str, color: tui.Color) { ui.text(title, style: Style { color, bold: true }) }

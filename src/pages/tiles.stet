@@ -2,11 +2,14 @@
 import extra/term_ui as ui
 import extra/tui { Style }
 import /src/app { App }
+import /src/experiment { Gloss, Hundredths, Tile }
 import /src/trial { Level, factor_letter }
+import /src/widgets { ask, right_column }
 import ./check
 
 const number_width = 4
 const level_width = 2
+const gloss_width = 9
 
 pub fn show(edit app: App) {
   ui.row(height: :fill, () => {
@@ -22,6 +25,9 @@ pub fn show(edit app: App) {
   if ui.is_pressed(:right) and app.factor + 1 < app.experiment.factors.size { app.factor += 1 }
   if not app.experiment.tiles.is_empty() { selected_tile_keys(edit app) }
   if ui.is_pressed(:char('n'), help: "new") { add_tile(edit app) }
+  if app.question is :gloss {
+    ask(edit app, "Gloss of tile {app.experiment.tiles[app.tile].number}", enter_gloss)
+  }
 }
 
 fn selected_tile_keys(edit app: App) {
@@ -30,10 +36,34 @@ fn selected_tile_keys(edit app: App) {
     _ = app.change((edit study) => study.flip(row, factor))
   }
 
+  if ui.is_pressed(:enter, help: "gloss") { app.ask(:gloss) }
+  if ui.is_pressed(:char('x'), help: "erase gloss") {
+    _ = app.change((edit study) => study.set_gloss(row, none))
+  }
+
+  if ui.is_pressed(:char('b'), help: "broken") {
+    _ = app.change((edit study) => study.toggle_broken(row))
+  }
+
   if ui.is_pressed(:char('d'), help: "delete") {
     _ = app.change((edit study) => study.remove_tile(row))
   }
 }
+
+// Moves on to the next tile afterward, so that a batch can be entered without the arrows.
+fn enter_gloss(edit app: App, answer: Str) -> Bool {
+  gloss = read_gloss(answer) else {
+    app.notice = "Gloss is a number from 0 up with at most two decimals, such as 62.5."
+    return false
+  }
+
+  row = app.tile
+  is_entered = app.change((edit study) => study.set_gloss(row, gloss))
+  if is_entered and row + 1 < app.experiment.tiles.size { app.tile = row + 1 }
+  true
+}
+
+fn read_gloss(text: Str) -> Gloss? { Gloss.of(try Hundredths.read(text)) }
 
 // The new tile starts as a copy of the selected one, so that it's easy to make a tile again.
 fn add_tile(edit app: App) {
@@ -44,25 +74,31 @@ fn add_tile(edit app: App) {
 
 // Shows as many factors as fit in this width, with the selected one among them.
 fn tile_table(edit app: App, width: Size) {
-  room = max((width - number_width - 1) / (level_width + 1), 1)
+  room = max((width - number_width - gloss_width - 2) / (level_width + 1), 1)
   first = max(app.factor + 1 - room, 0)
   shown = List.filled_by(min(room, app.experiment.factors.size), at => first + at)
   letters = shown.map(factor => factor_letter(factor))
 
   var columns: List<ui.TableColumn> = [right_column("Tile", number_width)]
   for letter in letters { columns.push(right_column(letter, level_width)) }
+  columns.push(right_column("Gloss", gloss_width))
 
   app.tile = ui.table_list("tiles", columns, app.experiment.tiles.size, app.tile, (row, column) => {
     tile = app.experiment.tiles[row]
     if column == 0 { return ui.label("{tile.number}", align: :right) }
+    if column > shown.size { return gloss_cell(tile) }
 
     factor = shown[column - 1]
     level_cell(tile.levels[factor], is_selected: row == app.tile and factor == app.factor)
   })
 }
 
-fn right_column(title: Str, width: Size) -> ui.TableColumn {
-  ui.TableColumn { title, width: :fixed(width), align: :right }
+fn gloss_cell(tile: Tile) {
+  if tile.is_broken {
+    ui.label("broken", style: Style { color: :red }, align: :right)
+  } else if tile.gloss is some(gloss) {
+    ui.label("{gloss}", align: :right)
+  }
 }
 
 // The selected cell has a mark as well as a color, for a terminal that shows no colors.

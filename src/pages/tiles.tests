@@ -1,5 +1,6 @@
-import /src/driver { Driver, left, right, up }
+import /src/driver { Driver, down, escape, left, right, up }
 import /src/experiment { Experiment }
+import /src/samples { sixteen_trials, study_of }
 
 test "Space switches the selected factor of the selected tile" {
   var lab = Driver.new(Experiment.glaze_study())
@@ -15,6 +16,36 @@ test "a new tile copies the selected one, and deleting one doesn't renumber the 
 }
 
 test "a narrow table follows the selected factor" {
-  var lab = Driver.new(Experiment.glaze_study(), (40, 24))
+  var lab = Driver.new(Experiment.glaze_study(), (60, 24))
   expect lab.press("n{right.repeat(9)}").contains("Tile  D  E  F  G")
+}
+
+test "each gloss that's entered moves on to the next tile" {
+  var lab = Driver.new(study_of(sixteen_trials()))
+  screen = lab.press("\r62.5\r\r 0 \r")
+  expect screen.contains("62.50") and screen.contains(" 0.00") and lab.app.tile == 2
+  expect not lab.press("{up}x").contains(" 0.00")
+}
+
+test "a gloss that can't be read is refused, and can be corrected or canceled" {
+  var lab = Driver.new(study_of(sixteen_trials()))
+  typed = each("", "-1", "1.234", "62,5", "nan", "1e400", "9".repeat(30))
+  screen = lab.press("\r{typed}\r")
+  expect screen.contains("Gloss is a number") and screen.contains("Gloss of tile 1")
+  expect not lab.press(escape).contains("Gloss of tile 1")
+  expect lab.app.experiment == study_of(sixteen_trials())
+}
+
+test "a fired tile can't be changed or deleted" {
+  var lab = Driver.new(study_of(sixteen_trials()))
+  _ = lab.press(each("\r50\r{up}", "b"))
+  fired = copy lab.app.experiment
+  expect lab.press(each(" ", "d")).contains("has been fired") and lab.app.experiment == fired
+}
+
+test "a broken tile takes no gloss, and one marked by mistake gets its own back" {
+  var lab = Driver.new(study_of(sixteen_trials()))
+  expect lab.press("{down}b\r50\r").contains("can't be measured")
+  expect not lab.press("b\r50\r{up}b").contains("50.00")
+  expect lab.press("b").contains("50.00")
 }

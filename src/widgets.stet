@@ -1,0 +1,24 @@
+// Small pieces that several pages use.
+import extra/term_ui as ui
+import extra/tui { Style }
+import ./app { App }
+
+pub fn heading(title: Str, color: tui.Color = :usual) {
+  ui.text(title, style: Style { color, bold: true })
+}
+
+pub fn right_column(title: Str, width: Size) -> ui.TableColumn {
+  ui.TableColumn { title, width: :fixed(width), align: :right }
+}
+
+// A dialog that edits `app.typed`. At Enter it calls `accept`, and closes if that returns true.
+pub fn ask(edit app: App, title: Str, accept: fn(edit App, Str) -> Bool) {
+  ui.dialog("question", title, () => {
+    if ui.text_input("answer", edit app.typed) {
+      answer = copy app.typed.trim()
+      if accept(edit app, answer) { app.question = none }
+    }
+
+    if ui.is_pressed(:escape, help: "cancel") { app.question = none }
+  })
+}
