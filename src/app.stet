@@ -1,5 +1,5 @@
 // The state of the interface. Every change to the experiment goes through `App.change`.
-import ./effects { Group }
+import ./design { Design }
 import ./experiment { Experiment, Refusal }
 
 // What an open dialog is asking for.
@@ -7,7 +7,7 @@ pub type Question = gloss
 
 pub type App {
   pub readonly experiment: Experiment,
-  pub readonly groups: List<Group> = [],
+  pub readonly design: Frozen<Design>,
   // The positions of the selected tile and factor.
   pub tile: Size = 0,
   pub factor: Size = 0,
@@ -20,9 +20,7 @@ pub type App {
 }
 
 pub fn App.new(take start: Experiment) -> App {
-  var app = App { experiment: start }
-  app.switch_to(start)
-  app
+  App { design: Frozen.of(start.design()), experiment: start }
 }
 
 // Makes all of a change, or else none of it and says why. Returns whether it was allowed.
@@ -55,7 +53,7 @@ pub fn App.undo(edit self) {
 
 fn App.switch_to(edit self, take next: Experiment) {
   @experiment = next
-  @groups = effects.groups(effects.all(@experiment.factors.size), @experiment.design())
+  @design = Frozen.of(@experiment.design())
   @tile = min(@tile, max(@experiment.tiles.size - 1, 0))
   @factor = min(@factor, @experiment.factors.size - 1)
 }

@@ -34,6 +34,16 @@ pub fn Effect.is_plus(self, trial: Trial) -> Bool {
   }
 }
 
+pub fn Effect.sign_in(self, trial: Trial) -> F64 {
+  if @is_plus(trial) { 1.0 } else { -1.0 }
+}
+
+// Returns the effect's size for each unit of its column's weight in the gloss. An effect is the
+// whole change from minus to plus, which is two units, but the average is just itself.
+pub fn Effect.scale(self) -> F64 {
+  if self == :average { 1.0 } else { 2.0 }
+}
+
 pub fn Effect.label(self) -> Text {
   match self {
     :average => "average"

@@ -1,4 +1,6 @@
 // Everything that the technician has entered, and the ways in which she may change it.
+import ./design { Design }
+import ./effects
 import ./trial { Level, Trial }
 
 // `low` and `high` say what the two levels are in the lab, such as "1220 °C".
@@ -98,7 +100,7 @@ pub fn Experiment.toggle_broken(edit self, row: Size) {
 }
 
 // Returns the trials that have given a measurement, or still can.
-pub fn Experiment.design(self) -> List<Trial> {
+pub fn Experiment.usable_trials(self) -> List<Trial> {
   claim every levels in result {
     any tile in @tiles { tile.levels == levels and not tile.is_broken }
   }
@@ -106,4 +108,8 @@ pub fn Experiment.design(self) -> List<Trial> {
   claim result.size == @tiles.count(tile => not tile.is_broken)
 
   @tiles.filter(tile => not tile.is_broken).map(tile => tile.levels)
+}
+
+pub fn Experiment.design(self) -> Design {
+  Design.new(effects.all(@factors.size), @usable_trials())
 }

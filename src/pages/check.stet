@@ -1,6 +1,7 @@
 // The panel beside the table, which says what the tiles can tell apart.
 import extra/term_ui as ui
 import /src/app { App }
+import /src/design { Design }
 import /src/effects { Group }
 import /src/trial { factor_letter }
 import /src/widgets { heading }
@@ -11,10 +12,10 @@ pub fn show(app: App) {
     width: :fill,
     padding: (1, 0),
     () => ui.scroll("check", () => {
-      if app.experiment.design().is_empty() {
+      if app.design.contrasts.is_empty() {
         ui.text("Nothing, until there are tiles.")
       } else {
-        findings(app.groups)
+        findings(app.design.value)
       }
 
       heading("Factors")
@@ -24,16 +25,25 @@ pub fn show(app: App) {
   )
 }
 
-fn findings(groups: [Group]) {
-  alone = groups.filter(group => group.effects.size == 1)
-  if not alone.is_empty() {
-    heading("Have a column of their own", :green)
-    ui.text(alone.map(group => group.label("=")).join(" "))
+fn findings(design: Design) {
+  alone = design.groups.filter(group => group.effects.size == 1)
+  clear = alone.filter(group => design.is_clear(group.effects[0]))
+  if not clear.is_empty() {
+    heading("Clear of all the others", :green)
+    ui.text(labels(clear))
   }
 
-  shared = groups.filter(group => group.effects.size > 1)
+  shared = design.groups.filter(group => group.effects.size > 1)
   if not shared.is_empty() {
     heading("Impossible to tell apart", :red)
     for group in shared { ui.text(group.label(" = ")) }
   }
+
+  mixed = design.groups.filter(group => design.is_partly_mixed(group))
+  if not mixed.is_empty() {
+    heading("Partly mixed with others", :yellow)
+    ui.text(labels(mixed))
+  }
 }
+
+fn labels(groups: [Group]) -> Text { groups.map(group => group.label("=")).join(" ") }

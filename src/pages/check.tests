@@ -18,3 +18,13 @@ test "the design is checked again without a broken tile" {
   expect not lab.press("").contains("AB = CE = FG")
   expect lab.press("{down.repeat(16)}b").contains("AB = CE = FG")
 }
+
+test "two broken tiles leave some factors partly mixed" {
+  var lab = Driver.new(study_of(sixteen_trials()))
+  expect not lab.press("b").contains("Partly mixed")
+
+  // Tiles 1 and 2 differ in A, E and G. The columns in which they agree are the ones that suffer.
+  screen = lab.press("{down}b")
+  expect screen.contains("│ A E G  ") and screen.contains("Partly mixed")
+  expect screen.contains("│ average B C D F AE=BC=DF AG=BF=CD ")
+}

@@ -1,0 +1,78 @@
+// What a set of trials can measure.
+//
+// Twins aren't the only trouble. A column can also be a combination of several others, as often
+// happens once tiles have broken. So the groups are taken simplest first, and each whose column is
+// new gets a contrast. Any other group is added to the contrasts that it would leak into.
+import ./effects { Effect, Group }
+import ./span { Span, is_zero }
+import ./trial { Trial }
+
+pub data Term { effect: Effect, weight: F64 }
+
+// One number that the trials can measure, which is the sum of these effects times their weights.
+// The first has weight 1.
+pub data Contrast { terms: List<Term> }
+
+pub type Design { pub readonly groups: List<Group>, pub readonly contrasts: List<Contrast> }
+
+// Returns whether the contrast has either all of a set of twins or none of them.
+pub spec fn keeps_twins_together(contrast: Contrast, all: [Effect], trials: [Trial]) -> Bool {
+  every term in contrast.terms {
+    every other in all {
+      if effects.are_twins(term.effect, other, trials) {
+        any twin in contrast.terms { twin.effect == other }
+      }
+    }
+  }
+}
+
+// `all` lists the effects, with the simplest first.
+pub fn Design.new(all: [Effect], trials: [Trial]) -> Design {
+  claim every contrast in result.contrasts { keeps_twins_together(contrast, all, trials) }
+
+  groups = effects.groups(all, trials)
+  var columns = Span.new(), contrasts = List<Contrast>()
+  for group in groups {
+    invariant every contrast in contrasts { keeps_twins_together(contrast, all, trials) }
+
+    column = trials.map(trial => group.effects[0].sign_in(trial))
+    if columns.add(column) {
+      contrasts.push(Contrast { terms: terms_of(group, 1.0, group.effects[0]) })
+      continue
+    }
+
+    for at, weight in columns.weights(column) {
+      invariant every contrast in contrasts { keeps_twins_together(contrast, all, trials) }
+
+      if is_zero(weight) { continue }
+      leader = contrasts[at].terms[0].effect
+      contrasts[at].terms.append(terms_of(group, weight, leader))
+    }
+  }
+
+  Design { groups, contrasts }
+}
+
+// Returns the terms that a group adds to the contrast that begins with `leader`, where `weight` is
+// how much of the leader's column is in the group's.
+fn terms_of(group: Group, weight: F64, leader: Effect) -> List<Term> {
+  claim result.size == group.effects.size
+  claim every at in 0..result.size { result[at].effect == group.effects[at] }
+
+  group.effects.map(effect => {
+    sign = if group.opposed.has(effect) { -1.0 } else { 1.0 }
+    Term { effect, weight: sign * weight * leader.scale() / effect.scale() }
+  })
+}
+
+// Returns whether the effect can be measured with no other mixed in.
+pub fn Design.is_clear(self, effect: Effect) -> Bool {
+  @contrasts.any(contrast => contrast.terms.size == 1 and contrast.terms[0].effect == effect)
+}
+
+// Returns whether the group is mixed with effects outside it.
+pub fn Design.is_partly_mixed(self, group: Group) -> Bool {
+  not @contrasts.any(contrast => {
+    contrast.terms.size == group.effects.size and contrast.terms[0].effect == group.effects[0]
+  })
+}

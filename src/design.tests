@@ -1,0 +1,36 @@
+import random
+import ./exact
+import ./samples { sixteen_trials, trial_from_bits, trials_of }
+
+fn clear_effects(all: [Effect], trials: [Trial]) -> List<Effect> {
+  design = Design.new(all, trials)
+  all.filter(effect => design.is_clear(effect))
+}
+
+test "the textbook design can lose any one tile and still measure each factor" {
+  var trials = sixteen_trials()
+  _ = trials.remove(each(0..16))
+  expect clear_effects(effects.all(7), trials) == effects.all(7)[..8]
+}
+
+test "columns that aren't twins can still be mixed" {
+  design = Design.new(effects.all(2), trials_of("-- +- -+"))
+  expect design.groups.size == 4 and design.contrasts.size == 3
+  expect design.groups.all(group => design.is_partly_mixed(group))
+}
+
+test "no trials measure nothing" { expect Design.new(effects.all(3), []).contrasts.is_empty() }
+
+test "an effect is clear just when exact arithmetic says so" (rows: List<u8>) {
+  all = effects.all(each(1, 4))
+  trials = rows.map(bits => trial_from_bits(bits, 4))
+  expect clear_effects(all, trials) == exact.clear_effects(all, trials)
+}
+
+test "rounding doesn't change how much a large design measures" {
+  set_time_limit(120s)
+  var rng = random.new(1)
+  all = effects.all(12)
+  trials = List.filled_by(each(60, 79, 90), _ => trial_from_bits(rng.below(4096), 12))
+  expect Design.new(all, trials).contrasts.size == exact.rank(all, trials)
+}
