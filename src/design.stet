@@ -4,7 +4,7 @@
 // happens once tiles have broken. So the groups are taken simplest first, and each whose column is
 // new gets a contrast. Any other group is added to the contrasts that it would leak into.
 import ./effects { Effect, Group }
-import ./span { Span, is_zero }
+import ./span { Span, is_zero, length }
 import ./trial { Trial }
 
 pub data Term { effect: Effect, weight: F64 }
@@ -13,7 +13,16 @@ pub data Term { effect: Effect, weight: F64 }
 // The first has weight 1.
 pub data Contrast { terms: List<Term> }
 
-pub type Design { pub readonly groups: List<Group>, pub readonly contrasts: List<Contrast> }
+pub type Design {
+  pub readonly groups: List<Group>,
+  pub readonly contrasts: List<Contrast>,
+  // The column of each contrast's first effect.
+  columns: Span,
+}
+
+// `values` has the size of each contrast, and `misfit` is the root of the sum of the squared
+// misses.
+pub data Fit { values: List<F64>, misfit: F64 }
 
 // Returns whether the contrast has either all of a set of twins or none of them.
 pub spec fn keeps_twins_together(contrast: Contrast, all: [Effect], trials: [Trial]) -> Bool {
@@ -25,6 +34,8 @@ pub spec fn keeps_twins_together(contrast: Contrast, all: [Effect], trials: [Tri
     }
   }
 }
+
+pub fn Contrast.leader(self) -> Effect { @terms[0].effect }
 
 // `all` lists the effects, with the simplest first.
 pub fn Design.new(all: [Effect], trials: [Trial]) -> Design {
@@ -45,12 +56,12 @@ pub fn Design.new(all: [Effect], trials: [Trial]) -> Design {
       invariant every contrast in contrasts { keeps_twins_together(contrast, all, trials) }
 
       if is_zero(weight) { continue }
-      leader = contrasts[at].terms[0].effect
+      leader = contrasts[at].leader()
       contrasts[at].terms.append(terms_of(group, weight, leader))
     }
   }
 
-  Design { groups, contrasts }
+  Design { groups, contrasts, columns }
 }
 
 // Returns the terms that a group adds to the contrast that begins with `leader`, where `weight` is
@@ -67,12 +78,26 @@ fn terms_of(group: Group, weight: F64, leader: Effect) -> List<Term> {
 
 // Returns whether the effect can be measured with no other mixed in.
 pub fn Design.is_clear(self, effect: Effect) -> Bool {
-  @contrasts.any(contrast => contrast.terms.size == 1 and contrast.terms[0].effect == effect)
+  @contrasts.any(contrast => contrast.terms.size == 1 and contrast.leader() == effect)
 }
 
 // Returns whether the group is mixed with effects outside it.
 pub fn Design.is_partly_mixed(self, group: Group) -> Bool {
   not @contrasts.any(contrast => {
-    contrast.terms.size == group.effects.size and contrast.terms[0].effect == group.effects[0]
+    contrast.terms.size == group.effects.size and contrast.leader() == group.effects[0]
   })
+}
+
+// `results` has a measurement for each trial.
+pub fn Design.fit(self, results: [F64]) -> Fit {
+  weights = @columns.weights(results)
+  Fit {
+    values: List.filled_by(weights.size, at => weights[at] * @contrasts[at].leader().scale()),
+    misfit: length(@columns.remainder(results)),
+  }
+}
+
+// Returns the standard error of the contrast at this position, as a multiple of one tile's.
+pub fn Design.noise(self, at: Size) -> F64 {
+  @columns.weight_deviation(at) * @contrasts[at].leader().scale()
 }

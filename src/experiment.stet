@@ -14,6 +14,9 @@ pub type TileNumber = Int where it >= 1
 pub type Hundredths = Decimal(2)
 pub type Gloss = Hundredths where it >= 0
 
+// A tile that counts toward the estimates.
+pub data Reading { levels: Trial, gloss: Gloss }
+
 pub type Experiment { pub readonly factors: List<Factor>, pub readonly tiles: List<Tile> = [] }
   claim @factors.size >= 1
   claim every tile in @tiles { tile.levels.size == @factors.size }
@@ -112,4 +115,20 @@ pub fn Experiment.usable_trials(self) -> List<Trial> {
 
 pub fn Experiment.design(self) -> Design {
   Design.new(effects.all(@factors.size), @usable_trials())
+}
+
+pub fn Experiment.readings(self) -> List<Reading> {
+  claim every reading in result {
+    any tile in @tiles {
+      tile.levels == reading.levels and tile.gloss == reading.gloss and not tile.is_broken
+    }
+  }
+
+  claim result.size == @tiles.count(tile => tile.gloss is not none and not tile.is_broken)
+
+  @tiles.filter_map(tile => if tile.is_broken {
+    none
+  } else {
+    Reading { levels: tile.levels, gloss: try tile.gloss }
+  })
 }

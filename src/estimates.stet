@@ -1,0 +1,37 @@
+// What the measurements say that each factor did.
+import ./design { Contrast, Design, keeps_twins_together }
+import ./effects
+import ./experiment { Experiment }
+
+// `value` is in gloss units, and belongs to the whole contrast and not to any one effect in it.
+pub data Estimate { contrast: Contrast, value: F64, standard_error: F64? }
+
+// `spare_tiles` is how many more tiles were measured than there are estimates. Only those show how
+// much tiles scatter, so with none there are no standard errors.
+pub data Report { estimates: List<Estimate>, measured_tiles: Size, spare_tiles: Int }
+
+// Fits the measured tiles by least squares. They get a design of their own, because a tile that
+// hasn't been measured yet separates nothing.
+pub fn report(study: Experiment) -> Report {
+  claim every estimate in result.estimates {
+    keeps_twins_together(
+      estimate.contrast,
+      effects.all(study.factors.size),
+      study.readings().map(reading => reading.levels),
+    )
+  }
+
+  readings = study.readings()
+  measured = Design.new(effects.all(study.factors.size), readings.map(reading => reading.levels))
+  fit = measured.fit(readings.map(reading => F64(reading.gloss.units) / 100.0))
+
+  spare_tiles = readings.size - measured.contrasts.size
+  scatter = if spare_tiles > 0 { fit.misfit / F64(spare_tiles).sqrt() } else { none }
+  estimates = List.filled_by(measured.contrasts.size, at => Estimate {
+    contrast: measured.contrasts[at],
+    value: fit.values[at],
+    standard_error: scatter.map(deviation => deviation * measured.noise(at)),
+  })
+
+  Report { estimates, measured_tiles: readings.size, spare_tiles }
+}
