@@ -1,6 +1,12 @@
 // The state of the interface. Every change to the experiment goes through `App.change`.
 import ./design { Design }
+import ./estimates { Report }
 import ./experiment { Experiment, Refusal }
+
+pub table Page | title: Str {
+  tiles        | "Tiles"
+  estimates    | "Estimates"
+}
 
 // What an open dialog is asking for.
 pub type Question = gloss
@@ -8,6 +14,8 @@ pub type Question = gloss
 pub type App {
   pub readonly experiment: Experiment,
   pub readonly design: Frozen<Design>,
+  pub readonly report: Frozen<Report>,
+  pub page: Page = :tiles,
   // The positions of the selected tile and factor.
   pub tile: Size = 0,
   pub factor: Size = 0,
@@ -20,7 +28,11 @@ pub type App {
 }
 
 pub fn App.new(take start: Experiment) -> App {
-  App { design: Frozen.of(start.design()), experiment: start }
+  App {
+    design: Frozen.of(start.design()),
+    report: Frozen.of(estimates.report(start)),
+    experiment: start,
+  }
 }
 
 // Makes all of a change, or else none of it and says why. Returns whether it was allowed.
@@ -54,6 +66,7 @@ pub fn App.undo(edit self) {
 fn App.switch_to(edit self, take next: Experiment) {
   @experiment = next
   @design = Frozen.of(@experiment.design())
+  @report = Frozen.of(estimates.report(@experiment))
   @tile = min(@tile, max(@experiment.tiles.size - 1, 0))
   @factor = min(@factor, @experiment.factors.size - 1)
 }

@@ -1,7 +1,8 @@
 // The frame around the pages, and the keys that work on all of them.
 import extra/term_ui as ui
 import extra/tui { Style }
-import ./app { App }
+import ./app { App, Page }
+import ./pages/results
 import ./pages/tiles
 
 // This runs again after every key, so change the state only inside a handler.
@@ -11,7 +12,12 @@ pub fn show(edit app: App) {
     false
   })
 
-  tiles.show(edit app)
+  page_bar(edit app)
+  match app.page {
+    :tiles => tiles.show(edit app)
+    :estimates => results.show(app)
+  }
+
   if ui.is_pressed(:char('u'), help: "undo") { app.undo() }
   if ui.is_pressed(:char('q'), help: "quit") { ui.quit() }
   if not app.notice.is_empty() {
@@ -19,4 +25,15 @@ pub fn show(edit app: App) {
   }
 
   ui.key_help()
+}
+
+fn page_bar(edit app: App) {
+  ui.row(() => {
+    for at, page in Page.all {
+      is_open = page == app.page
+      title = if is_open { "[{at + 1} {page.title}]" } else { " {at + 1} {page.title} " }
+      ui.label(title, style: Style { bold: is_open, color: if is_open { :cyan } else { :usual } })
+      if ui.is_pressed(:char(Char("123456789"[at]))) { app.page = page }
+    }
+  })
 }

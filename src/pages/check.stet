@@ -1,5 +1,6 @@
 // The panel beside the table, which says what the tiles can tell apart.
 import extra/term_ui as ui
+import extra/tui { Style }
 import /src/app { App }
 import /src/design { Design }
 import /src/effects { Group }
@@ -31,6 +32,9 @@ fn findings(design: Design) {
   if not clear.is_empty() {
     heading("Clear of all the others", :green)
     ui.text(labels(clear))
+    if worst_factor_noise(design) is some(noise) {
+      ui.text("Factor error ≤ {noise.to_fixed(2)} × tile scatter", style: Style { dim: true })
+    }
   }
 
   shared = design.groups.filter(group => group.effects.size > 1)
@@ -44,6 +48,18 @@ fn findings(design: Design) {
     heading("Partly mixed with others", :yellow)
     ui.text(labels(mixed))
   }
+}
+
+// A broken tile may leave every factor clear, and yet make them all less sure.
+fn worst_factor_noise(design: Design) -> F64? {
+  var worst: F64? = none
+  for at, contrast in design.contrasts {
+    if contrast.terms.size == 1 and contrast.leader() is :main(_) {
+      worst = max(worst else 0.0, design.noise(at))
+    }
+  }
+
+  worst
 }
 
 fn labels(groups: [Group]) -> Text { groups.map(group => group.label("=")).join(" ") }

@@ -28,3 +28,9 @@ test "two broken tiles leave some factors partly mixed" {
   expect screen.contains("│ A E G  ") and screen.contains("Partly mixed")
   expect screen.contains("│ average B C D F AE=BC=DF AG=BF=CD ")
 }
+
+test "one broken tile makes the factors less sure" {
+  var lab = Driver.new(study_of(sixteen_trials()))
+  expect lab.press("").contains("Factor error ≤ 0.50 × tile scatter")
+  expect lab.press("b").contains("Factor error ≤ 0.71 × tile scatter")
+}

@@ -1,0 +1,82 @@
+// The estimates, with the largest first.
+import extra/term_ui as ui
+import extra/tui { Style }
+import /src/app { App }
+import /src/design { Contrast }
+import /src/estimates { Estimate, Report }
+import /src/experiment { Factor }
+import /src/span { is_zero }
+import /src/wording
+
+const value_width = 9
+const error_width = 8
+const bar_width = 10
+
+pub fn show(app: App) {
+  ui.panel("Change in gloss from low to high", height: :fill, padding: (1, 0), () => {
+    if app.report.measured_tiles == 0 {
+      return ui.text("No tile has been measured yet. On the Tiles page, press Enter on a tile.")
+    }
+
+    ui.text(summary(app.report.value), style: Style { dim: true })
+    ranked =
+      app.report.estimates.sorted_by(estimate => (not is_average(estimate), -estimate.value.abs()))
+    largest = ranked.first_where(estimate => not is_average(estimate))?.value else 0.0
+    ui.scroll_list("estimates", ranked.size, at => {
+      estimate_row(ranked[at], largest.abs(), app.experiment.factors)
+    })
+  })
+}
+
+fn is_average(estimate: Estimate) -> Bool { estimate.contrast.leader() == :average }
+
+fn summary(report: Report) -> Text {
+  errors = if report.spare_tiles == 0 {
+    "None is spare, so there are no standard errors."
+  } else {
+    "± is a standard error, judged from {report.spare_tiles.with_noun("spare tile")}."
+  }
+
+  "From {report.measured_tiles.with_noun("tile")}. {errors}"
+}
+
+fn estimate_row(estimate: Estimate, largest: F64, factors: [Factor]) {
+  value = if is_average(estimate) {
+    estimate.value.to_fixed(2)
+  } else {
+    wording.signed(estimate.value)
+  }
+
+  error = if estimate.standard_error is some(size) { "±{size.to_fixed(2)}" } else { "" }
+  color: tui.Color = if estimate.contrast.terms.size == 1 { :green } else { :yellow }
+
+  ui.row(gap: 1, () => {
+    ui.label(value.pad_start(value_width), style: Style { bold: true })
+    ui.label(error.pad_end(error_width), style: Style { dim: true })
+    ui.label(bar(estimate, largest), style: Style { color }, width: :fixed(bar_width))
+    ui.column(width: :fill, () => describe(estimate.contrast, factors))
+  })
+}
+
+fn bar(estimate: Estimate, largest: F64) -> Text {
+  if is_average(estimate) or is_zero(largest) { return "" }
+  cells = (estimate.value.abs() / largest * F64(bar_width)).round().to_int_clamped(0, bar_width)
+  "█".repeat(cells)
+}
+
+// The text wraps and is never cut short, since that could hide a twin.
+fn describe(contrast: Contrast, factors: [Factor]) {
+  formula = wording.formula(contrast)
+  names = contrast.terms.map(term => wording.effect_name(term.effect, factors)).join(", ")
+  if contrast.terms.size > 1 {
+    ui.text("{formula} together")
+    ui.text(names, style: Style { dim: true })
+    return
+  }
+
+  ui.text(match contrast.leader() {
+    :average => "average gloss"
+    :main(at) => "{formula} {names}, {factors[at].low} → {factors[at].high}"
+    :pair(_, _) => "{formula} {names}"
+  })
+}

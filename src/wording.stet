@@ -1,0 +1,47 @@
+// Puts effects and numbers into the technician's words.
+import ./design { Contrast }
+import ./effects { Effect }
+import ./experiment { Factor }
+
+// Names every effect in the contrast, as in "A - BC + 0.5 DE".
+pub fn formula(contrast: Contrast) -> Text {
+  var text = ""
+  for at, term in contrast.terms {
+    if at > 0 {
+      text.add(if term.weight < 0.0 { " - " } else { " + " })
+    }
+
+    size = weight_text(term.weight.abs())
+    if size != "1" { text.add("{size} ") }
+    text.add(term.effect.label())
+  }
+
+  text
+}
+
+// A small weight gets more places, so that it doesn't read as 0.
+fn weight_text(weight: F64) -> Text {
+  places = if weight < 0.01 { 7 } else { 2 }
+  var text = weight.to_fixed(places)
+  while text.ends_with("0") { _ = text.pop() }
+  text.trim_suffix(".")
+}
+
+// Writes a change in gloss with its sign, which one that rounds to nothing doesn't have.
+pub fn signed(change: F64) -> Text {
+  size = change.abs().to_fixed(2)
+  if size == "0.00" { size } else if change < 0.0 { "-{size}" } else { "+{size}" }
+}
+
+pub fn effect_name(effect: Effect, factors: [Factor]) -> Text {
+  match effect {
+    :average => "average"
+    :main(factor) => factors[factor].name
+    :pair(first, second) => "{factors[first].name} × {factors[second].name}"
+  }
+}
+
+expect [1.0, 0.999999999, 0.5, 0.3333, 10.0, 0.0004].map(weight => weight_text(weight)).join(" ")
+  == "1 1 0.5 0.33 10 0.0004"
+
+expect [2.5, -2.5, -0.000001].map(change => signed(change)).join(" ") == "+2.50 -2.50 0.00"
