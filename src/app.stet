@@ -6,10 +6,18 @@ import ./experiment { Experiment, Refusal }
 pub table Page | title: Str {
   tiles        | "Tiles"
   estimates    | "Estimates"
+  factors      | "Factors"
+}
+
+// The parts of a factor that can be edited.
+pub table Field | title: Str {
+  name          | "Name"
+  low           | "Low level"
+  high          | "High level"
 }
 
 // What an open dialog is asking for.
-pub type Question = gloss
+pub type Question = gloss | new_factor | factor_field
 
 pub type App {
   pub readonly experiment: Experiment,
@@ -19,6 +27,7 @@ pub type App {
   // The positions of the selected tile and factor.
   pub tile: Size = 0,
   pub factor: Size = 0,
+  pub field: Field = :name,
   pub question: Question? = none,
   pub typed: Text = "",
   // A message that stays on the screen until the next key.

@@ -1,6 +1,6 @@
 // Runs the view with no terminal, for the tests of each page.
 import extra/term_ui as ui
-import ./app { App }
+import ./app { App, Page }
 import ./experiment { Experiment }
 import ./view
 
@@ -22,3 +22,5 @@ pub fn Driver.press(edit self, keys: Str) -> Text {
   frame = @session.render((edit provider) => with ui.View = edit provider { view.show(edit @app) })
   frame.text()
 }
+
+pub fn Driver.open(edit self, page: Page) -> Text { @press("{Int(page) + 1}") }

@@ -32,10 +32,13 @@ spec fn keeps_measurements(was: [Tile], now: [Tile]) -> Bool {
 }
 
 // Why a change wasn't made.
-pub table Refusal | message: Str {
-  already_fired   | "That tile has been fired. Erase its result first if it's wrong."
-  tile_is_broken  | "That tile is marked as broken, so it can't be measured."
-  out_of_numbers  | "There's no tile number left after the last one."
+pub table Refusal   | message: Str {
+  already_fired     | "That tile has been fired. Erase its result first if it's wrong."
+  tile_is_broken    | "That tile is marked as broken, so it can't be measured."
+  blank_label       | "A factor's name and levels can't be blank."
+  last_factor       | "An experiment needs at least one factor."
+  factor_was_varied | "Measured tiles differ in that factor, so its effect can't be left out."
+  out_of_numbers    | "There's no tile number left after the last one."
 }
 
 pub fn Tile.is_fired(self) -> Bool { @gloss is not none or @is_broken }
@@ -43,6 +46,8 @@ pub fn Tile.is_fired(self) -> Bool { @gloss is not none or @is_broken }
 pub fn Factor.describe(self, level: Level) -> Str {
   if level == :high { @high } else { @low }
 }
+
+fn Factor.has_blank(self) -> Bool { @name.is_blank() or @low.is_blank() or @high.is_blank() }
 
 // Returns the seven factors of a glaze study, as a start for the technician to change.
 pub fn Experiment.glaze_study() -> Experiment {
@@ -57,6 +62,35 @@ pub fn Experiment.glaze_study() -> Experiment {
       Factor { name: "clay", low: "buff", high: "white" },
     ],
   }
+}
+
+// The tiles that are already in the table have the new factor low.
+pub fn Experiment.add_factor(edit self, take factor: Factor) {
+  if factor.has_blank() { fail Refusal.blank_label }
+  @factors.push(factor)
+  for edit tile in @tiles { tile.levels.push(:low) }
+}
+
+pub fn Experiment.rename_factor(edit self, at: Size, take factor: Factor) {
+  require at < @factors.size
+
+  if factor.has_blank() { fail Refusal.blank_label }
+  @factors[at] = factor
+}
+
+pub fn Experiment.remove_factor(edit self, at: Size) {
+  require at < @factors.size
+
+  if @factors.size == 1 { fail Refusal.last_factor }
+
+  // Without this, whatever the factor did would be credited to the effects that it's mixed with.
+  measured = @tiles.filter(tile => tile.gloss is not none)
+  if measured.any(tile => tile.levels[at] != measured[0].levels[at]) {
+    fail Refusal.factor_was_varied
+  }
+
+  _ = @factors.remove(at)
+  for edit tile in @tiles { _ = tile.levels.remove(at) }
 }
 
 pub fn Experiment.add_tile(edit self, take levels: Trial) {

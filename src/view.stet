@@ -2,6 +2,7 @@
 import extra/term_ui as ui
 import extra/tui { Style }
 import ./app { App, Page }
+import ./pages/factors
 import ./pages/results
 import ./pages/tiles
 
@@ -16,6 +17,7 @@ pub fn show(edit app: App) {
   match app.page {
     :tiles => tiles.show(edit app)
     :estimates => results.show(app)
+    :factors => factors.show(edit app)
   }
 
   if ui.is_pressed(:char('u'), help: "undo") { app.undo() }

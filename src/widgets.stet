@@ -11,6 +11,15 @@ pub fn right_column(title: Str, width: Size) -> ui.TableColumn {
   ui.TableColumn { title, width: :fixed(width), align: :right }
 }
 
+// The selected cell has a mark as well as a color, for a terminal that shows no colors.
+pub fn cell(text: Str, is_selected: Bool) {
+  if is_selected {
+    ui.label(">{text}", style: Style { color: :cyan, bold: true })
+  } else {
+    ui.label(" {text}")
+  }
+}
+
 // A dialog that edits `app.typed`. At Enter it calls `accept`, and closes if that returns true.
 pub fn ask(edit app: App, title: Str, accept: fn(edit App, Str) -> Bool) {
   ui.dialog("question", title, () => {

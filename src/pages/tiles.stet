@@ -4,7 +4,7 @@ import extra/tui { Style }
 import /src/app { App }
 import /src/experiment { Gloss, Hundredths, Tile }
 import /src/trial { Level, factor_letter }
-import /src/widgets { ask, right_column }
+import /src/widgets { ask, cell, right_column }
 import ./check
 
 const number_width = 4
@@ -89,7 +89,7 @@ fn tile_table(edit app: App, width: Size) {
     if column > shown.size { return gloss_cell(tile) }
 
     factor = shown[column - 1]
-    level_cell(tile.levels[factor], is_selected: row == app.tile and factor == app.factor)
+    cell(tile.levels[factor].mark, is_selected: row == app.tile and factor == app.factor)
   })
 }
 
@@ -98,15 +98,6 @@ fn gloss_cell(tile: Tile) {
     ui.label("broken", style: Style { color: :red }, align: :right)
   } else if tile.gloss is some(gloss) {
     ui.label("{gloss}", align: :right)
-  }
-}
-
-// The selected cell has a mark as well as a color, for a terminal that shows no colors.
-fn level_cell(level: Level, is_selected: Bool) {
-  if is_selected {
-    ui.label(">{level.mark}", style: Style { color: :cyan, bold: true })
-  } else {
-    ui.label(" {level.mark}")
   }
 }
 

@@ -1,0 +1,39 @@
+import /src/driver { Driver, down, escape, right, up }
+import /src/samples { sixteen_trials, study_of }
+
+const clear_line = "\x15"
+
+test "a factor's name and levels can be edited" {
+  var lab = Driver.new(study_of([]))
+  _ = lab.open(:factors)
+  _ = lab.press("{down}\r thickness\r{right}{right}\r{clear_line}3 dips\r")
+  expect lab.app.experiment.factors[1]
+    == Factor { name: "coat thickness", low: "thin", high: "3 dips" }
+  expect lab.press("\r{clear_line} \r").contains("can't be blank")
+  expect lab.press(escape).contains("3 dips")
+}
+
+test "a new factor is low in every tile, so it's reported with the average" {
+  var lab = Driver.new(study_of(sixteen_trials()))
+  _ = lab.open(:factors)
+  expect lab.press("nflux\r").contains("H >flux")
+  expect lab.open(:tiles).contains("average = -H")
+}
+
+test "deleting a factor takes its column with it, but the last one stays" {
+  var lab = Driver.new(study_of(sixteen_trials()))
+  _ = lab.open(:factors)
+  _ = lab.press("d")
+  expect lab.app.experiment.tiles.map(tile => tile.levels)
+    == sixteen_trials().map(levels => copy levels[1..])
+  expect lab.press("dddddd").contains("at least one factor")
+    and lab.app.experiment.factors.size == 1
+}
+
+test "a factor that differs among measured tiles stays, or its twin would get sole credit" {
+  var lab = Driver.new(study_of(sixteen_trials()))
+  _ = lab.press("\r50\r\r60\r")
+  _ = lab.open(:factors)
+  expect lab.press("d").contains("differ in that factor") and lab.app.experiment.factors.size == 7
+  expect not lab.press("{down}d{up}").contains("coat")
+}
