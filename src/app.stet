@@ -17,7 +17,7 @@ pub table Field | title: Str {
 }
 
 // What an open dialog is asking for.
-pub type Question = gloss | new_factor | factor_field
+pub type Question = gloss | layout(selected: Size) | new_factor | factor_field
 
 pub type App {
   pub readonly experiment: Experiment,

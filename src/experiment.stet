@@ -1,6 +1,7 @@
 // Everything that the technician has entered, and the ways in which she may change it.
 import ./design { Design }
 import ./effects
+import ./layout
 import ./trial { Level, Trial }
 
 // `low` and `high` say what the two levels are in the lab, such as "1220 °C".
@@ -35,6 +36,7 @@ spec fn keeps_measurements(was: [Tile], now: [Tile]) -> Bool {
 pub table Refusal   | message: Str {
   already_fired     | "That tile has been fired. Erase its result first if it's wrong."
   tile_is_broken    | "That tile is marked as broken, so it can't be measured."
+  has_results       | "Some tiles have been fired, so the table can't be replaced."
   blank_label       | "A factor's name and levels can't be blank."
   last_factor       | "An experiment needs at least one factor."
   factor_was_varied | "Measured tiles differ in that factor, so its effect can't be left out."
@@ -49,7 +51,7 @@ pub fn Factor.describe(self, level: Level) -> Str {
 
 fn Factor.has_blank(self) -> Bool { @name.is_blank() or @low.is_blank() or @high.is_blank() }
 
-// Returns the seven factors of a glaze study, as a start for the technician to change.
+// Returns the seven factors of a glaze study, with no tiles.
 pub fn Experiment.glaze_study() -> Experiment {
   Experiment {
     factors: [
@@ -62,6 +64,20 @@ pub fn Experiment.glaze_study() -> Experiment {
       Factor { name: "clay", low: "buff", high: "white" },
     ],
   }
+}
+
+// Returns that study in sixteen tiles, as a start for the technician to change.
+pub fn Experiment.starter() -> Experiment {
+  var study = Experiment.glaze_study()
+  study.lay_out(16) catch _ { panic("no tile has been fired") }
+  study
+}
+
+// Replaces the table with a standard design. `tile_count` is one of `layout.sizes`.
+pub fn Experiment.lay_out(edit self, tile_count: Size) {
+  if @tiles.any(tile => tile.is_fired()) { fail Refusal.has_results }
+  trials = layout.trials(@factors.size, tile_count)
+  @tiles = List.filled_by(trials.size, at => Tile { number: at + 1, levels: trials[at] })
 }
 
 // The tiles that are already in the table have the new factor low.

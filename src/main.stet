@@ -31,7 +31,7 @@ fn run_on_screen(edit app: App) -> ui.Ending {
 
 fn main() -> u8 {
   _ = cli.read<Options>("tiles") catch e { return cli.report(e) }
-  var app = App.new(Experiment.glaze_study())
+  var app = App.new(Experiment.starter())
   ending = run_on_screen(edit app) catch e {
     return io.report(1, "tiles: can't use the terminal: {e}")
   }

@@ -29,9 +29,9 @@ fn main() {
   :started(child) = exec.start(program, options) else panic("it didn't start")
   terminal = Exec.stream(child, :input) else panic("it has no terminal")
   var screen = tui.Pane.new(80, 24, 0)
-  wait_for(terminal, edit screen, "Press n")
-  terminal.add("n".bytes)
-  wait_for(terminal, edit screen, "kiln heat")
+  wait_for(terminal, edit screen, "kiln heat: 1220")
+  terminal.add(" ".bytes)
+  wait_for(terminal, edit screen, "kiln heat: 1260")
   terminal.add("q".bytes)
 
   // Read to the end, since it can't end while the terminal's buffer is full.

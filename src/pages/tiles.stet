@@ -3,6 +3,7 @@ import extra/term_ui as ui
 import extra/tui { Style }
 import /src/app { App }
 import /src/experiment { Gloss, Hundredths, Tile }
+import /src/layout
 import /src/trial { Level, factor_letter }
 import /src/widgets { ask, cell, right_column }
 import ./check
@@ -25,6 +26,8 @@ pub fn show(edit app: App) {
   if ui.is_pressed(:right) and app.factor + 1 < app.experiment.factors.size { app.factor += 1 }
   if not app.experiment.tiles.is_empty() { selected_tile_keys(edit app) }
   if ui.is_pressed(:char('n'), help: "new") { add_tile(edit app) }
+  if ui.is_pressed(:char('l'), help: "lay out") { app.ask(:layout(selected: 1)) }
+  if app.question is :layout(selected) { layout_dialog(edit app, selected) }
   if app.question is :gloss {
     ask(edit app, "Gloss of tile {app.experiment.tiles[app.tile].number}", enter_gloss)
   }
@@ -48,6 +51,24 @@ fn selected_tile_keys(edit app: App) {
   if ui.is_pressed(:char('d'), help: "delete") {
     _ = app.change((edit study) => study.remove_tile(row))
   }
+}
+
+fn layout_dialog(edit app: App, selected: Size) {
+  sizes = layout.sizes(app.experiment.factors.size)
+  ui.dialog("layout", "Replace the table with a standard design", () => {
+    chosen = ui.list("sizes", sizes.size, selected, height: :fixed(sizes.size), at => {
+      ui.label("{sizes[at]} tiles")
+    })
+
+    app.question = :layout(selected: chosen)
+
+    if ui.is_pressed(:enter, help: "lay out") {
+      _ = app.change((edit study) => study.lay_out(sizes[chosen]))
+      app.question = none
+    }
+
+    if ui.is_pressed(:escape, help: "cancel") { app.question = none }
+  })
 }
 
 // Moves on to the next tile afterward, so that a batch can be entered without the arrows.
@@ -102,7 +123,7 @@ fn gloss_cell(tile: Tile) {
 }
 
 fn selected_cell(app: App) -> Text {
-  tile = app.experiment.tiles.get(app.tile) else return "Press n to add a tile."
+  tile = app.experiment.tiles.get(app.tile) else return "Press l to lay out a design."
   factor = app.experiment.factors[app.factor]
   "{factor_letter(app.factor)} {factor.name}: {factor.describe(tile.levels[app.factor])}"
 }

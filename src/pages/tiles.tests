@@ -49,3 +49,12 @@ test "a broken tile takes no gloss, and one marked by mistake gets its own back"
   expect not lab.press("b\r50\r{up}b").contains("50.00")
   expect lab.press("b").contains("50.00")
 }
+
+test "l lays out a design of the chosen size, unless a tile has been fired" {
+  var lab = Driver.new(Experiment.glaze_study())
+  expect lab.press("l").contains("64 tiles")
+  expect lab.press("{up}\r").contains("A = BE = CF = DG") and lab.app.experiment.tiles.size == 8
+  _ = lab.press("l\r")
+  expect lab.app.experiment == Experiment.starter()
+  expect lab.press("bl{up}\r").contains("can't be replaced") and lab.app.experiment.tiles.size == 16
+}
