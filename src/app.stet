@@ -2,11 +2,13 @@
 import ./design { Design }
 import ./estimates { Report }
 import ./experiment { Experiment, Refusal }
+import ./forbidden { Combination }
 
 pub table Page | title: Str {
   tiles        | "Tiles"
   estimates    | "Estimates"
   factors      | "Factors"
+  forbidden    | "Forbidden"
 }
 
 // The parts of a factor that can be edited.
@@ -17,16 +19,17 @@ pub table Field | title: Str {
 }
 
 // What an open dialog is asking for.
-pub type Question = gloss | layout(selected: Size) | new_factor | factor_field
+pub type Question = gloss | layout(selected: Size) | new_factor | factor_field | rule(Combination)
 
 pub type App {
   pub readonly experiment: Experiment,
   pub readonly design: Frozen<Design>,
   pub readonly report: Frozen<Report>,
   pub page: Page = :tiles,
-  // The positions of the selected tile and factor.
+  // The positions of the selected tile, factor and rule.
   pub tile: Size = 0,
   pub factor: Size = 0,
+  pub rule: Size = 0,
   pub field: Field = :name,
   pub question: Question? = none,
   pub typed: Text = "",

@@ -1,6 +1,7 @@
 // Everything that the technician has entered, and the ways in which she may change it.
 import ./design { Design }
 import ./effects
+import ./forbidden { Combination }
 import ./layout
 import ./trial { Level, Trial }
 
@@ -18,9 +19,14 @@ pub type Gloss = Hundredths where it >= 0
 // A tile that counts toward the estimates.
 pub data Reading { levels: Trial, gloss: Gloss }
 
-pub type Experiment { pub readonly factors: List<Factor>, pub readonly tiles: List<Tile> = [] }
+pub type Experiment {
+  pub readonly factors: List<Factor>,
+  pub readonly tiles: List<Tile> = [],
+  pub readonly rules: List<Combination> = [],
+}
   claim @factors.size >= 1
   claim every tile in @tiles { tile.levels.size == @factors.size }
+  claim every rule in @rules { rule.size == @factors.size }
   claim every at in 1..@tiles.size { @tiles[at - 1].number < @tiles[at].number }
   // Only entering or erasing a tile's own gloss can lose a measurement.
   claim every method except [set_gloss] { keeps_measurements(old @tiles, @tiles) }
@@ -40,10 +46,14 @@ pub table Refusal   | message: Str {
   blank_label       | "A factor's name and levels can't be blank."
   last_factor       | "An experiment needs at least one factor."
   factor_was_varied | "Measured tiles differ in that factor, so its effect can't be left out."
+  factor_in_rule    | "A forbidden combination names that factor. Delete the combination first."
+  empty_rule        | "Choose a level for at least one factor."
   out_of_numbers    | "There's no tile number left after the last one."
 }
 
 pub fn Tile.is_fired(self) -> Bool { @gloss is not none or @is_broken }
+
+pub fn Tile.is_measured(self) -> Bool { @gloss is not none and not @is_broken }
 
 pub fn Factor.describe(self, level: Level) -> Str {
   if level == :high { @high } else { @low }
@@ -85,6 +95,7 @@ pub fn Experiment.add_factor(edit self, take factor: Factor) {
   if factor.has_blank() { fail Refusal.blank_label }
   @factors.push(factor)
   for edit tile in @tiles { tile.levels.push(:low) }
+  for edit rule in @rules { rule.push(none) }
 }
 
 pub fn Experiment.rename_factor(edit self, at: Size, take factor: Factor) {
@@ -98,6 +109,7 @@ pub fn Experiment.remove_factor(edit self, at: Size) {
   require at < @factors.size
 
   if @factors.size == 1 { fail Refusal.last_factor }
+  if @rules.any(rule => rule[at] is not none) { fail Refusal.factor_in_rule }
 
   // Without this, whatever the factor did would be credited to the effects that it's mixed with.
   measured = @tiles.filter(tile => tile.gloss is not none)
@@ -107,6 +119,7 @@ pub fn Experiment.remove_factor(edit self, at: Size) {
 
   _ = @factors.remove(at)
   for edit tile in @tiles { _ = tile.levels.remove(at) }
+  for edit rule in @rules { _ = rule.remove(at) }
 }
 
 pub fn Experiment.add_tile(edit self, take levels: Trial) {
@@ -152,15 +165,36 @@ pub fn Experiment.toggle_broken(edit self, row: Size) {
   @tiles[row].is_broken = not @tiles[row].is_broken
 }
 
+pub fn Experiment.add_rule(edit self, take rule: Combination) {
+  require rule.size == @factors.size
+  claim if succeeds { @rules.has(rule) }
+
+  if rule.all(level => level is none) { fail Refusal.empty_rule }
+  @rules.push_unique(rule)
+}
+
+pub fn Experiment.remove_rule(edit self, at: Size) {
+  require at < @rules.size
+
+  _ = @rules.remove(at)
+}
+
+// Returns whether the tile is still to be made, which one that's forbidden isn't.
+pub fn Experiment.is_to_make(self, tile: Tile) -> Bool {
+  not tile.is_fired() and forbidden.allows(@rules, tile.levels)
+}
+
 // Returns the trials that have given a measurement, or still can.
 pub fn Experiment.usable_trials(self) -> List<Trial> {
   claim every levels in result {
     any tile in @tiles { tile.levels == levels and not tile.is_broken }
   }
 
-  claim result.size == @tiles.count(tile => not tile.is_broken)
+  claim result.size == @tiles.count(tile => {
+    not tile.is_broken and (tile.gloss is not none or forbidden.is_allowed(tile.levels, @rules))
+  })
 
-  @tiles.filter(tile => not tile.is_broken).map(tile => tile.levels)
+  @tiles.filter(tile => tile.is_measured() or @is_to_make(tile)).map(tile => tile.levels)
 }
 
 pub fn Experiment.design(self) -> Design {

@@ -4,6 +4,7 @@ import extra/tui { Style }
 import ./app { App, Page }
 import ./pages/factors
 import ./pages/results
+import ./pages/rules
 import ./pages/tiles
 
 // This runs again after every key, so change the state only inside a handler.
@@ -18,6 +19,7 @@ pub fn show(edit app: App) {
     :tiles => tiles.show(edit app)
     :estimates => results.show(app)
     :factors => factors.show(edit app)
+    :forbidden => rules.show(edit app)
   }
 
   if ui.is_pressed(:char('u'), help: "undo") { app.undo() }

@@ -2,6 +2,7 @@
 import ./design { Contrast }
 import ./effects { Effect }
 import ./experiment { Factor }
+import ./forbidden { Combination }
 
 // Names every effect in the contrast, as in "A - BC + 0.5 DE".
 pub fn formula(contrast: Contrast) -> Text {
@@ -39,6 +40,15 @@ pub fn effect_name(effect: Effect, factors: [Factor]) -> Text {
     :main(factor) => factors[factor].name
     :pair(first, second) => "{factors[first].name} × {factors[second].name}"
   }
+}
+
+pub fn combination(levels: Combination, factors: [Factor]) -> Text {
+  var parts = List<Text>()
+  for at, factor in factors {
+    if levels[at] is some(level) { parts.push("{factor.name}: {factor.describe(level)}") }
+  }
+
+  parts.join(" and ")
 }
 
 expect [1.0, 0.999999999, 0.5, 0.3333, 10.0, 0.0004].map(weight => weight_text(weight)).join(" ")

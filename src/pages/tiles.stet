@@ -2,7 +2,7 @@
 import extra/term_ui as ui
 import extra/tui { Style }
 import /src/app { App }
-import /src/experiment { Gloss, Hundredths, Tile }
+import /src/experiment { Experiment, Gloss, Hundredths, Tile }
 import /src/layout
 import /src/trial { Level, factor_letter }
 import /src/widgets { ask, cell, right_column }
@@ -107,18 +107,20 @@ fn tile_table(edit app: App, width: Size) {
   app.tile = ui.table_list("tiles", columns, app.experiment.tiles.size, app.tile, (row, column) => {
     tile = app.experiment.tiles[row]
     if column == 0 { return ui.label("{tile.number}", align: :right) }
-    if column > shown.size { return gloss_cell(tile) }
+    if column > shown.size { return gloss_cell(tile, app.experiment) }
 
     factor = shown[column - 1]
     cell(tile.levels[factor].mark, is_selected: row == app.tile and factor == app.factor)
   })
 }
 
-fn gloss_cell(tile: Tile) {
+fn gloss_cell(tile: Tile, study: Experiment) {
   if tile.is_broken {
     ui.label("broken", style: Style { color: :red }, align: :right)
   } else if tile.gloss is some(gloss) {
     ui.label("{gloss}", align: :right)
+  } else if not study.is_to_make(tile) {
+    ui.label("forbidden", style: Style { color: :red }, align: :right)
   }
 }
 

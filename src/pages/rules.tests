@@ -1,0 +1,42 @@
+import /src/driver { Driver, down, escape }
+import /src/samples { sixteen_trials, study_of }
+
+// Forbids high heat with a thin coat, which tiles 2, 6, 10 and 14 have.
+fn forbid_hot_and_thin(edit lab: Driver) -> Text {
+  _ = lab.open(:forbidden)
+  lab.press("n {down}  \r")
+}
+
+test "a combination can be forbidden, and allowed again" {
+  var lab = Driver.new(study_of(sixteen_trials()))
+  expect forbid_hot_and_thin(edit lab).contains("kiln heat: 1260 °C and coat: thin")
+  expect lab.open(:tiles).count("forbidden") == 4 and lab.app.experiment.usable_trials().size == 12
+  _ = lab.open(:forbidden)
+  expect lab.press("d").contains("Nothing is forbidden")
+  expect lab.app.experiment == study_of(sixteen_trials())
+}
+
+test "a tile that was measured before it was forbidden still counts" {
+  var lab = Driver.new(study_of(sixteen_trials()))
+  _ = lab.press("{down}\r50\r")
+  _ = forbid_hot_and_thin(edit lab)
+  expect lab.app.experiment.usable_trials().size == 13 and lab.app.report.measured_tiles == 1
+}
+
+test "a combination of nothing is refused" {
+  var lab = Driver.new(study_of([]))
+  _ = lab.open(:forbidden)
+  expect lab.press("n   \r").contains("Choose a level")
+  expect lab.press(escape).contains("Nothing is forbidden")
+}
+
+test "a rule stays with its factors when others come and go" {
+  var lab = Driver.new(study_of(sixteen_trials()))
+  _ = lab.open(:forbidden)
+  _ = lab.press("n{down}{down} \r")
+  _ = lab.open(:factors)
+  expect lab.press("d").contains("forbidden combination names")
+  lab.app.factor = 0
+  _ = lab.press("dnflux\r")
+  expect lab.open(:forbidden).contains("│ grinding: 4 h  ")
+}
