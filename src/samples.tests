@@ -1,5 +1,5 @@
 // Designs that several modules' tests use.
-import ./experiment { Experiment }
+import ./experiment { Experiment, Factor }
 import ./trial { Level, Trial }
 
 // Reads a trial such as "+-+".
@@ -24,5 +24,12 @@ pub fn sixteen_trials() -> List<Trial> {
 pub fn study_of(trials: [Trial]) -> Experiment {
   var study = Experiment.glaze_study()
   for levels in trials { study.add_tile(levels) }
+  study
+}
+
+pub fn study_with_factors(count: Size) -> Experiment {
+  var study = Experiment.glaze_study()
+  while study.factors.size > count { study.remove_factor(count) }
+  while study.factors.size < count { study.add_factor(Factor { name: "x", low: "0", high: "1" }) }
   study
 }

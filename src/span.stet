@@ -29,6 +29,19 @@ pub fn Span.add(edit self, vector: [F64]) -> Bool {
   true
 }
 
+// Adds candidates until the rest are all combinations of what's kept, taking each time the one
+// that's farthest from being so. Returns their positions, in the order that they were added.
+pub fn Span.add_farthest_first(edit self, candidates: [List<F64>]) -> List<Size> {
+  var rests = candidates.map(vector => @remainder(vector)), added = List<Size>()
+  while rests.find_max_by(rest => dot(rest, rest)) is some(at) and @add(candidates[at]) {
+    added.push(at)
+    newest = @axes[@axes.size - 1].direction
+    for edit rest in rests { add_multiple(edit rest, -dot(newest, rest), newest) }
+  }
+
+  added
+}
+
 // Returns the part of the vector that no combination of the kept ones accounts for.
 pub fn Span.remainder(self, vector: [F64]) -> List<F64> {
   var rest = copy vector

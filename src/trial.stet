@@ -12,6 +12,12 @@ pub fn Level.opposite(self) -> Level {
 // A level for each factor, in the factors' order.
 pub type Trial = List<Level>
 
+pub fn flipped(levels: Trial, factors: [Size]) -> Trial {
+  var changed = levels
+  for factor in factors { changed[factor] = changed[factor].opposite() }
+  changed
+}
+
 // I is left out, because in books on experiments it stands for the average.
 const letters = "ABCDEFGHJKLMNOPQRSTUVWXYZ"
 

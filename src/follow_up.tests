@@ -1,0 +1,72 @@
+import ./exact
+import ./forbidden { Combination }
+import ./samples { sixteen_trials, study_of, study_with_factors, trial_from_bits }
+import ./trial { Level }
+
+fn labels(all: [Effect]) -> Text { all.map(effect => effect.label()).join(" ") }
+
+// Returns a study of four factors. A row's low bits are its levels, and its high bits its result.
+fn small_study(rows: [u8], drawn_rules: [[Level?; 4]]) -> Experiment {
+  var study = study_with_factors(4)
+  for bits in rows { study.add_tile(trial_from_bits(bits, 4)) }
+  for row, bits in rows {
+    if bits >= 224 { study.toggle_broken(row) } else if bits >= 128 { study.set_gloss(row, 50) }
+  }
+
+  for levels in drawn_rules {
+    if levels.any(level => level is not none) { study.add_rule(copy levels[..]) }
+  }
+
+  study
+}
+
+// Lists the trials of four factors that no rule forbids, without the program's own matching.
+fn permitted(rules: [Combination]) -> List<Trial> {
+  List.filled_by(16, bits => trial_from_bits(bits, 4)).filter(trial => {
+    rules.all(rule => [0, 1, 2, 3].any(at => rule[at] == trial[at].opposite()))
+  })
+}
+
+test "fourteen more tiles separate all that the sixteen leave mixed" {
+  proposal = separate_all(study_of(sixteen_trials()))
+  expect proposal.trials.size == 14 and proposal.cleared.size == 21
+  expect exact.rank(effects.all(7), sixteen_trials() + proposal.trials) == 29
+}
+
+test "it says what a forbidden combination makes impossible" {
+  var study = study_of(sixteen_trials())
+  study.add_rule([:high, :low, none, none, none, none, none])
+  proposal = separate_all(study)
+  expect proposal.trials.all(trial => trial[0] == :low or trial[1] == :high)
+  expect labels(proposal.still_mixed) == "average A B AB"
+}
+
+test "it proposes the fewest allowed trials that tell all that can be told" (
+  rows: List<u8>,
+  rules: List<[Level?; 4]>,
+) {
+  study = small_study(rows, rules)
+  (all, had, allowed) = (effects.all(4), study.usable_trials(), permitted(study.rules))
+  proposal = separate_all(study)
+  expect proposal.trials.all(trial => allowed.has(trial))
+
+  most = exact.rank(all, had + allowed)
+  expect exact.rank(all, had + proposal.trials) == most
+  expect proposal.trials.size == most - exact.rank(all, had)
+
+  clear = exact.clear_effects(all, had + allowed)
+  expect proposal.still_mixed == all.filter(effect => not clear.has(effect))
+}
+
+test "with too many factors to list every trial, it still separates them" {
+  var study = study_with_factors(14)
+  study.lay_out(16)
+  expect separate_all(study).still_mixed.is_empty()
+
+  var rule: Combination = List.filled(14, none)
+  (rule[2], rule[13]) = (:low, :low)
+  study.add_rule(rule)
+  proposal = separate_all(study)
+  expect proposal.trials.all(trial => trial[2] == :high or trial[13] == :high)
+  expect labels(proposal.still_mixed) == "average C O CO"
+}
