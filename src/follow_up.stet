@@ -6,9 +6,9 @@ import ./candidates
 import ./design { Design }
 import ./effects { Effect }
 import ./experiment { Experiment }
-import ./forbidden { is_allowed }
-import ./span { Span }
-import ./trial { Trial }
+import ./forbidden { Combination, allows, is_allowed }
+import ./span { Span, is_zero }
+import ./trial { Trial, flipped }
 
 // `cleared` and `still_mixed` divide up the wanted effects that were mixed before these trials.
 pub data Proposal { trials: List<Trial>, cleared: List<Effect>, still_mixed: List<Effect> }
@@ -19,18 +19,99 @@ pub fn separate_all(study: Experiment) -> Proposal {
   claim every trial in result.trials { is_allowed(trial, study.rules) }
 
   all = effects.all(study.factors.size)
-  var known = Span.new()
-  for trial in study.usable_trials() { _ = known.add(row_of(trial, all)) }
-
+  var known = known_from(study, all)
   pool = candidates.allowed_trials(study.factors.size, study.rules)
   picks = known.add_farthest_first(pool.map(trial => row_of(trial, all)))
   assess(study, picks.map(at => pool[at]), all)
+}
+
+// Proposes a few trials that make just these effects clear, as far as the candidates can. It
+// gathers more than enough, the most promising first, and keeps those that the effects depend on.
+pub fn separate(study: Experiment, wanted: [Effect]) -> Proposal {
+  claim every trial in result.trials { is_allowed(trial, study.rules) }
+
+  all = effects.all(study.factors.size)
+  pool = candidates.allowed_trials(study.factors.size, study.rules)
+  var known = known_from(study, all), gathered = List<Trial>()
+  first_new = known.rank()
+  for effect in wanted {
+    invariant every trial in gathered { is_allowed(trial, study.rules) }
+
+    if known.has(alone(effect, all)) { continue }
+    var had = study.usable_trials()
+    had.extend(gathered)
+    for corner in cheapest_square(effect, had, pool, study.rules) {
+      invariant every trial in gathered { is_allowed(trial, study.rules) }
+
+      if known.add(row_of(corner, all)) { gathered.push(corner) }
+    }
+  }
+
+  for at in known.add_farthest_first(pool.map(trial => row_of(trial, all))) {
+    invariant every trial in gathered { is_allowed(trial, study.rules) }
+
+    gathered.push(pool[at])
+  }
+
+  recipes = wanted
+    .map(effect => alone(effect, all))
+    .filter(row => known.has(row))
+    .map(row => known.weights(row))
+  var needed = List<Trial>()
+  for at, trial in gathered {
+    invariant every kept in needed { is_allowed(kept, study.rules) }
+
+    if recipes.any(weights => not is_zero(weights[first_new + at])) { needed.push(trial) }
+  }
+
+  assess(study, needed, wanted)
+}
+
+// Returns four allowed trials that measure the effect alone, with as many as possible among those
+// that are `had` already. It's empty if it finds none.
+fn cheapest_square(
+  effect: Effect,
+  had: [Trial],
+  pool: [Trial],
+  rules: [Combination],
+) -> List<Trial> {
+  claim every corner in result { is_allowed(corner, rules) }
+
+  squares = (had + pool).map(start => square(effect, start))
+  allowed = squares.filter(corners => corners.all(corner => allows(rules, corner)))
+  allowed.min_by(corners => corners.count(corner => not had.has(corner))) else []
+}
+
+// A pair is measured by the four combinations of its factors, with the others held still. A factor
+// is measured by flipping it in a trial and in that trial's mirror image, which cancels its pairs.
+fn square(effect: Effect, start: Trial) -> List<Trial> {
+  match effect {
+    :average => []
+    :main(factor) => {
+      mirror = start.map(level => level.opposite())
+      [start, flipped(start, [factor]), mirror, flipped(mirror, [factor])]
+    }
+    :pair(a, b) => [start, flipped(start, [a]), flipped(start, [b]), flipped(start, [a, b])]
+  }
+}
+
+fn known_from(study: Experiment, all: [Effect]) -> Span {
+  var known = Span.new()
+  for trial in study.usable_trials() { _ = known.add(row_of(trial, all)) }
+  known
+}
+
+// Returns the row of an equation that has only this effect.
+fn alone(effect: Effect, all: [Effect]) -> List<F64> {
+  all.map(other => if other == effect { 1.0 } else { 0.0 })
 }
 
 fn row_of(trial: Trial, all: [Effect]) -> List<F64> { all.map(effect => effect.sign_in(trial)) }
 
 // What a proposal promises comes from the same check that the table gets once it has those trials.
 fn assess(study: Experiment, take trials: List<Trial>, wanted: [Effect]) -> Proposal {
+  claim result.trials == trials
+
   before = study.design()
   after = Design.new(effects.all(study.factors.size), study.usable_trials() + trials)
   mixed = wanted.filter(effect => not before.is_clear(effect))

@@ -70,3 +70,44 @@ test "with too many factors to list every trial, it still separates them" {
   expect proposal.trials.all(trial => trial[2] == :high or trial[13] == :high)
   expect labels(proposal.still_mixed) == "average C O CO"
 }
+
+test "one chain of twins takes far fewer tiles than all of them" {
+  study = study_of(sixteen_trials())
+  chain = study.design().groups[each(8..15)].effects
+  proposal = separate(study, chain)
+  expect proposal.trials.size <= 5 and proposal.cleared == chain
+  expect exact.clear_effects(effects.all(7), sixteen_trials() + proposal.trials)
+      .filter(effect => chain.has(effect))
+    == chain
+}
+
+test "a factor is freed from its twins in eight tiles by three more" {
+  var study = study_of([])
+  study.lay_out(8)
+  proposal = separate(study, [:main(0)])
+  expect proposal.trials.size == 3 and labels(proposal.cleared) == "A"
+}
+
+test "chosen effects are cleared if any allowed trials can, and no tile is wasted" (
+  rows: List<u8>,
+  rules: List<[Level?; 4]>,
+  choices: [u8; 2],
+) {
+  study = small_study(rows, rules)
+  (all, had, allowed) = (effects.all(4), study.usable_trials(), permitted(study.rules))
+  wanted = all.filter(effect => choices.any(choice => all[choice % all.size] == effect))
+  proposal = separate(study, wanted)
+  expect proposal.trials.all(trial => allowed.has(trial))
+
+  possible = exact.clear_effects(all, had + allowed).filter(effect => wanted.has(effect))
+  expect proposal.still_mixed == wanted.filter(effect => not possible.has(effect))
+  expect are_clear(possible, had + proposal.trials)
+  for spared in proposal.trials {
+    expect not are_clear(possible, had + proposal.trials.filter(trial => trial != spared))
+  }
+}
+
+fn are_clear(wanted: [Effect], trials: [Trial]) -> Bool {
+  clear = exact.clear_effects(effects.all(4), trials)
+  wanted.all(effect => clear.has(effect))
+}

@@ -42,6 +42,8 @@ pub fn Span.add_farthest_first(edit self, candidates: [List<F64>]) -> List<Size>
   added
 }
 
+pub fn Span.has(self, vector: [F64]) -> Bool { is_zero(length(@remainder(vector))) }
+
 // Returns the part of the vector that no combination of the kept ones accounts for.
 pub fn Span.remainder(self, vector: [F64]) -> List<F64> {
   var rest = copy vector
