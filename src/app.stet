@@ -2,11 +2,13 @@
 import ./design { Design }
 import ./estimates { Report }
 import ./experiment { Experiment, Refusal }
-import ./forbidden { Combination }
+import ./follow_up { Proposal }
+import ./forbidden { Combination, is_allowed }
 
 pub table Page | title: Str {
   tiles        | "Tiles"
   estimates    | "Estimates"
+  follow_up    | "Follow-up"
   factors      | "Factors"
   forbidden    | "Forbidden"
 }
@@ -31,6 +33,9 @@ pub type App {
   pub factor: Size = 0,
   pub rule: Size = 0,
   pub field: Field = :name,
+  // What to separate: 0 for everything, or else which of the unclear groups, counting from 1.
+  pub readonly goal: Size = 0,
+  pub readonly proposal: Proposal? = none,
   pub question: Question? = none,
   pub typed: Text = "",
   // A message that stays on the screen until the next key.
@@ -38,6 +43,10 @@ pub type App {
   // The experiment as it was before each change, with the latest last.
   history: List<Frozen<Experiment>> = [],
 }
+  // A suggestion never outlives the rules that it was made under.
+  claim if @proposal is some(proposal) {
+    every trial in proposal.trials { is_allowed(trial, @experiment.rules) }
+  }
 
 pub fn App.new(take start: Experiment) -> App {
   App {
@@ -75,7 +84,37 @@ pub fn App.undo(edit self) {
   }
 }
 
+pub fn App.select_goal(edit self, goal: Size) {
+  if goal != @goal { (@goal, @proposal) = (goal, none) }
+}
+
+pub fn App.suggest(edit self) {
+  @proposal = if @goal == 0 {
+    follow_up.separate_all(@experiment)
+  } else {
+    follow_up.separate(@experiment, @design.unclear_groups()[@goal - 1].effects)
+  }
+}
+
+// Adds the suggested tiles to the table, and shows them there.
+pub fn App.accept_proposal(edit self) {
+  trials = copy (@proposal?.trials else return)
+  first = @experiment.tiles.size
+  if not @change((edit study) => for levels in trials { study.add_tile(levels) }) { return }
+
+  numbers = @experiment.tiles[first..].map(tile => tile.number)
+  @notice = match numbers {
+    [] => ""
+    [only] => "Added tile {only}."
+    else => "Added tiles {numbers[0]} to {numbers[numbers.size - 1]}."
+  }
+
+  (@page, @tile) = (:tiles, first)
+}
+
 fn App.switch_to(edit self, take next: Experiment) {
+  @proposal = none
+  @goal = 0
   @experiment = next
   @design = Frozen.of(@experiment.design())
   @report = Frozen.of(estimates.report(@experiment))

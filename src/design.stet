@@ -81,6 +81,10 @@ pub fn Design.is_clear(self, effect: Effect) -> Bool {
   @contrasts.any(contrast => contrast.terms.size == 1 and contrast.leader() == effect)
 }
 
+pub fn Design.unclear_groups(self) -> List<Group> {
+  @groups.filter(group => not @is_clear(group.effects[0]))
+}
+
 // Returns whether the group is mixed with effects outside it.
 pub fn Design.is_partly_mixed(self, group: Group) -> Bool {
   not @contrasts.any(contrast => {

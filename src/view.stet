@@ -5,6 +5,7 @@ import ./app { App, Page }
 import ./pages/factors
 import ./pages/results
 import ./pages/rules
+import ./pages/suggestions
 import ./pages/tiles
 
 // This runs again after every key, so change the state only inside a handler.
@@ -18,6 +19,7 @@ pub fn show(edit app: App) {
   match app.page {
     :tiles => tiles.show(edit app)
     :estimates => results.show(app)
+    :follow_up => suggestions.show(edit app)
     :factors => factors.show(edit app)
     :forbidden => rules.show(edit app)
   }

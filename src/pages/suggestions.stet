@@ -1,0 +1,61 @@
+// Follow-up tiles: what to separate, and the trials that would do it.
+import extra/term_ui as ui
+import extra/tui { Style }
+import /src/app { App }
+import /src/candidates
+import /src/effects { Effect }
+import /src/follow_up { Proposal }
+import /src/trial { factor_letter }
+import /src/widgets { heading }
+
+pub fn show(edit app: App) {
+  mixed = app.design.unclear_groups()
+  if mixed.is_empty() {
+    return ui.panel("Follow-up", height: :fill, padding: (1, 0), () => {
+      ui.text("Every effect is already clear of the others, so no more tiles are needed.")
+    })
+  }
+
+  ui.row(height: :fill, () => {
+    ui.panel("What to separate", width: :percent(35), () => {
+      app.select_goal(ui.list("goals", mixed.size + 1, app.goal, at => {
+        ui.text(if at == 0 { "Everything" } else { mixed[at - 1].label(" = ") })
+      }))
+    })
+
+    ui.panel("Suggested tiles", width: :fill, padding: (1, 0), () => ui.scroll("proposal", () => {
+      match app.proposal {
+        some(proposal) => describe(proposal, app.experiment.factors.size)
+        none => ui.text("Choose what to separate, and press Enter.")
+      }
+    }))
+  })
+
+  if ui.is_pressed(:enter, help: "suggest") { app.suggest() }
+  has_tiles = app.proposal is some(proposal) and not proposal.trials.is_empty()
+  if has_tiles and ui.is_pressed(:char('a'), help: "add to the table") { app.accept_proposal() }
+}
+
+fn describe(proposal: Proposal, factor_count: Size) {
+  if not proposal.still_mixed.is_empty() {
+    among = if candidates.lists_every_trial(factor_count) { "" } else { " that were tried" }
+    heading("No allowed tiles{among} can clear", :red)
+    ui.text(labels(proposal.still_mixed))
+  }
+
+  if proposal.trials.is_empty() { return }
+
+  count = proposal.trials.size.with_noun("more tile")
+  if proposal.cleared.is_empty() {
+    heading("{count} would leave less mixed, but clear nothing", :yellow)
+  } else {
+    heading("{count} would clear", :green)
+    ui.text(labels(proposal.cleared))
+  }
+
+  letters = List.filled_by(factor_count, factor => factor_letter(factor))
+  ui.text(letters.map(letter => letter.pad_end(2)).join(" "), style: Style { bold: true })
+  for levels in proposal.trials { ui.text(levels.map(level => level.mark).join("  ")) }
+}
+
+fn labels(all: [Effect]) -> Text { all.map(effect => effect.label()).join(" ") }
