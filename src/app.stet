@@ -9,6 +9,7 @@ pub table Page | title: Str {
   tiles        | "Tiles"
   estimates    | "Estimates"
   follow_up    | "Follow-up"
+  order        | "Order"
   factors      | "Factors"
   forbidden    | "Forbidden"
 }
@@ -36,6 +37,9 @@ pub type App {
   // What to separate: 0 for everything, or else which of the unclear groups, counting from 1.
   pub readonly goal: Size = 0,
   pub readonly proposal: Proposal? = none,
+  // How far the making order is scrolled sideways, and whether to print it on the way out.
+  pub sheet_column: Size = 0,
+  pub wants_sheet: Bool = false,
   pub question: Question? = none,
   pub typed: Text = "",
   // A message that stays on the screen until the next key.

@@ -23,6 +23,8 @@ pub type Experiment {
   pub readonly factors: List<Factor>,
   pub readonly tiles: List<Tile> = [],
   pub readonly rules: List<Combination> = [],
+  // This decides the making order.
+  pub readonly seed: u32 = 0,
 }
   claim @factors.size >= 1
   claim every tile in @tiles { tile.levels.size == @factors.size }
@@ -77,8 +79,9 @@ pub fn Experiment.glaze_study() -> Experiment {
 }
 
 // Returns that study in sixteen tiles, as a start for the technician to change.
-pub fn Experiment.starter() -> Experiment {
+pub fn Experiment.starter(seed: u32) -> Experiment {
   var study = Experiment.glaze_study()
+  study.reshuffle(seed)
   study.lay_out(16) catch _ { panic("no tile has been fired") }
   study
 }
@@ -179,8 +182,13 @@ pub fn Experiment.remove_rule(edit self, at: Size) {
   _ = @rules.remove(at)
 }
 
+pub fn Experiment.reshuffle(edit self, seed: u32) { @seed = seed }
+
 // Returns whether the tile is still to be made, which one that's forbidden isn't.
 pub fn Experiment.is_to_make(self, tile: Tile) -> Bool {
+  claim result
+    == (tile.gloss is none and not tile.is_broken and forbidden.is_allowed(tile.levels, @rules))
+
   not tile.is_fired() and forbidden.allows(@rules, tile.levels)
 }
 

@@ -8,6 +8,7 @@ import terminal
 import extra/term_ui as ui
 import ./app { App }
 import ./experiment { Experiment }
+import ./order
 import ./view
 
 // Plans a small set of test tiles.
@@ -31,12 +32,12 @@ fn run_on_screen(edit app: App) -> ui.Ending {
 
 fn main() -> u8 {
   _ = cli.read<Options>("tiles") catch e { return cli.report(e) }
-  var app = App.new(Experiment.starter())
+  var app = App.new(Experiment.starter(order.new_seed()))
   ending = run_on_screen(edit app) catch e {
     return io.report(1, "tiles: can't use the terminal: {e}")
   }
 
-  // Save the user's work however it ended, but act on what they chose only after a quit.
+  if app.wants_sheet { Console.print(order.sheet(app.experiment).join("\n")) }
   match ending {
     :quit => 0
     :interrupted => 130  // as a shell reports Ctrl-C

@@ -36,3 +36,11 @@ test "it says so if there's no terminal" {
   Terminal.attached = false
   expect main() == 1 and Log.lines.any(line => line.contains("can't use the terminal"))
 }
+
+test "p leaves the making order on the terminal" {
+  run_as_written()
+  Stdin.after(1s, "4p")
+  expect main() == 0
+  printed = Stdout.out.lines().last_items(17).map(line => copy line)
+  expect printed[0].ends_with("clay   Gloss") and printed[16].starts_with("  16  ")
+}

@@ -3,6 +3,7 @@ import extra/term_ui as ui
 import extra/tui { Style }
 import ./app { App, Page }
 import ./pages/factors
+import ./pages/making
 import ./pages/results
 import ./pages/rules
 import ./pages/suggestions
@@ -20,6 +21,7 @@ pub fn show(edit app: App) {
     :tiles => tiles.show(edit app)
     :estimates => results.show(app)
     :follow_up => suggestions.show(edit app)
+    :order => making.show(edit app)
     :factors => factors.show(edit app)
     :forbidden => rules.show(edit app)
   }

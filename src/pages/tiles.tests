@@ -55,6 +55,6 @@ test "l lays out a design of the chosen size, unless a tile has been fired" {
   expect lab.press("l").contains("64 tiles")
   expect lab.press("{up}\r").contains("A = BE = CF = DG") and lab.app.experiment.tiles.size == 8
   _ = lab.press("l\r")
-  expect lab.app.experiment == Experiment.starter()
+  expect lab.app.experiment == Experiment.starter(0)
   expect lab.press("bl{up}\r").contains("can't be replaced") and lab.app.experiment.tiles.size == 16
 }

@@ -1,0 +1,55 @@
+// The shuffled order for making the tiles.
+import random
+import unicode
+import ./experiment { Experiment, Tile }
+import ./forbidden { is_allowed }
+
+// Each tile draws a lot of its own, so the others keep their order when it's fired or deleted, and
+// a sheet that was printed earlier stays right.
+pub fn shuffled(study: Experiment) -> List<Tile> {
+  claim every tile in result {
+    tile.gloss is none and not tile.is_broken and is_allowed(tile.levels, study.rules)
+  }
+
+  claim is_permutation(result, study.tiles.filter(tile => study.is_to_make(tile)))
+
+  to_make = study.tiles.filter(tile => study.is_to_make(tile))
+  to_make.sorted_by(tile => lot(study.seed, tile.number))
+}
+
+pub fn new_seed() -> u32 { u32(Random.below(1 << 32)) }
+
+fn lot(seed: u32, number: Int) -> u64 {
+  var rng = random.stream(seed, number)
+  rng.next()
+}
+
+// Returns the order as a table for the bench, in the lab's own words and with room for the gloss.
+pub fn sheet(study: Experiment) -> List<Text> {
+  tiles = shuffled(study)
+  var lines = if tiles.is_empty() {
+    ["No tiles are waiting to be made."]
+  } else {
+    rows(tiles, study)
+  }
+
+  left_out = study.tiles.filter(tile => not tile.is_fired() and not study.is_to_make(tile))
+  if not left_out.is_empty() {
+    lines.push("Left out as forbidden: tile {left_out.map(tile => "{tile.number}").join(", ")}")
+  }
+
+  lines
+}
+
+fn rows(tiles: [Tile], study: Experiment) -> List<Text> {
+  var cells: List<List<Text>> = [
+    ["Step", "Tile"] + study.factors.map(factor => factor.name) + ["Gloss"],
+  ]
+  for at, tile in tiles {
+    var row: List<Text> = ["{at + 1}", "{tile.number}"]
+    for factor, level in tile.levels { row.push(study.factors[factor].describe(level)) }
+    cells.push(row)
+  }
+
+  unicode.format_table(cells, [:right, :right]).lines().map(line => copy line)
+}

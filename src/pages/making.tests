@@ -1,0 +1,17 @@
+import /src/driver { Driver, left, right }
+import /src/samples { sixteen_trials, study_of }
+
+test "s shuffles again, and u brings the last order back" {
+  run_as_written()  // Otherwise the new seed may be chosen to be the old one.
+  var lab = Driver.new(study_of(sixteen_trials()))
+  first = lab.open(:order)
+  expect first.contains("Step  Tile  kiln heat") and first.count("1260 °C") == 8
+  expect lab.press("s") != first and lab.press("u") == first
+}
+
+test "a sheet that's too wide scrolls sideways" {
+  var lab = Driver.new(study_of(sixteen_trials()), (40, 24))
+  expect not lab.open(:order).contains("clay")
+  expect lab.press(right.repeat(5)).contains("clay")
+  expect lab.press(left.repeat(9)).contains("Step")
+}
