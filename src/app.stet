@@ -44,6 +44,8 @@ pub type App {
   pub typed: Text = "",
   // A message that stays on the screen until the next key.
   pub notice: Text = "",
+  // A message that stays until its cause is gone.
+  pub warning: Text = "",
   // The experiment as it was before each change, with the latest last.
   history: List<Frozen<Experiment>> = [],
 }

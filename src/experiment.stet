@@ -1,4 +1,5 @@
 // Everything that the technician has entered, and the ways in which she may change it.
+import json { Json }
 import ./design { Design }
 import ./effects
 import ./forbidden { Combination }
@@ -28,10 +29,14 @@ pub type Experiment {
 }
   claim @factors.size >= 1
   claim every tile in @tiles { tile.levels.size == @factors.size }
-  claim every rule in @rules { rule.size == @factors.size }
+  claim every rule in @rules {
+    rule.size == @factors.size and rule.any(level => level is not none)
+  }
   claim every at in 1..@tiles.size { @tiles[at - 1].number < @tiles[at].number }
   // Only entering or erasing a tile's own gloss can lose a measurement.
   claim every method except [set_gloss] { keeps_measurements(old @tiles, @tiles) }
+
+pub Experiment is Json { is_saved = true }
 
 spec fn keeps_measurements(was: [Tile], now: [Tile]) -> Bool {
   every tile in was {

@@ -1,45 +1,83 @@
-// tiles
+// tiles FILE [--order]
 //
-// Shows a table of test tiles on the terminal until the user quits.
+// Plans and analyzes a small set of test tiles. Each change is saved in FILE.
 import cli
 import io
+import json
 import screen_io { ScreenIo }
 import terminal
 import extra/term_ui as ui
 import ./app { App }
 import ./experiment { Experiment }
+import ./notebook { Notebook }
 import ./order
 import ./view
 
-// Plans a small set of test tiles.
-data Options is cli.Cli {}
+// Shows what a small set of test tiles can tell apart. The experiment is kept in FILE, and a new
+// one starts with seven factors in sixteen tiles.
+data Options {
+  file: cli.File,
+  order: Bool,  // print the making order, without opening the screen
+}
+
+Options is cli.Cli { file as "FILE" }
 
 // How long the program has to finish after a signal such as SIGTERM.
 const time_to_stop = 5s
+const save_delay = 200ms
+
+type State { app: App, book: Notebook }
+type Failure { message: LogLine }
+
+fn print_order(study: Experiment) { Console.print(order.sheet(study).join("\n")) }
+
+// Work goes on after a failed save, which is tried again for as long as the warning is shown.
+fn autosave(path: Path, edit state: State) {
+  if state.book.saved != state.app.experiment and ui.every("save", save_delay) {
+    state.app.warning.clear()
+    state.book.save(path, state.app.experiment) catch e { state.app.warning = "Not saved: {e}" }
+  }
+}
 
 // Takes over the terminal, runs the view until it ends, and then puts the terminal back.
-fn run_on_screen(edit app: App) -> ui.Ending {
+fn run_on_screen(path: Path, edit state: State) -> ui.Ending {
   (ending, received) = terminal.full_screen(time_to_stop, screen => with ScreenIo = screen.io() {
-    ui.run(edit app, (edit draft, edit provider) => with ui.View = edit provider {
-      view.show(edit draft)
+    ui.run(edit state, (edit draft, edit provider) => with ui.View = edit provider {
+      view.show(edit draft.app)
+      autosave(path, edit draft)
     })
-  })
+  }) catch e {
+    fail Failure { message: "can't use the terminal: {e}" }
+  }
 
   // If a signal stopped the program, it exits by that signal once main has returned.
   if received is some(signal) { Signals.exit_with_signal(signal) }
   ending
 }
 
-fn main() -> u8 {
-  _ = cli.read<Options>("tiles") catch e { return cli.report(e) }
-  var app = App.new(Experiment.starter(order.new_seed()))
-  ending = run_on_screen(edit app) catch e {
-    return io.report(1, "tiles: can't use the terminal: {e}")
+fn run(options: Options) -> u8 {
+  path = options.file.path()
+  book = Notebook.open(path) catch e { fail Failure { message: "can't read the experiment: {e}" } }
+  if options.order {
+    print_order(book.saved else fail Failure { message: "there's no experiment in that file yet" })
+    return 0
   }
 
-  if app.wants_sheet { Console.print(order.sheet(app.experiment).join("\n")) }
+  var state = State { app: App.new(book.saved else Experiment.starter(order.new_seed())), book }
+  ending = run_on_screen(path, edit state)
+  state.book.save(path, state.app.experiment) catch e {
+    Console.print(json.encode(state.app.experiment))
+    fail Failure { message: "can't save the experiment, so it's printed above: {e}" }
+  }
+
+  if state.app.wants_sheet { print_order(state.app.experiment) }
   match ending {
     :quit => 0
     :interrupted => 130  // as a shell reports Ctrl-C
   }
+}
+
+fn main() -> u8 {
+  options = cli.read<Options>("tiles") catch e { return cli.report(e) }
+  run(options) catch failure { io.report(1, "tiles: {failure.message}") }
 }

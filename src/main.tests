@@ -1,46 +1,105 @@
-// These tests run the real main on a fake terminal. Time is simulated, so waiting takes no time.
-import sockets { FakeSignals }
-import system { FakeEnv, FakeLog, FakeStdin, FakeStdout }
-import unix { FakeTerminal }
-
-with Env = FakeEnv.new(),
-  Log = FakeLog.new(),
-  Signals = FakeSignals.new(),
-  Stdin = FakeStdin { input: [], stays_open: true },
-  Stdout, Console = FakeStdout.new(),
-  Terminal = FakeTerminal.new()
-
-test "q quits, and the terminal is put back" {
-  // If the q were lost, the program would rightly keep running.
-  run_as_written()
-  Stdin.after(1s, "n")
-  Stdin.after(2s, "q")
-  expect main() == 0 and Terminal.mode is :normal
-  expect Stdout.out.contains("kiln heat")
+// These tests run the real main on a simulated machine, where waiting takes no time.
+import extra/tui
+import server/scenarios {
+  CommandResult, HostProcess, becomes_true, main_host, read_file, run_command, start_command,
+  write_file,
 }
 
-test "Ctrl-C isn't a success" {
-  run_as_written()
-  Stdin.after(1s, "\x03")
-  expect main() == 130
+fn screen(program: HostProcess) -> Text {
+  var pane = tui.Pane.new(80, 24, 0)
+  _ = pane.push(program.terminal_output().bytes)
+  pane.frame(0).text()
 }
 
-test "the terminal is put back after SIGTERM" {
-  run_as_written()  // If the signal were lost, the program would rightly keep running.
-  Signals.after(1s, :term)
-  _ = main()
-  expect Terminal.mode is :normal and Signals.exit_signal == :term
+// Types the keys, and waits for the screen to show the text.
+fn press(program: HostProcess, keys: Str, expected: Str) {
+  program.type_text(keys)
+  expect becomes_true(2s, () => screen(program).contains(expected))
 }
 
-test "it says so if there's no terminal" {
-  Terminal.attached = false
-  expect main() == 1 and Log.lines.any(line => line.contains("can't use the terminal"))
+fn start() -> HostProcess {
+  program = start_command("glaze.json", has_terminal: true)
+  press(program, "", "Gloss")
+  program
 }
 
-test "p leaves the making order on the terminal" {
-  run_as_written()
-  Stdin.after(1s, "4p")
-  expect main() == 0
-  printed = Stdout.out.lines().last_items(17).map(line => copy line)
-  expect printed[0].ends_with("clay   Gloss") and printed[16].starts_with("  16  ")
+fn is_saved(text: Str) -> Bool { (read_file("glaze.json") else "").contains(text) }
+
+test "a result is there next time, however the program ended" with scenarios {
+  ending = each("q", "\x03", "term", "kill")
+  scenarios.run(main, autostart: false, () => {
+    first = start()
+    press(first, "\r62.5\r", "62.50")
+    match ending {
+      "term" => first.signal(:term)
+      "kill" => {
+        expect becomes_true(1s, () => is_saved("62.50"))
+        first.signal(:kill)
+      }
+      else => first.type_text(ending)
+    }
+
+    code = first.wait_for_exit(10s)
+    if ending == "q" { expect code == 0 }
+    if ending == "\x03" { expect code == 130 }
+    press(start(), "", "62.50")
+  })
+}
+
+test "p leaves on the terminal the same order that --order prints" with scenarios {
+  scenarios.run(main, autostart: false, () => {
+    program = start()
+    program.type_text("4p")
+    expect program.wait_for_exit(2s) == 0
+
+    printed = run_command("glaze.json --order")
+    expect printed.exit_code == 0 and printed.stdout.lines().size == 17
+    expect screen(program).contains(printed.stdout.trim())
+  })
+}
+
+test "two copies on one file don't overwrite each other" with scenarios {
+  scenarios.run(main, autostart: false, () => {
+    write_file("glaze.json", json.encode(Experiment.starter(0)))
+    (first, second) = (start(), start())
+    first.type_text("\r11.11\r")
+    second.type_text("\r22.22\r")
+    expect becomes_true(
+      3s,
+      () => (screen(first) + screen(second)).contains("Not saved: something else"),
+    )
+
+    first_won = is_saved("11.11")
+    (loser, lost) = if first_won { (second, "22.22") } else { (first, "11.11") }
+    loser.type_text("q")
+    expect loser.wait_for_exit(2s) == 1 and loser.terminal_output().contains(`"gloss":` + lost)
+    expect is_saved("11.11") == first_won and is_saved("22.22") != first_won
+  })
+}
+
+test "a save that fails is shown, and tried again" with scenarios {
+  scenarios.run(main, autostart: false, () => {
+    main_host().edit_disk(disk => disk.free_bytes = 0)
+    program = start()
+    press(program, "\r62.5\r", "Not saved")
+    main_host().edit_disk(disk => disk.free_bytes = 1 << 20)
+    expect becomes_true(2s, () => is_saved("62.50") and not screen(program).contains("Not saved"))
+  })
+}
+
+test "a file that isn't an experiment is left alone" with scenarios {
+  scenarios.run(main, autostart: false, () => {
+    write_file("glaze.json", "shopping list")
+    program = start_command("glaze.json", has_terminal: true)
+    expect program.wait_for_exit(2s) == 1 and read_file("glaze.json") == "shopping list"
+  })
+}
+
+test "it says so if there's no terminal, or no order to print" with scenarios {
+  scenarios.run(main, autostart: false, () => {
+    failed = run_command("glaze.json")
+    expect failed.exit_code == 1 and failed.stderr.contains("can't use the terminal")
+    expect run_command("glaze.json --order")
+      == CommandResult { exit_code: 1, stderr: "tiles: there's no experiment in that file yet\n" }
+  })
 }

@@ -32,6 +32,10 @@ pub fn show(edit app: App) {
     ui.text(app.notice, style: Style { color: :yellow, bold: true })
   }
 
+  if not app.warning.is_empty() {
+    ui.text(app.warning, style: Style { color: :red, bold: true })
+  }
+
   ui.key_help()
 }
 

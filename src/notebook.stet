@@ -1,0 +1,49 @@
+// Keeps the experiment in a file.
+import io
+import json
+import ./experiment { Experiment }
+
+// What this run knows about the file.
+pub type Notebook {
+  // The experiment that the file is known to hold, or none if it isn't known to hold one.
+  pub readonly saved: Experiment? = none,
+  // What the file may hold if nobody else has written it. A failed save may still have landed.
+  own_versions: List<List<u8>> = [],
+}
+
+pub data ChangedElsewhere {}
+
+ChangedElsewhere is Shown {
+  fn text(self) -> LogLine { "something else has changed the file since it was opened" }
+}
+
+// The screen is frozen while a save waits for another one.
+const longest_wait = 1s
+
+// A file that's missing is a new notebook, but one that can't be read is a failure.
+pub fn Notebook.open(path: Path) -> Notebook {
+  contents = io.read(path) catch io.Error { reason: :missing, .. } { return Notebook {} }
+
+  // A run that was killed during a save may have left a file that a power cut would still undo.
+  io.sync_parent(path)
+  Notebook { saved: json.decode_saved<Experiment>(contents), own_versions: [contents] }
+}
+
+// Saves the experiment if it has changed, but never over what someone else has written.
+pub fn Notebook.save(edit self, path: Path, study: Experiment) {
+  if @saved == study { return }
+
+  contents = concat([json.pretty(json.encode(study)), "\n"])
+  @saved = none
+  @own_versions.push_unique(contents)
+  io.update(path, wait: longest_wait, found => {
+    if found is some(bytes) and not @own_versions.any(own => own == bytes) {
+      fail ChangedElsewhere {}
+    }
+
+    contents
+  })
+
+  @saved = study
+  @own_versions = [contents]
+}

@@ -1,0 +1,83 @@
+#!/usr/bin/env python3
+"""Takes the built program, PROGRAM, through a whole study on a pseudo-terminal."""
+import fcntl
+import json
+import os
+import pty
+import re
+import select
+import struct
+import subprocess
+import tempfile
+import termios
+
+PROGRAM = os.path.abspath(os.environ["PROGRAM"])
+DOWN = "\x1b[B"
+
+
+def plain(drawn):
+    """Returns the words that were drawn, without escape sequences or runs of spaces."""
+    text = re.sub(r"\x1b\[[0-9;?]*[A-Za-z]", "", drawn.decode(errors="replace"))
+    return re.sub(" +", " ", text)
+
+
+def session(path, *steps):
+    """Types each step's keys and waits for its text to be drawn, and then quits."""
+    ours, theirs = pty.openpty()
+    fcntl.ioctl(theirs, termios.TIOCSWINSZ, struct.pack("HHHH", 40, 100, 0, 0))
+    modes = termios.tcgetattr(theirs)
+    child = subprocess.Popen([PROGRAM, path], stdin=theirs, stdout=theirs, stderr=theirs)
+    try:
+        for keys, expected in [("", "quit"), *steps]:
+            os.write(ours, keys.encode())
+            drawn = b""
+            while expected not in plain(drawn):
+                assert select.select([ours], [], [], 60)[0], f"no {expected} in {plain(drawn)}"
+                drawn += os.read(ours, 65536)
+
+        os.write(ours, b"q")
+        while child.poll() is None and select.select([ours], [], [], 1)[0]:
+            os.read(ours, 65536)
+        assert child.wait(30) == 0
+        assert termios.tcgetattr(theirs) == modes, "the terminal wasn't put back"
+    finally:
+        child.kill()
+        os.close(ours)
+        os.close(theirs)
+
+    with open(path, encoding="utf-8") as file:
+        return json.load(file)
+
+
+def measurements(tiles):
+    """Heat adds 12, and grinding × cooling adds 6."""
+    keys = ""
+    for tile in tiles:
+        a, _, c, _, e, _, _ = (1 if level == "high" else -1 for level in tile["levels"])
+        keys += f"\r{50 + 6 * a + 3 * c * e}\r"
+    return keys
+
+
+def making_order(path):
+    sheet = subprocess.check_output([PROGRAM, path, "--order"], encoding="utf-8")
+    return [int(line.split()[1]) for line in sheet.splitlines()[1:]]
+
+
+def whole_study(path):
+    tiles = session(path)["tiles"]
+    assert sorted(making_order(path)) == list(range(1, 17))
+
+    tiles = session(
+        path,
+        (measurements(tiles) + "2", "AB + CE + DF together"),
+        (f"3{DOWN}\r", "5 more tiles would clear"),
+        ("a", "Added tiles 17 to 21."),
+    )["tiles"]
+    assert sorted(making_order(path)) == list(range(17, 22))
+
+    keys = DOWN * 16 + measurements(tiles[16:]) + "2"
+    session(path, (keys, "+6.00 ±0.00 █████ CE grinding × cooling"))
+
+
+with tempfile.TemporaryDirectory() as folder:
+    whole_study(os.path.join(folder, "glaze.json"))
