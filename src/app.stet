@@ -48,6 +48,8 @@ pub type App {
   pub warning: Text = "",
   // The experiment as it was before each change, with the latest last.
   history: List<Frozen<Experiment>> = [],
+  // What `undo` has taken back since the last change.
+  undone: List<Frozen<Experiment>> = [],
 }
   // A suggestion never outlives the rules that it was made under.
   claim if @proposal is some(proposal) {
@@ -72,6 +74,7 @@ pub fn App.change(edit self, action: fn(edit Experiment) fails Refusal) -> Bool 
 
   if changed != @experiment {
     @history.push(Frozen.of(@experiment))
+    @undone.clear()
     @switch_to(changed)
   }
 
@@ -83,11 +86,27 @@ pub fn App.ask(edit self, question: Question, suggestion: Str = "") {
   @typed = suggestion
 }
 
+// The change may be on another page, so this says what it did, or a slip could lose a result
+// unseen.
 pub fn App.undo(edit self) {
-  match @history.pop() {
-    some(earlier) => @switch_to(earlier.value)
-    none => @notice = "There's nothing to undo."
+  earlier = @history.pop() else {
+    @notice = "There's nothing to undo."
+    return
   }
+
+  @undone.push(Frozen.of(@experiment))
+  @switch_to(earlier.value)
+  @notice = "Took back the last change. Press r to redo it."
+}
+
+pub fn App.redo(edit self) {
+  later = @undone.pop() else {
+    @notice = "There's nothing to redo."
+    return
+  }
+
+  @history.push(Frozen.of(@experiment))
+  @switch_to(later.value)
 }
 
 pub fn App.select_goal(edit self, goal: Size) {

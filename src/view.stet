@@ -27,6 +27,7 @@ pub fn show(edit app: App) {
   }
 
   if ui.is_pressed(:char('u'), help: "undo") { app.undo() }
+  if ui.is_pressed(:char('r'), help: "redo") { app.redo() }
   if ui.is_pressed(:char('q'), help: "quit") { ui.quit() }
   if not app.notice.is_empty() {
     ui.text(app.notice, style: Style { color: :yellow, bold: true })

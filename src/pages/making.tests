@@ -6,7 +6,9 @@ test "s shuffles again, and u brings the last order back" {
   var lab = Driver.new(study_of(sixteen_trials()))
   first = lab.open(:order)
   expect first.contains("Step  Tile  kiln heat") and first.count("1260 °C") == 8
-  expect lab.press("s") != first and lab.press("u") == first
+  expect lab.press("s") != first
+  _ = lab.press("u")
+  expect lab.open(:order) == first  // That key clears the notice about the undo.
 }
 
 test "a sheet that's too wide scrolls sideways" {
