@@ -1,5 +1,5 @@
 #!/usr/bin/env python3
-"""Takes the built program, PROGRAM, through a whole study on a pseudo-terminal."""
+"""Takes the built program, PROGRAM, through whole studies on a pseudo-terminal."""
 import fcntl
 import json
 import os
@@ -79,5 +79,16 @@ def whole_study(path):
     session(path, (keys, "+6.00 ±0.00 █████ CE grinding × cooling"))
 
 
+def large_study(path):
+    """Thirty factors have 466 effects, and 64 tiles measure 62 sums of them, which leaves 404."""
+    factors = [{"name": f"factor {at}", "low": "less", "high": "more"} for at in range(30)]
+    with open(path, "w", encoding="utf-8") as file:
+        json.dump({"factors": factors}, file)
+
+    session(path, ("l\r3\r", "404 more tiles would clear"), ("a", "Added"), ("3", "already clear"))
+    assert sorted(making_order(path)) == list(range(1, 64 + 404 + 1))
+
+
 with tempfile.TemporaryDirectory() as folder:
     whole_study(os.path.join(folder, "glaze.json"))
+    large_study(os.path.join(folder, "large.json"))
