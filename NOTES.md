@@ -14,3 +14,21 @@
 5. An estimate is what my measurements say about the effects that it names, and about no others.
 6. The making order has each tile that's still to be made exactly once.
 7. A result that I've entered isn't lost, and stays with the settings that its tile was made at.
+
+## Other rules
+- The check counts the tiles that are measured or still to be made. The estimates count only the measured ones, and are grouped by what those can tell apart.
+- When effects are partly mixed, the simplest get the estimates, and the others are named in each estimate that they leak into.
+- Standard errors come from the tiles that are left over once every estimate is fitted. With none left over, none are shown.
+- Gloss is a number from 0 up, with at most two decimals.
+- A fired tile can't be changed or deleted, and a table that has one can't be laid out again.
+- A measured tile that's marked as broken keeps its gloss unused, and gets it back if the mark is removed.
+- A new tile is a copy of the selected one, with the number after the last. Deleting a tile doesn't renumber the others.
+- A new factor is low in every tile that's already there.
+- A factor can't be deleted if it's the last, if a forbidden combination names it, or if measured tiles differ in it.
+- Factors are lettered by position, without I, and after Z come A2, B2 and so on.
+- A standard design takes no notice of forbidden combinations. Its forbidden tiles are flagged, and Follow-up suggests what to make in their place.
+- The tiles that are suggested for chosen effects are all needed, but some other set might be smaller.
+- With up to 12 factors, follow-up tiles are chosen from every allowed trial. With more they're chosen from a sample, and the screen says only that none that were tried can clear an effect.
+- The making order stays the same until it's shuffled again. Firing, adding or deleting a tile doesn't reorder the others.
+- Undo goes back as far as the start of this run.
+- A failed save is shown and tried again. A file that something else has changed is never overwritten. If the last save fails, the experiment is printed as JSON, and the exit code is 1.
