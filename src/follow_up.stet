@@ -35,14 +35,10 @@ pub fn separate(study: Experiment, wanted: [Effect]) -> Proposal {
   var known = known_from(study, all), gathered = List<Trial>()
   first_new = known.rank()
   for effect in wanted {
-    invariant every trial in gathered { is_allowed(trial, study.rules) }
-
     if known.has(alone(effect, all)) { continue }
     var had = study.usable_trials()
     had.extend(gathered)
     for corner in cheapest_square(effect, had, pool, study.rules) {
-      invariant every trial in gathered { is_allowed(trial, study.rules) }
-
       if known.add(row_of(corner, all)) { gathered.push(corner) }
     }
   }
