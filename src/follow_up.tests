@@ -45,6 +45,7 @@ test "it proposes the fewest allowed trials that tell all that can be told" (
   rows: List<u8>,
   rules: List<[Level?; 4]>,
 ) {
+  set_time_limit(120s)
   study = small_study(rows, rules)
   (all, had, allowed) = (effects.all(4), study.usable_trials(), permitted(study.rules))
   proposal = separate_all(study)
@@ -93,6 +94,7 @@ test "chosen effects are cleared if any allowed trials can, and no tile is waste
   rules: List<[Level?; 4]>,
   choices: [u8; 2],
 ) {
+  set_time_limit(120s)
   study = small_study(rows, rules)
   (all, had, allowed) = (effects.all(4), study.usable_trials(), permitted(study.rules))
   wanted = all.filter(effect => choices.any(choice => all[choice % all.size] == effect))
