@@ -51,12 +51,38 @@ pub type App {
   // What `undo` has taken back since the last change.
   undone: List<Frozen<Experiment>> = [],
 }
+  // The check, the estimates and the suggestion are always those of the experiment as it is now.
+  claim identical(@design.value, @experiment.design())
+  claim identical(@report.value, estimates.report(@experiment))
+  claim if @proposal is some(proposal) {
+    proposal == proposal_for(@experiment, @design.value, @goal)
+  }
   // A suggestion never outlives the rules that it was made under.
   claim if @proposal is some(proposal) {
     every trial in proposal.trials { is_allowed(trial, @experiment.rules) }
   }
+  // Whatever replaces the experiment, one undo or one redo brings it back. `switch_to` is private,
+  // and does only a part of that job.
+  claim every method except [switch_to] {
+    @experiment == old @experiment
+      or is_pushed(old @experiment, old @history, @history)
+      or is_pushed(old @experiment, old @undone, @undone)
+  }
+
+// Returns whether `longer` is `shorter` with this version of the experiment after it.
+spec fn is_pushed(
+  version: Experiment,
+  shorter: [Frozen<Experiment>],
+  longer: [Frozen<Experiment>],
+) -> Bool {
+  longer.size == shorter.size + 1
+    and longer[..shorter.size] == shorter
+    and longer[shorter.size].value == version
+}
 
 pub fn App.new(take start: Experiment) -> App {
+  claim result.experiment == start
+
   App {
     design: Frozen.of(start.design()),
     report: Frozen.of(estimates.report(start)),
@@ -66,6 +92,13 @@ pub fn App.new(take start: Experiment) -> App {
 
 // Makes all of a change, or else none of it and says why. Returns whether it was allowed.
 pub fn App.change(edit self, action: fn(edit Experiment) fails Refusal) -> Bool {
+  claim result or @experiment == old @experiment
+  claim if @experiment == old @experiment {
+    @history == old @history and @undone == old @undone
+  } else {
+    is_pushed(old @experiment, old @history, @history) and @undone.is_empty()
+  }
+
   var changed = @experiment
   action(edit changed) catch refusal {
     @notice = refusal.message
@@ -89,6 +122,13 @@ pub fn App.ask(edit self, question: Question, suggestion: Str = "") {
 // The change may be on another page, so this says what it did, or a slip could lose a result
 // unseen.
 pub fn App.undo(edit self) {
+  claim if (old @history).is_empty() {
+    @experiment == old @experiment and @history.is_empty() and @undone == old @undone
+  } else {
+    is_pushed(@experiment, @history, old @history)
+      and is_pushed(old @experiment, old @undone, @undone)
+  }
+
   earlier = @history.pop() else {
     @notice = "There's nothing to undo."
     return
@@ -100,6 +140,13 @@ pub fn App.undo(edit self) {
 }
 
 pub fn App.redo(edit self) {
+  claim if (old @undone).is_empty() {
+    @experiment == old @experiment and @history == old @history and @undone.is_empty()
+  } else {
+    is_pushed(@experiment, @undone, old @undone)
+      and is_pushed(old @experiment, old @history, @history)
+  }
+
   later = @undone.pop() else {
     @notice = "There's nothing to redo."
     return
@@ -113,11 +160,13 @@ pub fn App.select_goal(edit self, goal: Size) {
   if goal != @goal { (@goal, @proposal) = (goal, none) }
 }
 
-pub fn App.suggest(edit self) {
-  @proposal = if @goal == 0 {
-    follow_up.separate_all(@experiment)
+pub fn App.suggest(edit self) { @proposal = proposal_for(@experiment, @design.value, @goal) }
+
+fn proposal_for(study: Experiment, design: Design, goal: Size) -> Proposal {
+  if goal == 0 {
+    follow_up.separate_all(study)
   } else {
-    follow_up.separate(@experiment, @design.unclear_groups()[@goal - 1].effects)
+    follow_up.separate(study, design.unclear_groups()[goal - 1].effects)
   }
 }
 

@@ -18,6 +18,56 @@ test "a result that's undone from another page is announced, and r brings it bac
   expect lab.press("u1br").contains("There's nothing to redo.")
 }
 
+table Step      | keys: Str {
+  flip          | "1 "
+  measure       | "1\r62.5\r"
+  erase         | "1x"
+  break_tile    | "1b"
+  copy_tile     | "1n"
+  delete_tile   | "1d"
+  add_factor    | "5nflux\r"
+  delete_factor | "5d"
+  forbid        | "6n \r"
+  allow         | "6d"
+  follow_up     | "3\ra"
+  undo          | "u"
+  redo          | "r"
+}
+
+type Steps = List<(Step, u8)> where it.size <= 12
+
+// Returns the check and the estimates as they're drawn. The check is to the right of the table.
+fn findings(edit lab: Driver) -> List<Text> {
+  check = lab.open(:tiles).lines().filter_map(line => copy (try line.cut_text("││").1))
+  expect check.any(line => line.contains("Factors"))
+  check + [lab.open(:estimates)]
+}
+
+test "undo and redo walk through the versions, and the screens follow" (steps: Steps) {
+  set_time_limit(120s)
+  var start = study_with_factors(3)
+  start.lay_out(4)
+  var lab = Driver.new(start, (100, 40)), versions: List<Experiment> = [start], current = 0
+  for (step, row) in steps {
+    lab.app.tile = row % max(lab.app.experiment.tiles.size, 1)
+    if step == :measure and lab.app.experiment.tiles.is_empty() { continue }
+    _ = lab.press(step.keys)
+    match step {
+      :undo => current = max(current - 1, 0)
+      :redo => current = min(current + 1, versions.size - 1)
+      else => if lab.app.experiment != versions[current] {
+        current += 1
+        versions.truncate(current)
+        versions.push(lab.app.experiment)
+      }
+    }
+
+    expect lab.app.experiment == versions[current]
+    var reopened = Driver.new(versions[current], (100, 40))
+    expect findings(edit lab) == findings(edit reopened)
+  }
+}
+
 // Returns each measured tile's number and gloss.
 fn measurements(study: Experiment) -> List<Text> {
   study.tiles.filter_map(tile => "{tile.number}: {try tile.gloss}")
