@@ -1,7 +1,7 @@
 // What the measurements say that each factor did.
 import ./design { Contrast, Design, keeps_twins_together }
 import ./effects
-import ./experiment { Experiment }
+import ./experiment { Experiment, Reading }
 
 // `value` is in gloss units, and belongs to the whole contrast and not to any one effect in it.
 pub data Estimate { contrast: Contrast, value: F64, standard_error: F64? }
@@ -21,8 +21,12 @@ pub fn report(study: Experiment) -> Report {
     )
   }
 
-  readings = study.readings()
-  measured = Design.new(effects.all(study.factors.size), readings.map(reading => reading.levels))
+  report_on(study.readings(), study.factors.size)
+}
+
+// This isn't given the experiment, so it can't see a tile that's broken or not yet measured.
+fn report_on(readings: [Reading], factor_count: Size) -> Report {
+  measured = Design.new(effects.all(factor_count), readings.map(reading => reading.levels))
   fit = measured.fit(readings.map(reading => F64(reading.gloss.units) / 100.0))
 
   spare_tiles = readings.size - measured.contrasts.size
@@ -34,4 +38,22 @@ pub fn report(study: Experiment) -> Report {
   })
 
   Report { estimates, measured_tiles: readings.size, spare_tiles }
+}
+
+// Breaking a tile leaves the check and the estimates as they'd be if it had never been there.
+pub proof fn broken_tiles_are_missing(study: Experiment, without: Experiment) {
+  require without.factors.size == study.factors.size and without.rules == study.rules
+  require without.tiles == study.tiles.filter(tile => not tile.is_broken)
+
+  claim if study.design() returns design {
+    if without.design() returns same { identical(design, same) }
+  }
+
+  claim if report(study) returns found {
+    if report(without) returns same { identical(found, same) }
+  }
+
+  experiment.broken_tiles_add_nothing(study.tiles, study.rules)
+  prove study.usable_trials() == without.usable_trials()
+  prove study.readings() == without.readings()
 }

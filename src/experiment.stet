@@ -197,15 +197,24 @@ pub fn Experiment.is_to_make(self, tile: Tile) -> Bool {
   not tile.is_fired() and forbidden.allows(@rules, tile.levels)
 }
 
+pub spec fn usable_among(tiles: [Tile], rules: [Combination]) -> [Tile] {
+  tiles.filter(tile => {
+    not tile.is_broken and (tile.gloss is not none or forbidden.is_allowed(tile.levels, rules))
+  })
+}
+
+pub spec fn measured_among(tiles: [Tile]) -> [Tile] {
+  tiles.filter(tile => tile.gloss is not none and not tile.is_broken)
+}
+
 // Returns the trials that have given a measurement, or still can.
 pub fn Experiment.usable_trials(self) -> List<Trial> {
   claim every levels in result {
     any tile in @tiles { tile.levels == levels and not tile.is_broken }
   }
 
-  claim result.size == @tiles.count(tile => {
-    not tile.is_broken and (tile.gloss is not none or forbidden.is_allowed(tile.levels, @rules))
-  })
+  // Each of those tiles gives its own trial, once.
+  claim result == usable_among(@tiles, @rules).map(tile => tile.levels)
 
   @tiles.filter(tile => tile.is_measured() or @is_to_make(tile)).map(tile => tile.levels)
 }
@@ -221,11 +230,22 @@ pub fn Experiment.readings(self) -> List<Reading> {
     }
   }
 
-  claim result.size == @tiles.count(tile => tile.gloss is not none and not tile.is_broken)
+  // Each measured tile gives its own levels with its own gloss, once.
+  spec measured = measured_among(@tiles)
+  claim result.size == measured.size
+  claim every at, tile in measured {
+    result[at].levels == tile.levels and tile.gloss == result[at].gloss
+  }
 
   @tiles.filter_map(tile => if tile.is_broken {
     none
   } else {
     Reading { levels: tile.levels, gloss: try tile.gloss }
   })
+}
+
+pub proof fn broken_tiles_add_nothing(tiles: [Tile], rules: [Combination]) {
+  spec unbroken = tiles.filter(tile => not tile.is_broken)
+  claim usable_among(unbroken, rules) == usable_among(tiles, rules)
+  claim measured_among(unbroken) == measured_among(tiles)
 }
