@@ -35,6 +35,19 @@ pub type Experiment {
   claim every at in 1..@tiles.size { @tiles[at - 1].number < @tiles[at].number }
   // Only entering or erasing a tile's own gloss can lose a measurement.
   claim every method except [set_gloss] { keeps_measurements(old @tiles, @tiles) }
+  // A fired tile keeps its number, levels, gloss and broken mark. Each of these four methods says
+  // just what it changes.
+  claim every method except [set_gloss, toggle_broken, add_factor, remove_factor] {
+    every tile in old @tiles {
+      (tile.gloss is none and not tile.is_broken) or @tiles.has(tile)
+    }
+  }
+  // Levels go by position, so they'd mean something else if the factors moved.
+  claim every method except [add_factor, rename_factor, remove_factor] { @factors == old @factors }
+  // A combination stays forbidden until she allows it again.
+  claim every method except [remove_rule, add_factor, remove_factor] {
+    every rule in old @rules { @rules.has(rule) }
+  }
 
 pub Experiment is Json { is_saved = true }
 
@@ -43,6 +56,26 @@ spec fn keeps_measurements(was: [Tile], now: [Tile]) -> Bool {
     tile.gloss is none
       or any kept in now { kept.number == tile.number and kept.gloss == tile.gloss }
   }
+}
+
+// Returns whether `wide` is `narrow` with one more factor, at this position, and with nothing else
+// changed: each other factor has the same level in each tile and rule, and each result is the same.
+spec fn has_extra_factor(wide: Experiment, narrow: Experiment, at: Int) -> Bool {
+  0 <= at < wide.factors.size
+    and narrow.factors == wide.factors.without(at)
+    and narrow.seed == wide.seed
+    and narrow.tiles.size == wide.tiles.size
+    and narrow.rules.size == wide.rules.size
+    and (every row, tile in wide.tiles {
+      kept = narrow.tiles[row]
+      kept.levels == tile.levels.without(at)
+        and kept.number == tile.number
+        and kept.gloss == tile.gloss
+        and kept.is_broken == tile.is_broken
+    })
+    and (every row, rule in wide.rules {
+      rule[at] is none and narrow.rules[row] == rule.without(at)
+    })
 }
 
 // Why a change wasn't made.
@@ -100,6 +133,15 @@ pub fn Experiment.lay_out(edit self, tile_count: Size) {
 
 // The tiles that are already in the table have the new factor low.
 pub fn Experiment.add_factor(edit self, take factor: Factor) {
+  spec last = (old @factors).size
+  claim if fails {
+    self == old self
+  } else {
+    has_extra_factor(self, old self, last)
+      and @factors[last] == factor
+      and every tile in @tiles { tile.levels[last] == :low }
+  }
+
   if factor.has_blank() { fail Refusal.blank_label }
   @factors.push(factor)
   for edit tile in @tiles { tile.levels.push(:low) }
@@ -108,6 +150,7 @@ pub fn Experiment.add_factor(edit self, take factor: Factor) {
 
 pub fn Experiment.rename_factor(edit self, at: Size, take factor: Factor) {
   require at < @factors.size
+  claim @factors == if fails { old @factors } else { (old @factors).with_item_at(at, factor) }
 
   if factor.has_blank() { fail Refusal.blank_label }
   @factors[at] = factor
@@ -115,6 +158,16 @@ pub fn Experiment.rename_factor(edit self, at: Size, take factor: Factor) {
 
 pub fn Experiment.remove_factor(edit self, at: Size) {
   require at < @factors.size
+  claim if fails { self == old self } else { has_extra_factor(old self, self, at) }
+
+  // No two glosses that came from different settings are made to look like repeats.
+  claim if succeeds {
+    every one in old @tiles {
+      every other in old @tiles {
+        one.gloss is none or other.gloss is none or one.levels[at] == other.levels[at]
+      }
+    }
+  }
 
   if @factors.size == 1 { fail Refusal.last_factor }
   if @rules.any(rule => rule[at] is not none) { fail Refusal.factor_in_rule }
@@ -132,6 +185,14 @@ pub fn Experiment.remove_factor(edit self, at: Size) {
 
 pub fn Experiment.add_tile(edit self, take levels: Trial) {
   require levels.size == @factors.size
+  claim if fails {
+    @tiles == old @tiles
+  } else {
+    @tiles.last() is some(added)
+      and added.levels == levels
+      and not added.is_fired()
+      and @tiles == old @tiles + [added]
+  }
 
   last: Int = @tiles.last()?.number else 0
   number = last.checked_add(1) else fail Refusal.out_of_numbers
@@ -162,6 +223,7 @@ pub fn Experiment.set_gloss(edit self, row: Size, gloss: Gloss?) {
   claim @tiles.size == (old @tiles).size
   claim every other in 0..@tiles.size { other == row or @tiles[other] == (old @tiles)[other] }
   claim if succeeds { @tiles[row] == Tile { ..(old @tiles)[row], gloss } }
+  claim if fails { @tiles == old @tiles and @tiles[row].is_broken }
 
   if @tiles[row].is_broken and gloss is not none { fail Refusal.tile_is_broken }
   @tiles[row].gloss = gloss
@@ -169,6 +231,8 @@ pub fn Experiment.set_gloss(edit self, row: Size, gloss: Gloss?) {
 
 pub fn Experiment.toggle_broken(edit self, row: Size) {
   require row < @tiles.size
+  spec was = (old @tiles)[row]
+  claim @tiles == (old @tiles).with_item_at(row, Tile { ..was, is_broken: not was.is_broken })
 
   @tiles[row].is_broken = not @tiles[row].is_broken
 }
@@ -183,6 +247,7 @@ pub fn Experiment.add_rule(edit self, take rule: Combination) {
 
 pub fn Experiment.remove_rule(edit self, at: Size) {
   require at < @rules.size
+  claim @rules == (old @rules).without(at)
 
   _ = @rules.remove(at)
 }

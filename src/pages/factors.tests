@@ -1,5 +1,6 @@
 import /src/driver { Driver, down, escape, right, up }
-import /src/samples { sixteen_trials, study_of }
+import /src/experiment { Tile }
+import /src/samples { sixteen_trials, study_of, trials_of }
 
 const clear_line = "\x15"
 
@@ -36,4 +37,19 @@ test "a factor that differs among measured tiles stays, or its twin would get so
   _ = lab.open(:factors)
   expect lab.press("d").contains("differ in that factor") and lab.app.experiment.factors.size == 7
   expect not lab.press("{down}d{up}").contains("coat")
+}
+
+test "fired tiles keep their settings and results when a factor comes or goes" {
+  var lab = Driver.new(study_of(trials_of("+-+--++ -++-+-+ --+++--")))
+  _ = lab.press("\r50\r\r60\rb")
+  _ = lab.open(:factors)
+  expect not lab.press("{down}{down}dnflux\r").contains("grinding")
+  expect lab.press("n\r").contains("can't be blank")
+
+  levels = trials_of("+---++- -+-+-+- --++---")
+  expect lab.app.experiment.tiles == [
+    Tile { number: 1, levels: levels[0], gloss: 50 },
+    Tile { number: 2, levels: levels[1], gloss: 60 },
+    Tile { number: 3, levels: levels[2], is_broken: true },
+  ]
 }
