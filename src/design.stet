@@ -35,11 +35,24 @@ pub spec fn keeps_twins_together(contrast: Contrast, all: [Effect], trials: [Tri
   }
 }
 
+// Returns whether every effect that the design calls clear is without a twin.
+pub spec fn clears_no_twin(design: Design, all: [Effect], trials: [Trial]) -> Bool {
+  every effect in all {
+    every other in all {
+      if other != effect and effects.are_twins(effect, other, trials) {
+        not design.is_clear(effect)
+      }
+    }
+  }
+}
+
 pub fn Contrast.leader(self) -> Effect { @terms[0].effect }
 
 // `all` lists the effects, with the simplest first.
 pub fn Design.new(all: [Effect], trials: [Trial]) -> Design {
   claim every contrast in result.contrasts { keeps_twins_together(contrast, all, trials) }
+  claim effects.are_groups_of(result.groups, all, trials)
+  claim clears_no_twin(result, all, trials)
 
   groups = effects.groups(all, trials)
   var columns = Span.new(), contrasts = List<Contrast>()
@@ -78,6 +91,10 @@ fn terms_of(group: Group, weight: F64, leader: Effect) -> List<Term> {
 
 // Returns whether the effect can be measured with no other mixed in.
 pub fn Design.is_clear(self, effect: Effect) -> Bool {
+  claim result == any contrast in @contrasts {
+    contrast.terms.size == 1 and contrast.terms[0].effect == effect
+  }
+
   @contrasts.any(contrast => contrast.terms.size == 1 and contrast.leader() == effect)
 }
 

@@ -14,13 +14,49 @@ pub type Group {
 
 // Returns the effects of this many factors, with the simplest first.
 pub fn all(factor_count: Size) -> List<Effect> {
+  claim every effect: Effect { result.has(effect) == is_effect_of(effect, factor_count) }
+
   var effects: List<Effect> = [:average]
-  for factor in 0..factor_count { effects.push(:main(factor)) }
+  for factor in 0..factor_count {
+    invariant every effect: Effect {
+      effects.has(effect) == (effect is :average or (effect is :main(a) and a < factor))
+    }
+
+    effects.push(:main(factor))
+  }
+
   for first in 0..factor_count {
-    for second in first + 1..factor_count { effects.push(:pair(first, second)) }
+    invariant lists_effects_before(effects, factor_count, first, 0)
+
+    for second in first + 1..factor_count {
+      invariant lists_effects_before(effects, factor_count, first, second)
+
+      effects.push(:pair(first, second))
+    }
   }
 
   effects
+}
+
+pub spec fn is_effect_of(effect: Effect, factor_count: Int) -> Bool {
+  match effect {
+    :average => true
+    :main(factor) => factor < factor_count
+    :pair(first, second) => first < second < factor_count
+  }
+}
+
+// Returns whether all that's missing is the pairs from this one on.
+spec fn lists_effects_before(
+  effects: [Effect],
+  factor_count: Int,
+  first: Int,
+  second: Int,
+) -> Bool {
+  every effect: Effect {
+    is_to_come = effect is :pair(a, b) and (a > first or (a == first and b >= second))
+    effects.has(effect) == (is_effect_of(effect, factor_count) and not is_to_come)
+  }
 }
 
 // Returns whether the effect's column has a plus for this trial.
@@ -70,6 +106,43 @@ pub spec fn are_twins(a: Effect, b: Effect, trials: [Trial]) -> Bool {
     or (every trial in trials { entry(a, trial) == -entry(b, trial) })
 }
 
+// Returns 1 or -1, for the sign that the group gives to this member.
+pub spec fn sign_within(group: Group, member: Effect) -> Int {
+  if group.opposed.has(member) { -1 } else { 1 }
+}
+
+// Returns whether each effect is in exactly one group, with all of its twins and nothing else, and
+// is marked as opposed just if its column is opposite to the first one's.
+pub spec fn are_groups_of(found: [Group], effects: [Effect], trials: [Trial]) -> Bool {
+  (every effect in effects {
+    any group in found { group.effects.has(effect) }
+  })
+    and (every group in found { is_group_of(group, effects, trials) })
+    and are_disjoint(found)
+}
+
+pub spec fn is_group_of(group: Group, effects: [Effect], trials: [Trial]) -> Bool {
+  group.effects.size > 0
+    and not group.opposed.has(group.effects[0])
+    and every member in group.effects {
+      effects.has(member)
+        and (every other in effects {
+          group.effects.has(other) == are_twins(member, other, trials)
+        })
+        and every trial in trials {
+          entry(member, trial) == sign_within(group, member) * entry(group.effects[0], trial)
+        }
+    }
+}
+
+pub spec fn are_disjoint(found: [Group]) -> Bool {
+  every later in 0..found.size {
+    every earlier in 0..later {
+      every member in found[later].effects { not found[earlier].effects.has(member) }
+    }
+  }
+}
+
 fn cannot_tell_apart(a: Effect, b: Effect, trials: [Trial]) -> Bool {
   claim result == are_twins(a, b, trials)
 
@@ -91,12 +164,24 @@ pub fn groups(effects: [Effect], trials: [Trial]) -> List<Group> {
     }
   }
 
+  claim are_groups_of(result, effects, trials)
+
   var found = List<Group>()
-  for effect in effects {
+  for at, effect in effects {
+    invariant every done in effects[..at] {
+      any group in found { group.effects.has(done) }
+    }
+
+    invariant every group in found { is_group_of(group, effects, trials) }
+    invariant are_disjoint(found)
+
     if found.any(group => group.effects.has(effect)) { continue }
     twins = effects.filter(other => cannot_tell_apart(effect, other, trials))
     opposed =
       twins.filter(twin => trials.any(trial => twin.is_plus(trial) != effect.is_plus(trial)))
+    prove every earlier in effects[..at] { not are_twins(effect, earlier, trials) }
+    prove twins.size > 0 and twins[0] == effect
+    prove is_group_of(Group { effects: twins, opposed }, effects, trials)
     found.push(Group { effects: twins, opposed })
   }
 

@@ -1,6 +1,6 @@
 // Everything that the technician has entered, and the ways in which she may change it.
 import json { Json }
-import ./design { Design }
+import ./design { Design, clears_no_twin }
 import ./effects
 import ./forbidden { Combination }
 import ./layout
@@ -285,6 +285,9 @@ pub fn Experiment.usable_trials(self) -> List<Trial> {
 }
 
 pub fn Experiment.design(self) -> Design {
+  claim effects.are_groups_of(result.groups, effects.all(@factors.size), @usable_trials())
+  claim clears_no_twin(result, effects.all(@factors.size), @usable_trials())
+
   Design.new(effects.all(@factors.size), @usable_trials())
 }
 
