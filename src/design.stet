@@ -3,6 +3,8 @@
 // Twins aren't the only trouble. A column can also be a combination of several others, as often
 // happens once tiles have broken. So the groups are taken simplest first, and each whose column is
 // new gets a contrast. Any other group is added to the contrasts that it would leak into.
+part proofs/design
+
 import ./effects { Effect, Group }
 import ./span { Span, is_zero, length }
 import ./trial { Trial }
@@ -24,14 +26,35 @@ pub type Design {
 // misses.
 pub data Fit { values: List<F64>, misfit: F64 }
 
-// Returns whether the contrast has either all of a set of twins or none of them.
-pub spec fn keeps_twins_together(contrast: Contrast, all: [Effect], trials: [Trial]) -> Bool {
-  every term in contrast.terms {
+// Returns whether the terms have either all of a set of twins or none of them.
+pub spec fn keeps_twins_together(terms: [Term], all: [Effect], trials: [Trial]) -> Bool {
+  every term in terms {
     every other in all {
       if effects.are_twins(term.effect, other, trials) {
-        any twin in contrast.terms { twin.effect == other }
+        any twin in terms { twin.effect == other }
       }
     }
+  }
+}
+
+// Returns whether no term has weight zero, and twins have the same weight, which is negated if
+// their columns are opposite.
+pub spec fn shares_credit(terms: [Term], trials: [Trial]) -> Bool {
+  (every term in terms { term.weight != 0.0 }) and every term in terms {
+    every twin in terms { weighs_alike(term, twin, trials) }
+  }
+}
+
+// The average is in other units than the rest, so its twins have half its weight.
+spec fn weighs_alike(term: Term, twin: Term, trials: [Trial]) -> Bool {
+  share = if term.effect is :average { term.weight * 0.5 } else { term.weight }
+  if twin.effect is not :average and effects.are_twins(term.effect, twin.effect, trials) {
+    every trial in trials {
+      is_opposite = effects.entry(term.effect, trial) != effects.entry(twin.effect, trial)
+      identical(twin.weight, if is_opposite { -share } else { share })
+    }
+  } else {
+    true
   }
 }
 
@@ -50,27 +73,44 @@ pub fn Contrast.leader(self) -> Effect { @terms[0].effect }
 
 // `all` lists the effects, with the simplest first.
 pub fn Design.new(all: [Effect], trials: [Trial]) -> Design {
-  claim every contrast in result.contrasts { keeps_twins_together(contrast, all, trials) }
+  claim every contrast in result.contrasts { keeps_twins_together(contrast.terms, all, trials) }
   claim effects.are_groups_of(result.groups, all, trials)
   claim clears_no_twin(result, all, trials)
+  claim every contrast in result.contrasts { shares_credit(contrast.terms, trials) }
 
   groups = effects.groups(all, trials)
   var columns = Span.new(), contrasts = List<Contrast>()
-  for group in groups {
-    invariant every contrast in contrasts { keeps_twins_together(contrast, all, trials) }
+  for done, group in groups {
+    invariant every contrast in contrasts {
+      is_built_from(contrast.terms, groups, done, all, trials)
+    }
 
     column = trials.map(trial => group.effects[0].sign_in(trial))
     if columns.add(column) {
-      contrasts.push(Contrast { terms: terms_of(group, 1.0, group.effects[0]) })
+      terms = terms_of(group, 1.0, group.effects[0])
+      proof adding_a_group([], terms, group.effects[0].scale(), groups, done, all, trials)
+      contrasts.push(Contrast { terms })
       continue
     }
 
     for at, weight in columns.weights(column) {
-      invariant every contrast in contrasts { keeps_twins_together(contrast, all, trials) }
+      invariant every other, contrast in contrasts {
+        is_built_from(contrast.terms, groups, if other < at { done + 1 } else { done }, all, trials)
+      }
 
       if is_zero(weight) { continue }
       leader = contrasts[at].leader()
-      contrasts[at].terms.append(terms_of(group, weight, leader))
+      terms = terms_of(group, weight, leader)
+      proof adding_a_group(
+        contrasts[at].terms,
+        terms,
+        weight * leader.scale(),
+        groups,
+        done,
+        all,
+        trials,
+      )
+      contrasts[at].terms.append(terms)
     }
   }
 
@@ -80,13 +120,20 @@ pub fn Design.new(all: [Effect], trials: [Trial]) -> Design {
 // Returns the terms that a group adds to the contrast that begins with `leader`, where `weight` is
 // how much of the leader's column is in the group's.
 fn terms_of(group: Group, weight: F64, leader: Effect) -> List<Term> {
-  claim result.size == group.effects.size
-  claim every at in 0..result.size { result[at].effect == group.effects[at] }
+  claim are_terms_of(result, group, weight * leader.scale())
 
-  group.effects.map(effect => {
-    sign = if group.opposed.has(effect) { -1.0 } else { 1.0 }
-    Term { effect, weight: sign * weight * leader.scale() / effect.scale() }
+  group.effects.map(effect => Term {
+    effect,
+    weight: weight_of(effect, group, weight * leader.scale()),
   })
+}
+
+fn weight_of(member: Effect, group: Group, whole: F64) -> F64 {
+  claim identical(result, member_weight(member, group, whole))
+
+  size = whole / member.scale()
+  prove identical(whole / 2.0, whole * 0.5) and identical(whole / 1.0, whole)
+  if group.opposed.has(member) { -size } else { size }
 }
 
 // Returns whether the effect can be measured with no other mixed in.

@@ -89,7 +89,7 @@ pub fn Effect.label(self) -> Text {
 }
 
 // An entry of an effect's column as the textbooks define it: the product of its factors' signs.
-spec fn entry(effect: Effect, trial: Trial) -> Int {
+pub spec fn entry(effect: Effect, trial: Trial) -> Int {
   match effect {
     :average => 1
     :main(factor) => sign(trial, factor)

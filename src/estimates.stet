@@ -1,5 +1,5 @@
 // What the measurements say that each factor did.
-import ./design { Contrast, Design, keeps_twins_together }
+import ./design { Contrast, Design, keeps_twins_together, shares_credit }
 import ./effects
 import ./experiment { Experiment, Reading }
 
@@ -15,10 +15,14 @@ pub data Report { estimates: List<Estimate>, measured_tiles: Size, spare_tiles: 
 pub fn report(study: Experiment) -> Report {
   claim every estimate in result.estimates {
     keeps_twins_together(
-      estimate.contrast,
+      estimate.contrast.terms,
       effects.all(study.factors.size),
       study.readings().map(reading => reading.levels),
     )
+  }
+
+  claim every estimate in result.estimates {
+    shares_credit(estimate.contrast.terms, study.readings().map(reading => reading.levels))
   }
 
   report_on(study.readings(), study.factors.size)
