@@ -1,6 +1,6 @@
 import random
 import ./exact
-import ./samples { sixteen_trials, trial_from_bits, trials_of }
+import ./samples { drawn_study, sixteen_trials, trial_from_bits, trials_of }
 
 fn clear_effects(all: [Effect], trials: [Trial]) -> List<Effect> {
   design = Design.new(all, trials)
@@ -25,6 +25,18 @@ test "an effect is clear just when exact arithmetic says so" (rows: List<u8>) {
   all = effects.all(each(1, 4))
   trials = rows.map(bits => trial_from_bits(bits, 4))
   expect clear_effects(all, trials) == exact.clear_effects(all, trials)
+}
+
+test "a group is partly mixed just when other groups' columns add up to its own" (seed: u32) {
+  set_time_limit(120s)
+  study = drawn_study(seed)
+  design = study.design()
+  apart = exact.clear_effects(design.groups.map(group => group.effects[0]), study.usable_trials())
+  for group in design.groups {
+    is_apart = apart.has(group.effects[0])
+    expect design.is_partly_mixed(group) == not is_apart
+    expect design.unclear_groups().has(group) == (not is_apart or group.effects.size > 1)
+  }
 }
 
 test "rounding doesn't change how much a large design measures" {

@@ -1,12 +1,9 @@
 import random
 import ./exact
-import ./experiment { Gloss, Hundredths }
-import ./samples { sixteen_trials, study_of, trial_from_bits, trials_of }
-import ./span { is_zero }
-
-fn measure(edit study: Experiment, row: Size, hundredths: Int) {
-  study.set_gloss(row, Gloss.of(Hundredths.units(hundredths)) else panic("it isn't negative"))
+import ./samples {
+  drawn_study, measure, sixteen_trials, study_of, study_with_factors, trial_from_bits, trials_of,
 }
+import ./span { is_zero }
 
 test "a repeated design gives the effects and errors that are worked out by hand" {
   var study = study_of(trials_of("------- ------- +------ +------"))
@@ -17,6 +14,61 @@ test "a repeated design gives the effects and errors that are worked out by hand
   expect found.spare_tiles == 2 and found.estimates.size == 2
   expect is_zero(found.estimates[0].value - 17.0) and is_zero(found.estimates[1].value - 12.0)
   expect found.estimates[1].standard_error is some(error) and is_zero(error - 10.0.sqrt())
+}
+
+test "an unbalanced design gives the effects and errors that are worked out by hand" {
+  var study = study_of(trials_of("------- +------ ------- +------ -------"))
+  for row, gloss in [1000, 9900, 1200, 2000, 1700] { measure(edit study, row, gloss) }
+  study.toggle_broken(1)
+
+  // The means are 13, of three tiles, and 20, of one. The average is halfway between those, and
+  // isn't the tiles' mean. The squared misses add up to 26, for a variance of 13.
+  [average, heat] = report(study).estimates else panic("only heat was varied")
+  error = (13.0 / 3.0 + 13.0).sqrt()
+  expect is_near(average.value, 16.5) and is_near(average.standard_error, error / 2.0)
+  expect is_near(heat.value, 7.0) and is_near(heat.standard_error, error)
+}
+
+fn is_near(found: F64?, wanted: F64?) -> Bool {
+  if found is some(a) and wanted is some(b) { return (a - b).abs() < 1e-8 }
+  found is none and wanted is none
+}
+
+fn expect_exact_fit(study: Experiment) {
+  measured = study.tiles.filter(tile => tile.gloss is not none and not tile.is_broken)
+  wanted = exact.fit(
+    effects.all(study.factors.size),
+    measured.map(tile => tile.levels),
+    measured.filter_map(tile => Int((try tile.gloss).units)),
+  )
+  found = report(study)
+  expect found.measured_tiles == measured.size and found.spare_tiles == measured.size - wanted.size
+  expect found.estimates.size == wanted.size
+  for at, estimate in found.estimates {
+    expect is_near(estimate.value, wanted[at].value)
+    expect is_near(estimate.standard_error, wanted[at].standard_error)
+    expect estimate.contrast.terms.size == wanted[at].terms.size
+    for (effect, weight) in wanted[at].terms {
+      term = estimate.contrast.terms.first_where(named => named.effect == effect)
+      expect is_near(term?.weight, weight)
+    }
+  }
+}
+
+test "scattered glosses on an unbalanced table give the exact estimates and errors" (seed: u32) {
+  set_time_limit(120s)
+  expect_exact_fit(drawn_study(seed))
+}
+
+test "a table of random tiles with many to spare gives the exact estimates and errors" (seed: u32) {
+  set_time_limit(120s)
+  var rng = random.new(seed), study = study_with_factors(5)
+  for row in 0..30 {
+    study.add_tile(trial_from_bits(rng.below(32), 5))
+    measure(edit study, row, rng.below(10_000))
+  }
+
+  expect_exact_fit(study)
 }
 
 fn size_in(truth: Map<effects.Effect, Int>, effect: effects.Effect) -> Int {

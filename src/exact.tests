@@ -40,3 +40,77 @@ pub fn clear_effects(all: [Effect], trials: [Trial]) -> List<Effect> {
   whole = rank(all, trials)
   all.filter(effect => rank(all.filter(other => other != effect), trials) < whole)
 }
+
+// One estimate: the effects in it with their weights, its value, and its standard error.
+pub data Fitted { terms: List<(Effect, F64)>, value: F64, standard_error: F64? }
+
+// Fits glosses, in hundredths, by solving the normal equations. Only the last division rounds.
+pub fn fit(all: [Effect], trials: [Trial], glosses: [Int]) -> List<Fitted> {
+  var columns = all.map(effect => trials.map(trial => sign_of(effect, trial)))
+  columns.push(copy glosses)
+
+  // A row has one column's products with all the columns, and then a row of the identity matrix.
+  var rows = List.filled_by(columns.size, at => {
+    products = columns.map(column => dot(columns[at], column))
+    unit = List.filled_by(all.size, other => if other == at { 1 } else { 0 })
+    (products + unit).map(entry => Integer.from_int(entry))
+  })
+
+  (solved, divisor) = eliminate(edit rows, all.size)
+
+  // The identity has now become the inverse, and the glosses' own product the squared misses.
+  (gloss, inverse) = (all.size, all.size + 1)
+  spare = trials.size - solved.size
+  solved.map(at => {
+    var terms = List<(Effect, F64)>()
+    for other, effect in all {
+      if rows[at][other].is_zero() { continue }
+      terms.push((effect, ratio(rows[at][other], divisor) * units(all[at]) / units(effect)))
+    }
+
+    variance = ratio(rows[gloss][gloss], divisor) * ratio(rows[at][inverse + at], divisor)
+    Fitted {
+      terms,
+      value: ratio(rows[at][gloss], divisor) * units(all[at]) / 100.0,
+      standard_error: if spare > 0 {
+        (variance / F64(spare)).sqrt() * units(all[at]) / 100.0
+      } else {
+        none
+      },
+    }
+  })
+}
+
+// Does Gauss-Jordan elimination on the first `count` columns, skipping each that depends on earlier
+// ones. Returns the columns that it solved for, and what every entry is still to be divided by.
+fn eliminate(edit rows: List<List<Integer>>, count: Size) -> (List<Size>, Integer) {
+  var solved = List<Size>(), divisor = Integer.from_int(1)
+  for column in 0..count {
+    pivot = copy rows[column]
+    if pivot[column].is_zero() { continue }
+    for at, edit row in rows {
+      if at == column { continue }
+      lead = copy row[column]
+      for other, edit entry in row {
+        crossed = entry.mul(pivot[column]).sub(lead.mul(pivot[other]))
+        entry = (crossed.div_rem_floor(divisor) else panic("a pivot isn't 0")).quotient
+      }
+    }
+
+    divisor = pivot[column]
+    solved.push(column)
+  }
+
+  (solved, divisor)
+}
+
+// From minus to plus is two steps of a column, but the average has only one value.
+fn units(effect: Effect) -> F64 {
+  if effect is :average { 1.0 } else { 2.0 }
+}
+
+fn ratio(top: Integer, bottom: Integer) -> F64 {
+  top.divide_to_float(bottom) else panic("it fits in a float")
+}
+
+fn dot(a: [Int], b: [Int]) -> Int { List.filled_by(a.size, at => a[at] * b[at]).sum() }

@@ -1,5 +1,7 @@
 // Designs that several modules' tests use.
-import ./experiment { Experiment, Factor }
+import random
+import ./experiment { Experiment, Factor, Gloss, Hundredths }
+import ./forbidden { Combination }
 import ./trial { Level, Trial }
 
 // Reads a trial such as "+-+".
@@ -31,5 +33,42 @@ pub fn study_with_factors(count: Size) -> Experiment {
   var study = Experiment.glaze_study()
   while study.factors.size > count { study.remove_factor(count) }
   while study.factors.size < count { study.add_factor(Factor { name: "x", low: "0", high: "1" }) }
+  study
+}
+
+pub fn measure(edit study: Experiment, row: Size, hundredths: Int) {
+  study.set_gloss(row, Gloss.of(Hundredths.units(hundredths)) else panic("it isn't negative"))
+}
+
+// Returns a study of seven factors, as it might be partway through. It's the textbook design or
+// half of it, with some columns reversed. Up to eight tiles are added, most are measured, a few are
+// broken, and up to three combinations are forbidden.
+pub fn drawn_study(seed: u32) -> Experiment {
+  var rng = random.new(seed)
+  reversed: List<Size> = List.filled_by(rng.below(4), _ => rng.below(7))
+  base = sixteen_trials().map(levels => trial.flipped(levels, reversed))
+  var study = study_of(if rng.chance(0.25) { base[..8] } else { base[..] })
+  for _ in 0..max(rng.between(-4, 8), 0) {
+    is_repeat = rng.chance(0.5)
+    study.add_tile(if is_repeat { base[rng.below(8)] } else { trial_from_bits(rng.below(128), 7) })
+  }
+
+  for row in 0..study.tiles.size {
+    if rng.chance(0.9) { measure(edit study, row, rng.below(10_000)) }
+  }
+
+  for row in rng.sample(List.filled_by(study.tiles.size, at => at), rng.below(4)) {
+    study.toggle_broken(row)
+  }
+
+  for _ in 0..rng.below(4) {
+    var rule: Combination = List.filled(7, none)
+    for _ in 0..rng.between(2, 4) {
+      rule[rng.below(7)] = if rng.chance(0.5) { :high } else { :low }
+    }
+
+    study.add_rule(rule)
+  }
+
   study
 }
