@@ -25,6 +25,7 @@ test "an effect is clear just when exact arithmetic says so" (rows: List<u8>) {
   all = effects.all(each(1, 4))
   trials = rows.map(bits => trial_from_bits(bits, 4))
   expect clear_effects(all, trials) == exact.clear_effects(all, trials)
+  expect clear_effects(all, trials) == exact.fitted_alone(all, trials)
 }
 
 test "a group is partly mixed just when other groups' columns add up to its own" (seed: u32) {

@@ -81,6 +81,12 @@ pub fn fit(all: [Effect], trials: [Trial], glosses: [Int]) -> List<Fitted> {
   })
 }
 
+// Gives the same answer as `clear_effects`, by one elimination in place of one for each effect.
+pub fn fitted_alone(all: [Effect], trials: [Trial]) -> List<Effect> {
+  fitted = fit(all, trials, List.filled(trials.size, 0))
+  fitted.filter(estimate => estimate.terms.size == 1).map(estimate => estimate.terms[0].0)
+}
+
 // Does Gauss-Jordan elimination on the first `count` columns, skipping each that depends on earlier
 // ones. Returns the columns that it solved for, and what every entry is still to be divided by.
 fn eliminate(edit rows: List<List<Integer>>, count: Size) -> (List<Size>, Integer) {

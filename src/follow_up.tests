@@ -1,6 +1,6 @@
 import ./exact
 import ./forbidden { Combination }
-import ./samples { sixteen_trials, study_of, study_with_factors, trial_from_bits }
+import ./samples { drawn_study, sixteen_trials, study_of, study_with_factors, trial_from_bits }
 import ./trial { Level }
 
 fn labels(all: [Effect]) -> Text { all.map(effect => effect.label()).join(" ") }
@@ -20,10 +20,12 @@ fn small_study(rows: [u8], drawn_rules: [[Level?; 4]]) -> Experiment {
   study
 }
 
-// Lists the trials of four factors that no rule forbids, without the program's own matching.
-fn permitted(rules: [Combination]) -> List<Trial> {
-  List.filled_by(16, bits => trial_from_bits(bits, 4)).filter(trial => {
-    rules.all(rule => [0, 1, 2, 3].any(at => rule[at] == trial[at].opposite()))
+// Lists the trials that no rule forbids, without the program's own matching.
+fn permitted(study: Experiment) -> List<Trial> {
+  count = study.factors.size
+  factors = List.filled_by(count, at => at)
+  List.filled_by(1 << count, bits => trial_from_bits(bits, count)).filter(trial => {
+    study.rules.all(rule => factors.any(at => rule[at] == trial[at].opposite()))
   })
 }
 
@@ -47,7 +49,7 @@ test "it proposes the fewest allowed trials that tell all that can be told" (
 ) {
   set_time_limit(120s)
   study = small_study(rows, rules)
-  (all, had, allowed) = (effects.all(4), study.usable_trials(), permitted(study.rules))
+  (all, had, allowed) = (effects.all(4), study.usable_trials(), permitted(study))
   proposal = separate_all(study)
   expect proposal.trials.all(trial => allowed.has(trial))
 
@@ -96,7 +98,7 @@ test "chosen effects are cleared if any allowed trials can, and no tile is waste
 ) {
   set_time_limit(120s)
   study = small_study(rows, rules)
-  (all, had, allowed) = (effects.all(4), study.usable_trials(), permitted(study.rules))
+  (all, had, allowed) = (effects.all(4), study.usable_trials(), permitted(study))
   wanted = all.filter(effect => choices.any(choice => all[choice % all.size] == effect))
   proposal = separate(study, wanted)
   expect proposal.trials.all(trial => allowed.has(trial))
@@ -112,4 +114,49 @@ test "chosen effects are cleared if any allowed trials can, and no tile is waste
 fn are_clear(wanted: [Effect], trials: [Trial]) -> Bool {
   clear = exact.clear_effects(effects.all(4), trials)
   wanted.all(effect => clear.has(effect))
+}
+
+// Checks that the proposal's tiles are allowed, that they clear each wanted effect that any allowed
+// tiles could, and that it says just which those are. Returns them.
+fn expect_kept_promises(proposal: Proposal, study: Experiment, wanted: [Effect]) -> List<Effect> {
+  (all, had, allowed) = (effects.all(7), study.usable_trials(), permitted(study))
+  expect proposal.trials.all(trial => allowed.has(trial))
+
+  (before, after) = (exact.fitted_alone(all, had), exact.fitted_alone(all, had + proposal.trials))
+  possible = exact.fitted_alone(all, had + allowed)
+  expect wanted.all(effect => after.has(effect) == possible.has(effect))
+  expect proposal.cleared == wanted.filter(effect => after.has(effect) and not before.has(effect))
+  expect proposal.still_mixed == wanted.filter(effect => not after.has(effect))
+  proposal.cleared
+}
+
+test "with seven factors, breakages and rules, the fewest tiles tell all that can be told" (
+  seed: u32,
+) {
+  set_time_limit(120s)
+  study = drawn_study(seed)
+  (all, had, proposal) = (effects.all(7), study.usable_trials(), separate_all(study))
+  _ = expect_kept_promises(proposal, study, all)
+
+  most = exact.rank(all, had + permitted(study))
+  expect exact.rank(all, had + proposal.trials) == most
+  expect proposal.trials.size == most - exact.rank(all, had)
+}
+
+test "with seven factors, breakages and rules, a chosen group is cleared with no tile wasted" (
+  seed: u32,
+  choice: u8,
+) {
+  set_time_limit(120s)
+  study = drawn_study(seed)
+  goals = study.design().unclear_groups()
+  wanted = goals[choice % goals.size].effects
+  proposal = separate(study, wanted)
+  cleared = expect_kept_promises(proposal, study, wanted)
+  for at in 0..proposal.trials.size {
+    var fewer = copy proposal.trials
+    _ = fewer.remove(at)
+    clear = exact.fitted_alone(effects.all(7), study.usable_trials() + fewer)
+    expect cleared.any(effect => not clear.has(effect))
+  }
 }
