@@ -1,7 +1,7 @@
 // The state of the interface. Every change to the experiment goes through `App.change`.
 import ./design { Design }
 import ./estimates { Report }
-import ./experiment { Experiment, Refusal }
+import ./experiment { Experiment, Refusal, adds_tiles }
 import ./follow_up { Proposal }
 import ./forbidden { Combination, is_allowed }
 
@@ -172,9 +172,16 @@ fn proposal_for(study: Experiment, design: Design, goal: Size) -> Proposal {
 
 // Adds the suggested tiles to the table, and shows them there.
 pub fn App.accept_proposal(edit self) {
+  // It adds just the suggested tiles, or else none.
+  spec had = (old @experiment).tiles
+  claim @experiment == old @experiment
+    or (old @proposal is some(proposal)
+      and @experiment.rules == (old @experiment).rules
+      and adds_tiles(had, @experiment.tiles, proposal.trials))
+
   trials = copy (@proposal?.trials else return)
   first = @experiment.tiles.size
-  if not @change((edit study) => for levels in trials { study.add_tile(levels) }) { return }
+  if not @change((edit study) => study.add_tiles(trials)) { return }
 
   numbers = @experiment.tiles[first..].map(tile => tile.number)
   @notice = match numbers {

@@ -199,6 +199,25 @@ pub fn Experiment.add_tile(edit self, take levels: Trial) {
   @tiles.push(Tile { number, levels })
 }
 
+// Returns whether `now` is `was`, followed by an unfired tile for each of the trials.
+pub spec fn adds_tiles(was: [Tile], now: [Tile], trials: [Trial]) -> Bool {
+  now.size == was.size + trials.size and now[..was.size] == was and every at, levels in trials {
+    now[was.size + at].levels == levels and not now[was.size + at].is_fired()
+  }
+}
+
+pub fn Experiment.add_tiles(edit self, trials: [Trial]) {
+  claim if succeeds {
+    adds_tiles(old @tiles, @tiles, trials) and @rules == old @rules
+  }
+
+  for at, levels in trials {
+    invariant adds_tiles(old @tiles, @tiles, trials[..at])
+
+    @add_tile(levels)
+  }
+}
+
 pub fn Experiment.remove_tile(edit self, row: Size) {
   require row < @tiles.size
 

@@ -13,10 +13,22 @@ import ./trial { Trial, flipped }
 // `cleared` and `still_mixed` divide up the wanted effects that were mixed before these trials.
 pub data Proposal { trials: List<Trial>, cleared: List<Effect>, still_mixed: List<Effect> }
 
+// Returns whether no effect that's said to be cleared has a twin once the trials are added.
+spec fn leaves_no_twin(proposal: Proposal, had: [Trial], all: [Effect]) -> Bool {
+  every effect in proposal.cleared {
+    every other in all {
+      if all.has(effect) and other != effect {
+        not effects.are_twins(effect, other, had + proposal.trials)
+      }
+    }
+  }
+}
+
 // Proposes the fewest trials that tell as much as all the candidates would. Each adds a new
 // equation, and is the one that differs most from what's known by then.
 pub fn separate_all(study: Experiment) -> Proposal {
   claim every trial in result.trials { is_allowed(trial, study.rules) }
+  claim leaves_no_twin(result, study.usable_trials(), effects.all(study.factors.size))
 
   all = effects.all(study.factors.size)
   var known = known_from(study, all)
@@ -29,6 +41,7 @@ pub fn separate_all(study: Experiment) -> Proposal {
 // gathers more than enough, the most promising first, and keeps those that the effects depend on.
 pub fn separate(study: Experiment, wanted: [Effect]) -> Proposal {
   claim every trial in result.trials { is_allowed(trial, study.rules) }
+  claim leaves_no_twin(result, study.usable_trials(), effects.all(study.factors.size))
 
   all = effects.all(study.factors.size)
   pool = candidates.allowed_trials(study.factors.size, study.rules)
@@ -107,6 +120,7 @@ fn row_of(trial: Trial, all: [Effect]) -> List<F64> { all.map(effect => effect.s
 // What a proposal promises comes from the same check that the table gets once it has those trials.
 fn assess(study: Experiment, take trials: List<Trial>, wanted: [Effect]) -> Proposal {
   claim result.trials == trials
+  claim leaves_no_twin(result, study.usable_trials(), effects.all(study.factors.size))
 
   before = study.design()
   after = Design.new(effects.all(study.factors.size), study.usable_trials() + trials)
