@@ -24,3 +24,25 @@ pub fn Driver.press(edit self, keys: Str) -> Text {
 }
 
 pub fn Driver.open(edit self, page: Page) -> Text { @press("{Int(page) + 1}") }
+
+// Returns the lines inside one of the panels that are side by side, counting from the left.
+pub fn panel_lines(screen: Str, at: Size) -> List<Text> {
+  inside = screen.lines().filter_map(line => copy try line.split_text("│").get(2 * at + 1))
+  inside.filter(line => not line.is_blank())
+}
+
+// Expects the lines to be just these paragraphs, however those have been wrapped.
+pub fn expect_paragraphs(lines: [Text], paragraphs: [Text]) {
+  var next = 0
+  for paragraph in paragraphs {
+    var rest = paragraph[..]
+    while not rest.is_empty() {
+      line = (lines.get(next) else "").trim()
+      expect line == rest.first_bytes(line.size) and not line.is_empty()
+      rest = rest[line.size..].trim_start()
+      next += 1
+    }
+  }
+
+  expect lines[next..] == []
+}

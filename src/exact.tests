@@ -13,6 +13,38 @@ pub fn sign_of(effect: Effect, trial: Trial) -> Int {
   }
 }
 
+pub fn label_of(effect: Effect) -> Text {
+  letters = "ABCDEFG".char_list()
+  match effect {
+    :average => "average"
+    :main(factor) => "{letters[factor]}"
+    :pair(first, second) => "{letters[first]}{letters[second]}"
+  }
+}
+
+// A set of twins, with a minus in the label of each whose column is opposite to the first one's.
+pub data Chain { first: Effect, labels: List<Text> }
+
+// Two columns of signs are identical or opposite just when their product is as large as it can be.
+pub fn chains(all: [Effect], trials: [Trial]) -> List<Chain> {
+  var found = List<Chain>()
+  for effect in all {
+    products =
+      found.map(chain => trials.sum(trial => sign_of(chain.first, trial) * sign_of(effect, trial)))
+    if products.find_where(product => product.abs() == trials.size) is some(at) {
+      found[at].labels.push(if products[at] < 0 { "-{label_of(effect)}" } else { label_of(effect) })
+    } else {
+      found.push(Chain { first: effect, labels: [label_of(effect)] })
+    }
+  }
+
+  found
+}
+
+pub fn in_one_line(listed: [Chain]) -> Text {
+  listed.map(chain => chain.labels.join("=")).join(" ")
+}
+
 // Returns how many of the effects' columns are independent, by Bareiss's elimination.
 pub fn rank(all: [Effect], trials: [Trial]) -> Size {
   var rows = trials.map(trial => all.map(effect => Integer.from_int(sign_of(effect, trial))))

@@ -1,5 +1,7 @@
-import /src/driver { Driver, down }
-import /src/samples { sixteen_trials, study_of, trial_of }
+import /src/driver { Driver, down, expect_paragraphs, panel_lines }
+import /src/effects
+import /src/exact
+import /src/samples { drawn_study, sixteen_trials, study_of, trial_of }
 
 test "the check follows each change to the table" {
   var lab = Driver.new(study_of(sixteen_trials()))
@@ -33,4 +35,31 @@ test "one broken tile makes the factors less sure" {
   var lab = Driver.new(study_of(sixteen_trials()))
   expect lab.press("").contains("Factor error ≤ 0.50 × tile scatter")
   expect lab.press("b").contains("Factor error ≤ 0.71 × tile scatter")
+}
+
+test "the check names each effect with all of its twins and their signs" (seed: u32) {
+  set_time_limit(120s)
+  study = drawn_study(seed)
+  (all, trials) = (effects.all(7), study.usable_trials())
+  chains = exact.chains(all, trials)
+  apart = exact.fitted_alone(chains.map(chain => chain.first), trials)
+  clear = chains.filter(chain => chain.labels.size == 1 and apart.has(chain.first))
+  shared = chains.filter(chain => chain.labels.size > 1).map(chain => chain.labels.join(" = "))
+  mixed = chains.filter(chain => not apart.has(chain.first))
+
+  var wanted = List<Text>()
+  if not clear.is_empty() {
+    wanted += ["Clear of all the others", exact.in_one_line(clear)]
+  }
+
+  if not shared.is_empty() { wanted += ["Impossible to tell apart"] + shared }
+  if not mixed.is_empty() {
+    wanted += ["Partly mixed with others", exact.in_one_line(mixed)]
+  }
+
+  wanted += ["Factors", "A kiln heat, B coat, C grinding, D soak, E cooling, F silica, G clay"]
+
+  var lab = Driver.new(study, (80, 100))
+  lines = panel_lines(lab.press(""), 1)
+  expect_paragraphs(lines.filter(line => not line.contains("Factor error")), wanted)
 }

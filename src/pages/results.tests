@@ -1,5 +1,7 @@
-import /src/driver { Driver }
-import /src/samples { sixteen_trials, study_of }
+import /src/driver { Driver, panel_lines }
+import /src/effects { Effect }
+import /src/exact
+import /src/samples { drawn_study, sixteen_trials, study_of }
 
 // Types in a gloss of 50, which heat raises by 12 and which grinding × cooling moves by 6.
 fn measured_lab() -> Driver {
@@ -33,4 +35,111 @@ test "a broken tile doesn't count as a gloss of zero" {
 test "it says so if nothing has been measured" {
   var lab = Driver.new(study_of(sixteen_trials()))
   expect lab.press("2").contains("No tile has been measured")
+}
+
+// An estimate as it's read off the screen, with its description unwrapped.
+data Row { value: F64, error: F64?, description: Text }
+
+const description_column = 31
+
+fn read_rows(lines: [Text]) -> List<Row> {
+  var rows = List<Row>()
+  for line in lines {
+    cells = line.char_list().map(cell => "{cell}")
+    figures = cells[..description_column].join("")
+    if figures.words().first() is some(value) {
+      error = figures.words().get(1)?.strip_prefix("±")?.to_float()
+      rows.push(Row { value: value.to_float() else panic("it's a number"), error, description: "" })
+    }
+
+    rows[rows.size - 1].description.add(cells[description_column..].join("").trim() + " ")
+  }
+
+  rows
+}
+
+// Reads a formula such as "A - BC + 0.5 DE".
+fn read_terms(formula: Str) -> Map<Text, F64> {
+  var terms = Map<Text, F64>(), weight = 1.0
+  for word in formula.words() {
+    if word == "+" { continue }
+    if word == "-" {
+      weight = -weight
+    } else if word.to_float() is some(size) {
+      weight *= size
+    } else {
+      expect not terms.has(word)
+      terms[word] = weight
+      weight = 1.0
+    }
+  }
+
+  terms
+}
+
+fn rounds_to(shown: F64?, exact_value: F64?) -> Bool {
+  if shown is some(a) and exact_value is some(b) { return (a - b).abs() < 0.005001 }
+  shown is none and exact_value is none
+}
+
+fn name_of(effect: Effect) -> Text {
+  names = ["kiln heat", "coat", "grinding", "soak", "cooling", "silica", "clay"]
+  match effect {
+    :average => "average"
+    :main(factor) => names[factor]
+    :pair(first, second) => "{names[first]} × {names[second]}"
+  }
+}
+
+fn expect_row(row: Row, wanted: exact.Fitted) {
+  expect rounds_to(row.value, wanted.value) and rounds_to(row.error, wanted.standard_error)
+  (formula, rest) = row.description.cut_text(" together ")
+  expect (rest is none) == (wanted.terms.size == 1)
+  names = rest else {
+    effect = wanted.terms[0].0
+    expect formula.starts_with(
+      if effect is :average {
+        "average gloss"
+      } else {
+        "{exact.label_of(effect)} {name_of(effect)}"
+      }
+    )
+    return
+  }
+
+  terms = read_terms(formula)
+  expect terms.size == wanted.terms.size
+  for (effect, weight) in wanted.terms {
+    shown = terms.get(exact.label_of(effect)) else 0.0
+    expect rounds_to(shown, weight) and shown * weight > 0.0
+  }
+
+  expect names.trim().split_text(", ").map(name => copy name).sorted()
+    == wanted.terms.map(term => name_of(term.0)).sorted()
+}
+
+test "each estimate is shown with every effect in it, and with their signs and weights" (
+  seed: u32,
+) {
+  set_time_limit(120s)
+  study = drawn_study(seed)
+  readings = study.readings()
+  fitted = exact.fit(
+    effects.all(7),
+    readings.map(reading => reading.levels),
+    readings.map(reading => Int(reading.gloss.units)),
+  )
+
+  var lab = Driver.new(study, (80, 600))
+  rows = read_rows(panel_lines(lab.open(:estimates), 0)[1..])
+  expect rows.size == fitted.size
+  for wanted in fitted {
+    leader = exact.label_of(wanted.terms[0].0)
+    row = rows.first_where(shown => shown.description.starts_with("{leader} "))
+      else panic("{leader} isn't shown")
+    expect_row(row, wanted)
+  }
+
+  expect rows[0].description.starts_with("average")
+    and rows[1..].map(row => -row.value.abs()).is_sorted()
 }
