@@ -23,7 +23,7 @@ pub fn label_of(effect: Effect) -> Text {
 }
 
 // A set of twins, with a minus in the label of each whose column is opposite to the first one's.
-pub data Chain { first: Effect, labels: List<Text> }
+pub data Chain { first: Effect, members: List<Effect>, labels: List<Text> }
 
 // Two columns of signs are identical or opposite just when their product is as large as it can be.
 pub fn chains(all: [Effect], trials: [Trial]) -> List<Chain> {
@@ -32,9 +32,10 @@ pub fn chains(all: [Effect], trials: [Trial]) -> List<Chain> {
     products =
       found.map(chain => trials.sum(trial => sign_of(chain.first, trial) * sign_of(effect, trial)))
     if products.find_where(product => product.abs() == trials.size) is some(at) {
+      found[at].members.push(effect)
       found[at].labels.push(if products[at] < 0 { "-{label_of(effect)}" } else { label_of(effect) })
     } else {
-      found.push(Chain { first: effect, labels: [label_of(effect)] })
+      found.push(Chain { first: effect, members: [effect], labels: [label_of(effect)] })
     }
   }
 

@@ -4,31 +4,33 @@
 // some combination of the rows has that effect alone.
 import ./candidates
 import ./design { Design }
-import ./effects { Effect }
+import ./effects { Effect, Group }
 import ./experiment { Experiment }
 import ./forbidden { Combination, allows, is_allowed }
 import ./span { Span, is_zero }
 import ./trial { Trial, flipped }
 
-// `cleared` and `still_mixed` divide up the wanted effects that were mixed before these trials.
-pub data Proposal { trials: List<Trial>, cleared: List<Effect>, still_mixed: List<Effect> }
+// Each wanted effect that was mixed before these trials is either `cleared`, or `still_mixed` along
+// with the twins that it has after them.
+pub data Proposal { trials: List<Trial>, cleared: List<Effect>, still_mixed: List<Group> }
 
-// Returns whether no effect that's said to be cleared has a twin once the trials are added.
-spec fn leaves_no_twin(proposal: Proposal, had: [Trial], all: [Effect]) -> Bool {
-  every effect in proposal.cleared {
-    every other in all {
-      if all.has(effect) and other != effect {
-        not effects.are_twins(effect, other, had + proposal.trials)
+// Returns whether, once the trials are added, no effect that's said to be cleared has a twin, and
+// each that's still mixed is with all of its twins.
+spec fn names_every_twin(proposal: Proposal, had: [Trial], all: [Effect]) -> Bool {
+  trials = had + proposal.trials
+  (every group in proposal.still_mixed { effects.is_group_of(group, all, trials) })
+    and every effect in proposal.cleared {
+      every other in all {
+        if all.has(effect) and other != effect { not effects.are_twins(effect, other, trials) }
       }
     }
-  }
 }
 
 // Proposes the fewest trials that tell as much as all the candidates would. Each adds a new
 // equation, and is the one that differs most from what's known by then.
 pub fn separate_all(study: Experiment) -> Proposal {
   claim every trial in result.trials { is_allowed(trial, study.rules) }
-  claim leaves_no_twin(result, study.usable_trials(), effects.all(study.factors.size))
+  claim names_every_twin(result, study.usable_trials(), effects.all(study.factors.size))
 
   all = effects.all(study.factors.size)
   var known = known_from(study, all)
@@ -41,7 +43,7 @@ pub fn separate_all(study: Experiment) -> Proposal {
 // gathers more than enough, the most promising first, and keeps those that the effects depend on.
 pub fn separate(study: Experiment, wanted: [Effect]) -> Proposal {
   claim every trial in result.trials { is_allowed(trial, study.rules) }
-  claim leaves_no_twin(result, study.usable_trials(), effects.all(study.factors.size))
+  claim names_every_twin(result, study.usable_trials(), effects.all(study.factors.size))
 
   all = effects.all(study.factors.size)
   pool = candidates.allowed_trials(study.factors.size, study.rules)
@@ -120,7 +122,7 @@ fn row_of(trial: Trial, all: [Effect]) -> List<F64> { all.map(effect => effect.s
 // What a proposal promises comes from the same check that the table gets once it has those trials.
 fn assess(study: Experiment, take trials: List<Trial>, wanted: [Effect]) -> Proposal {
   claim result.trials == trials
-  claim leaves_no_twin(result, study.usable_trials(), effects.all(study.factors.size))
+  claim names_every_twin(result, study.usable_trials(), effects.all(study.factors.size))
 
   before = study.design()
   after = Design.new(effects.all(study.factors.size), study.usable_trials() + trials)
@@ -128,6 +130,7 @@ fn assess(study: Experiment, take trials: List<Trial>, wanted: [Effect]) -> Prop
   Proposal {
     trials,
     cleared: mixed.filter(effect => after.is_clear(effect)),
-    still_mixed: mixed.filter(effect => not after.is_clear(effect)),
+    still_mixed: after.unclear_groups()
+      .filter(group => group.effects.any(effect => mixed.has(effect))),
   }
 }

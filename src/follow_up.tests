@@ -2,8 +2,15 @@ import ./exact
 import ./forbidden { Combination }
 import ./samples { drawn_study, sixteen_trials, study_of, study_with_factors, trial_from_bits }
 import ./trial { Level }
+import ./wording
 
 fn labels(all: [Effect]) -> Text { all.map(effect => effect.label()).join(" ") }
+
+// Returns the wanted effects that are said to stay mixed. No group is named that has none of them.
+fn left_mixed(proposal: Proposal, wanted: [Effect]) -> List<Effect> {
+  expect proposal.still_mixed.all(group => group.effects.any(effect => wanted.has(effect)))
+  wanted.filter(effect => proposal.still_mixed.any(group => group.effects.has(effect)))
+}
 
 // Returns a study of four factors. A row's low bits are its levels, and its high bits its result.
 fn small_study(rows: [u8], drawn_rules: [[Level?; 4]]) -> Experiment {
@@ -40,7 +47,7 @@ test "it says what a forbidden combination makes impossible" {
   study.add_rule([:high, :low, none, none, none, none, none])
   proposal = separate_all(study)
   expect proposal.trials.all(trial => trial[0] == :low or trial[1] == :high)
-  expect labels(proposal.still_mixed) == "average A B AB"
+  expect wording.group_list(proposal.still_mixed) == "average A B AB"
 }
 
 test "it proposes the fewest allowed trials that tell all that can be told" (
@@ -58,7 +65,7 @@ test "it proposes the fewest allowed trials that tell all that can be told" (
   expect proposal.trials.size == most - exact.rank(all, had)
 
   clear = exact.clear_effects(all, had + allowed)
-  expect proposal.still_mixed == all.filter(effect => not clear.has(effect))
+  expect left_mixed(proposal, all) == all.filter(effect => not clear.has(effect))
 }
 
 test "with too many factors to list every trial, it still separates them" {
@@ -71,7 +78,7 @@ test "with too many factors to list every trial, it still separates them" {
   study.add_rule(rule)
   proposal = separate_all(study)
   expect proposal.trials.all(trial => trial[2] == :high or trial[13] == :high)
-  expect labels(proposal.still_mixed) == "average C O CO"
+  expect wording.group_list(proposal.still_mixed) == "average C O CO"
 }
 
 test "one chain of twins takes far fewer tiles than all of them" {
@@ -104,7 +111,7 @@ test "chosen effects are cleared if any allowed trials can, and no tile is waste
   expect proposal.trials.all(trial => allowed.has(trial))
 
   possible = exact.clear_effects(all, had + allowed).filter(effect => wanted.has(effect))
-  expect proposal.still_mixed == wanted.filter(effect => not possible.has(effect))
+  expect left_mixed(proposal, wanted) == wanted.filter(effect => not possible.has(effect))
   expect are_clear(possible, had + proposal.trials)
   for spared in proposal.trials {
     expect not are_clear(possible, had + proposal.trials.filter(trial => trial != spared))
@@ -126,7 +133,7 @@ fn expect_kept_promises(proposal: Proposal, study: Experiment, wanted: [Effect])
   possible = exact.fitted_alone(all, had + allowed)
   expect wanted.all(effect => after.has(effect) == possible.has(effect))
   expect proposal.cleared == wanted.filter(effect => after.has(effect) and not before.has(effect))
-  expect proposal.still_mixed == wanted.filter(effect => not after.has(effect))
+  expect left_mixed(proposal, wanted) == wanted.filter(effect => not after.has(effect))
   proposal.cleared
 }
 
@@ -134,7 +141,7 @@ test "with seven factors, breakages and rules, the fewest tiles tell all that ca
   seed: u32,
 ) {
   set_time_limit(120s)
-  study = drawn_study(seed)
+  study = drawn_study(seed, share_measured: each(0.1, 0.9))
   (all, had, proposal) = (effects.all(7), study.usable_trials(), separate_all(study))
   _ = expect_kept_promises(proposal, study, all)
 
@@ -148,7 +155,7 @@ test "with seven factors, breakages and rules, a chosen group is cleared with no
   choice: u8,
 ) {
   set_time_limit(120s)
-  study = drawn_study(seed)
+  study = drawn_study(seed, share_measured: each(0.1, 0.9))
   goals = study.design().unclear_groups()
   wanted = goals[choice % goals.size].effects
   proposal = separate(study, wanted)

@@ -41,9 +41,9 @@ pub fn measure(edit study: Experiment, row: Size, hundredths: Int) {
 }
 
 // Returns a study of seven factors, as it might be partway through. It's the textbook design or
-// half of it, with some columns reversed. Up to eight tiles are added, most are measured, a few are
-// broken, and up to three combinations are forbidden.
-pub fn drawn_study(seed: u32) -> Experiment {
+// half of it, with some columns reversed. Up to eight tiles are added, a few are broken, and up to
+// three combinations are forbidden, which takes out the tiles that have one and aren't measured.
+pub fn drawn_study(seed: u32, share_measured: F64 = 0.9) -> Experiment {
   var rng = random.new(seed)
   reversed: List<Size> = List.filled_by(rng.below(4), _ => rng.below(7))
   base = sixteen_trials().map(levels => trial.flipped(levels, reversed))
@@ -54,7 +54,7 @@ pub fn drawn_study(seed: u32) -> Experiment {
   }
 
   for row in 0..study.tiles.size {
-    if rng.chance(0.9) { measure(edit study, row, rng.below(10_000)) }
+    if rng.chance(share_measured) { measure(edit study, row, rng.below(10_000)) }
   }
 
   for row in rng.sample(List.filled_by(study.tiles.size, at => at), rng.below(4)) {
@@ -63,7 +63,7 @@ pub fn drawn_study(seed: u32) -> Experiment {
 
   for _ in 0..rng.below(4) {
     var rule: Combination = List.filled(7, none)
-    for _ in 0..rng.between(2, 4) {
+    for _ in 0..rng.between(1, 4) {
       rule[rng.below(7)] = if rng.chance(0.5) { :high } else { :low }
     }
 

@@ -1,8 +1,11 @@
 // Puts effects and numbers into the technician's words.
 import ./design { Contrast }
-import ./effects { Effect }
+import ./effects { Effect, Group }
 import ./experiment { Factor }
 import ./forbidden { Combination }
+
+// Names the groups in one line, as in "A B=-CD".
+pub fn group_list(groups: [Group]) -> Text { groups.map(group => group.label("=")).join(" ") }
 
 // Names every effect in the contrast, as in "A - BC + 0.5 DE".
 pub fn formula(contrast: Contrast) -> Text {

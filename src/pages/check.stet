@@ -3,9 +3,9 @@ import extra/term_ui as ui
 import extra/tui { Style }
 import /src/app { App }
 import /src/design { Design }
-import /src/effects { Group }
 import /src/trial { factor_letter }
 import /src/widgets { heading }
+import /src/wording
 
 pub fn show(app: App) {
   ui.panel(
@@ -31,7 +31,7 @@ fn findings(design: Design) {
   clear = alone.filter(group => design.is_clear(group.effects[0]))
   if not clear.is_empty() {
     heading("Clear of all the others", :green)
-    ui.text(labels(clear))
+    ui.text(wording.group_list(clear))
     if worst_factor_noise(design) is some(noise) {
       ui.text("Factor error ≤ {noise.to_fixed(2)} × tile scatter", style: Style { dim: true })
     }
@@ -46,7 +46,7 @@ fn findings(design: Design) {
   mixed = design.groups.filter(group => design.is_partly_mixed(group))
   if not mixed.is_empty() {
     heading("Partly mixed with others", :yellow)
-    ui.text(labels(mixed))
+    ui.text(wording.group_list(mixed))
   }
 }
 
@@ -61,5 +61,3 @@ fn worst_factor_noise(design: Design) -> F64? {
 
   worst
 }
-
-fn labels(groups: [Group]) -> Text { groups.map(group => group.label("=")).join(" ") }

@@ -7,6 +7,7 @@ import /src/effects { Effect }
 import /src/follow_up { Proposal }
 import /src/trial { factor_letter }
 import /src/widgets { heading }
+import /src/wording
 
 pub fn show(edit app: App) {
   mixed = app.design.unclear_groups()
@@ -40,7 +41,7 @@ fn describe(proposal: Proposal, factor_count: Size) {
   if not proposal.still_mixed.is_empty() {
     among = if candidates.lists_every_trial(factor_count) { "" } else { " that were tried" }
     heading("No allowed tiles{among} can clear", :red)
-    ui.text(labels(proposal.still_mixed))
+    ui.text(wording.group_list(proposal.still_mixed))
   }
 
   if proposal.trials.is_empty() { return }

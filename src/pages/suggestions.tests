@@ -1,5 +1,7 @@
-import /src/driver { Driver, down }
-import /src/samples { sixteen_trials, study_of }
+import /src/driver { Driver, down, expect_paragraphs, panel_lines }
+import /src/effects
+import /src/exact
+import /src/samples { drawn_study, sixteen_trials, study_of }
 
 fn open_lab() -> Driver {
   var lab = Driver.new(study_of(sixteen_trials()))
@@ -47,4 +49,59 @@ test "with every trial forbidden, there's nothing to add" {
   _ = lab.open(:follow_up)
   screen = lab.press("\ra")
   expect screen.contains("No allowed tiles can clear") and lab.app.experiment.tiles.size == 16
+}
+
+test "twins that no allowed tile can separate are still named together" {
+  var study = study_of(sixteen_trials())
+  study.add_rule([:high, none, none, none, none, none, none])
+  var lab = Driver.new(study)
+  expect lab.press("3\r").contains("│ average=-A B=-AB C=-AC D=-AD E=-AE F=-AF G=-AG ")
+}
+
+test "the page names whole sets of twins, and shows just the tiles that a adds" (
+  seed: u32,
+  choice: u8,
+) {
+  set_time_limit(120s)
+  study = drawn_study(seed, share_measured: each(0.1, 0.9))
+  (all, had) = (effects.all(7), study.usable_trials())
+  was_clear = exact.fitted_alone(all, had)
+  goals = exact.chains(all, had).filter(chain => not was_clear.has(chain.first))
+  goal = choice % (goals.size + 1)
+
+  var lab = Driver.new(study, (80, 100))
+  screen = lab.press("3{down.repeat(goal)}\r")
+  expect_paragraphs(
+    panel_lines(screen, 0),
+    ["Everything"] + goals.map(chain => chain.labels.join(" = ")),
+  )
+
+  _ = lab.press("a")
+  added = lab.app.experiment.tiles[study.tiles.size..].map(tile => tile.levels)
+  chosen = if goal == 0 { goals.flat_map(chain => chain.members) } else { goals[goal - 1].members }
+  now_clear = exact.fitted_alone(all, had + added)
+  cleared = now_clear.filter(effect => chosen.has(effect)).map(effect => exact.label_of(effect))
+  stuck = exact.chains(all, had + added)
+    .filter(chain => chosen.has(chain.first) and not now_clear.has(chain.first))
+
+  var wanted = List<Text>()
+  if not stuck.is_empty() {
+    wanted += ["No allowed tiles can clear", exact.in_one_line(stuck)]
+  }
+
+  if not added.is_empty() {
+    count = added.size.with_noun("more tile")
+    if cleared.is_empty() {
+      wanted.push("{count} would leave less mixed, but clear nothing")
+    } else {
+      wanted += ["{count} would clear", cleared.join(" ")]
+    }
+
+    wanted.push("A  B  C  D  E  F  G")
+    for levels in added {
+      wanted.push(levels.map(level => if level == :high { "+" } else { "-" }).join("  "))
+    }
+  }
+
+  expect_paragraphs(panel_lines(screen, 1), wanted)
 }
