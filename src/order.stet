@@ -1,7 +1,7 @@
 // The shuffled order for making the tiles.
 import random
 import unicode
-import ./experiment { Experiment, Tile }
+import ./experiment { Experiment, Factor, Tile }
 import ./forbidden { is_allowed }
 
 // Each tile draws a lot of its own, so the others keep their order when it's fired or deleted, and
@@ -45,11 +45,18 @@ fn rows(tiles: [Tile], study: Experiment) -> List<Text> {
   var cells: List<List<Text>> = [
     ["Step", "Tile"] + study.factors.map(factor => factor.name) + ["Gloss"],
   ]
-  for at, tile in tiles {
-    var row: List<Text> = ["{at + 1}", "{tile.number}"]
-    for factor, level in tile.levels { row.push(study.factors[factor].describe(level)) }
-    cells.push(row)
+  for at, tile in tiles { cells.push(row_of(at + 1, tile, study.factors)) }
+  unicode.format_table(cells, [:right, :right]).lines().map(line => copy line)
+}
+
+fn row_of(step: Int, tile: Tile, factors: [Factor]) -> List<Text> {
+  // The tile's number is followed by its own levels, each in its own factor's words.
+  claim result.size == 2 + tile.levels.size and result[1] == "{tile.number}"
+  claim every at, level in tile.levels {
+    result[2 + at] == if level == :low { factors[at].low } else { factors[at].high }
   }
 
-  unicode.format_table(cells, [:right, :right]).lines().map(line => copy line)
+  var row: List<Text> = ["{step}", "{tile.number}"]
+  for factor, level in tile.levels { row.push(factors[factor].describe(level)) }
+  row
 }

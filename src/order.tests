@@ -1,4 +1,4 @@
-import ./samples { sixteen_trials, study_of, trials_of }
+import ./samples { drawn_study, sixteen_trials, study_of, trials_of }
 
 fn numbers(study: Experiment) -> List<Int> { shuffled(study).map(tile => tile.number) }
 
@@ -12,6 +12,64 @@ test "the sheet gives each tile's levels in words" {
     "   2     2  1220 °C    thick  1 h       40 min  slow     35%     buff",
     "Left out as forbidden: tile 3",
   ]
+}
+
+// Returns each cell of a line of the sheet, with the column that it starts in.
+fn cells_in(line: Str) -> List<(Int, Text)> {
+  var cells = List<(Int, Text)>(), column = 0
+  for piece in line.split_text("  ") {
+    if not piece.is_blank() {
+      cells.push((column + piece.size - piece.trim_start().size, copy piece.trim()))
+    }
+
+    column += piece.char_count() + 2
+  }
+
+  cells
+}
+
+fn is_forbidden(tile: Tile, study: Experiment) -> Bool {
+  factors = List.filled_by(study.factors.size, at => at)
+  study.rules.any(rule => factors.all(at => rule[at] != tile.levels[at].opposite()))
+}
+
+test "each tile to be made has one row, with its own levels under their factors' names" (
+  seed: u32,
+) {
+  var study = drawn_study(seed, share_measured: 0.2)
+  study.reshuffle(seed)
+
+  // After this, a tile's number isn't its position.
+  if study.tiles.find_where(tile => not tile.is_fired()) is some(row) { study.remove_tile(row) }
+  unfired = study.tiles.filter(tile => tile.gloss is none and not tile.is_broken)
+  var waiting = unfired.filter(tile => not is_forbidden(tile, study)), lines = sheet(study)
+  left_out = unfired.filter(tile => is_forbidden(tile, study)).map(tile => "{tile.number}")
+  if not left_out.is_empty() {
+    expect lines.pop() == "Left out as forbidden: tile {left_out.join(", ")}"
+  }
+
+  expect lines.size == 1 + waiting.size
+  headings = cells_in(lines[0])
+  for step in 1..lines.size {
+    cells = cells_in(lines[step])
+    expect cells.size == 2 + study.factors.size and cells[0].1 == "{step}"
+    tile = waiting.remove(
+      waiting.find_where(each => "{each.number}" == cells[1].1)
+        else panic("that tile isn't waiting")
+    )
+    for at, factor in study.factors {
+      (column, heading) = headings[2 + at]
+      expect heading == factor.name
+      expect cells[2 + at]
+        == (column, if tile.levels[at] == :high { factor.high } else { factor.low })
+    }
+  }
+}
+
+test "a label from a file can't start a row of its own" {
+  var study = study_of(trials_of("+------"))
+  study.rename_factor(0, Factor { name: "heat", low: "cool", high: "hot\n   2     9  cool" })
+  expect sheet(study).size == 2
 }
 
 expect sheet(study_of([])) == ["No tiles are waiting to be made."]

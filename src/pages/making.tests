@@ -1,5 +1,6 @@
-import /src/driver { Driver, left, right }
-import /src/samples { sixteen_trials, study_of }
+import /src/driver { Driver, left, panel_lines, right }
+import /src/order
+import /src/samples { drawn_study, sixteen_trials, study_of }
 
 test "s shuffles again, and u brings the last order back" {
   run_as_written()  // Otherwise the new seed may be chosen to be the old one.
@@ -16,4 +17,10 @@ test "a sheet that's too wide scrolls sideways" {
   expect not lab.open(:order).contains("clay")
   expect lab.press(right.repeat(5)).contains("clay")
   expect lab.press(left.repeat(9)).contains("Step")
+}
+
+test "the page shows every line of the sheet" (seed: u32) {
+  study = drawn_study(seed, share_measured: 0.2)
+  var lab = Driver.new(study, (140, 40))
+  expect panel_lines(lab.open(:order), 0).map(line => copy line.trim_end()) == order.sheet(study)
 }

@@ -1,6 +1,6 @@
-import /src/driver { Driver, down, escape, left, right, up }
+import /src/driver { Driver, down, escape, left, panel_lines, right, up }
 import /src/experiment { Experiment }
-import /src/samples { sixteen_trials, study_of }
+import /src/samples { drawn_study, sixteen_trials, study_of }
 
 test "Space switches the selected factor of the selected tile" {
   var lab = Driver.new(Experiment.glaze_study())
@@ -57,4 +57,26 @@ test "l lays out a design of the chosen size, unless a tile has been fired" {
   _ = lab.press("l\r")
   expect lab.app.experiment == Experiment.starter(0)
   expect lab.press("bl{up}\r").contains("can't be replaced") and lab.app.experiment.tiles.size == 16
+}
+
+test "each row of the table has its own tile's levels and result" (seed: u32) {
+  study = drawn_study(seed, share_measured: 0.5)
+  var lab = Driver.new(study, (80, 40))
+  lines = panel_lines(lab.press(""), 0)
+  for at, tile in study.tiles {
+    var wanted: List<Text> = ["{tile.number}"]
+    for level in tile.levels {
+      wanted.push(if level == :high { "+" } else { "-" })
+    }
+
+    if tile.is_broken {
+      wanted.push("broken")
+    } else if tile.gloss is some(gloss) {
+      wanted.push("{gloss}")
+    } else if not study.is_to_make(tile) {
+      wanted.push("forbidden")
+    }
+
+    expect lines[1 + at].replace(">", "").words().map(word => copy word) == wanted
+  }
 }
