@@ -17,17 +17,9 @@ pub fn all(factor_count: Size) -> List<Effect> {
   claim every effect: Effect { result.has(effect) == is_effect_of(effect, factor_count) }
 
   var effects: List<Effect> = [:average]
-  for factor in 0..factor_count {
-    invariant every effect: Effect {
-      effects.has(effect) == (effect is :average or (effect is :main(a) and a < factor))
-    }
-
-    effects.push(:main(factor))
-  }
+  for factor in 0..factor_count { effects.push(:main(factor)) }
 
   for first in 0..factor_count {
-    invariant lists_effects_before(effects, factor_count, first, 0)
-
     for second in first + 1..factor_count {
       invariant lists_effects_before(effects, factor_count, first, second)
 

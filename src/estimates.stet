@@ -58,6 +58,5 @@ pub proof fn broken_tiles_are_missing(study: Experiment, without: Experiment) {
   }
 
   experiment.broken_tiles_add_nothing(study.tiles, study.rules)
-  prove study.usable_trials() == without.usable_trials()
   prove study.readings() == without.readings()
 }

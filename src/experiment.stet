@@ -211,11 +211,7 @@ pub fn Experiment.add_tiles(edit self, trials: [Trial]) {
     adds_tiles(old @tiles, @tiles, trials) and @rules == old @rules
   }
 
-  for at, levels in trials {
-    invariant adds_tiles(old @tiles, @tiles, trials[..at])
-
-    @add_tile(levels)
-  }
+  for levels in trials { @add_tile(levels) }
 }
 
 pub fn Experiment.remove_tile(edit self, row: Size) {

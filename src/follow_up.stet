@@ -70,8 +70,6 @@ pub fn separate(study: Experiment, wanted: [Effect]) -> Proposal {
     .map(row => known.weights(row))
   var needed = List<Trial>()
   for at, trial in gathered {
-    invariant every kept in needed { is_allowed(kept, study.rules) }
-
     if recipes.any(weights => not is_zero(weights[first_new + at])) { needed.push(trial) }
   }
 

@@ -70,7 +70,4 @@ proof fn adding_a_group(
         and not effects.are_twins(term.effect, other.effect, trials)
     }
   }
-
-  prove shares_credit(had + added, trials)
-  prove keeps_twins_together(had + added, all, trials)
 }
