@@ -71,6 +71,18 @@ test "a table of random tiles with many to spare gives the exact estimates and e
   expect_exact_fit(study)
 }
 
+// Thirteen factors have 92 effects. Rounding is at its worst with about as many tiles as that.
+test "rounding doesn't spoil the fit of a large table" {
+  set_time_limit(120s)
+  var rng = random.new(1), study = study_with_factors(13)
+  for row in 0..each(70, 91, 93) {
+    study.add_tile(trial_from_bits(rng.below(1 << 13), 13))
+    measure(edit study, row, rng.below(10_000))
+  }
+
+  expect_exact_fit(study)
+}
+
 fn size_in(truth: Map<effects.Effect, Int>, effect: effects.Effect) -> Int {
   truth.get(effect) else panic("every effect has a size")
 }
