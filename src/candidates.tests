@@ -14,4 +14,13 @@ test "rules that leave nothing give no trials, however many factors there are" {
   expect allowed_trials(factor_count, rules).is_empty()
 }
 
+// The screen relies on this when it says that no allowed tiles can clear an effect.
+test "with up to twelve factors, every allowed trial is a candidate" {
+  factor_count = each(1..=12)
+  var last_is_high: Combination = List.filled(factor_count, none)
+  last_is_high[factor_count - 1] = :high
+  expect Set.of(allowed_trials(factor_count, [])).size == 1 << factor_count
+  expect Set.of(allowed_trials(factor_count, [last_is_high])).size == 1 << (factor_count - 1)
+}
+
 expect allowed_trials(3, [[:high, :high, none]]).size == 6

@@ -1,7 +1,7 @@
 import /src/driver { Driver, down, expect_paragraphs, panel_lines }
 import /src/effects
 import /src/exact
-import /src/samples { drawn_study, sixteen_trials, study_of }
+import /src/samples { drawn_study, sixteen_trials, study_of, study_with_factors }
 
 fn open_lab() -> Driver {
   var lab = Driver.new(study_of(sixteen_trials()))
@@ -49,6 +49,11 @@ test "with every trial forbidden, there's nothing to add" {
   _ = lab.open(:follow_up)
   screen = lab.press("\ra")
   expect screen.contains("No allowed tiles can clear") and lab.app.experiment.tiles.size == 16
+}
+
+test "with too many factors to try every trial, it speaks only of those that it tried" {
+  var lab = Driver.new(study_with_factors(13))
+  expect lab.press("6n \r3\r").contains("No allowed tiles that were tried can clear")
 }
 
 test "twins that no allowed tile can separate are still named together" {
