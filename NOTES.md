@@ -5,6 +5,7 @@
 - **What about effects that are mixed without having identical columns,** as after two tiles break? The spec is silent. They're reported as partly mixed, and an estimate names everything that's in it.
 - **What about a tile that's already in the table when its combination is forbidden?** If it has been fired, its result stands. If not, it's flagged, and left out of the check and the making order until it's changed.
 - **Can follow-up tiles be compared with the first ones?** They're taken to be. A drift between the two batches would show up in the estimates as effects.
+- **May a factor or a level be renamed once tiles are fired?** The spec is silent. It may, so that a slip can be corrected, and the new words then describe the fired tiles too. Nothing stops the two levels from being swapped that way, or given the same words.
 
 ## Rules that must always hold
 1. Two effects whose columns are identical or exactly opposite are always reported together, and neither gets sole credit.
