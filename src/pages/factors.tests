@@ -1,5 +1,6 @@
-import /src/driver { Driver, down, escape, right, up }
+import /src/driver { Driver, down, escape, left, right, up }
 import /src/experiment { Tile }
+import /src/order
 import /src/samples { sixteen_trials, study_of, trials_of }
 
 const clear_line = "\x15"
@@ -52,4 +53,20 @@ test "fired tiles keep their settings and results when a factor comes or goes" {
     Tile { number: 2, levels: levels[1], gloss: 60 },
     Tile { number: 3, levels: levels[2], is_broken: true },
   ]
+}
+
+test "moving the heat up a step doesn't bring back a forbidden combination" {
+  var study = study_of(sixteen_trials())
+  study.add_rule([:high, :high, none, none, none, none, none])
+  var lab = Driver.new(study)
+  _ = lab.open(:factors)
+  for keys in ["{right}{right}\r{clear_line}1300 °C\r", "{left}\r{clear_line}1260 °C\r"] {
+    _ = lab.press(keys)
+    _ = lab.press(escape)
+  }
+
+  expect lab.press("3\ra").contains("Added tiles")
+  expect order.sheet(lab.app.experiment)
+      .filter(line => line.contains("1260 °C") and line.contains("thick"))
+    == []
 }
