@@ -48,6 +48,13 @@ pub type Experiment {
   claim every method except [remove_rule, add_factor, remove_factor] {
     every rule in old @rules { @rules.has(rule) }
   }
+  // It also means the same in the lab, since the factors that it names keep their words. The two
+  // methods that move the factors claim that each takes its words with it.
+  claim every method except [add_factor, remove_factor] {
+    every rule in old @rules {
+      every at, level in rule { level is none or @factors[at] == (old @factors)[at] }
+    }
+  }
 
 pub Experiment is Json { is_saved = true }
 
