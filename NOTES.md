@@ -25,6 +25,7 @@
 - A measured tile that's marked as broken keeps its gloss unused, and gets it back if the mark is removed.
 - A new tile is a copy of the selected one, with the number after the last. Deleting a tile doesn't renumber the others.
 - A new factor is low in every tile that's already there.
+- While a forbidden combination names a factor, that factor's name and levels can't be reworded.
 - A factor can't be deleted if it's the last, if a forbidden combination names it, or if measured tiles differ in it.
 - Factors are lettered by position, without I, and after Z come A2, B2 and so on.
 - A standard design takes no notice of forbidden combinations. Its forbidden tiles are flagged, and Follow-up suggests what to make in their place.

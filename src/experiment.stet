@@ -160,7 +160,14 @@ pub fn Experiment.rename_factor(edit self, at: Size, take factor: Factor) {
   claim @factors == if fails { old @factors } else { (old @factors).with_item_at(at, factor) }
 
   if factor.has_blank() { fail Refusal.blank_label }
+
+  // A corrected slip looks just like a new setting, which would change what's forbidden.
+  if factor != @factors[at] and @is_in_rule(at) { fail Refusal.factor_in_rule }
   @factors[at] = factor
+}
+
+fn Experiment.is_in_rule(self, factor: Size) -> Bool {
+  @rules.any(rule => rule[factor] is not none)
 }
 
 pub fn Experiment.remove_factor(edit self, at: Size) {
@@ -177,7 +184,7 @@ pub fn Experiment.remove_factor(edit self, at: Size) {
   }
 
   if @factors.size == 1 { fail Refusal.last_factor }
-  if @rules.any(rule => rule[at] is not none) { fail Refusal.factor_in_rule }
+  if @is_in_rule(at) { fail Refusal.factor_in_rule }
 
   // Without this, whatever the factor did would be credited to the effects that it's mixed with.
   measured = @tiles.filter(tile => tile.gloss is not none)

@@ -70,3 +70,14 @@ test "moving the heat up a step doesn't bring back a forbidden combination" {
       .filter(line => line.contains("1260 °C") and line.contains("thick"))
     == []
 }
+
+test "a forbidden combination holds only its own factors' words, and only while it's there" {
+  var study = study_of(sixteen_trials())
+  study.add_rule([:high, none, :low, none, none, none, none])
+  var lab = Driver.new(study)
+  expect lab.press("5\r 2\r").contains("Delete the combination first")
+  _ = lab.press(escape)
+  expect not lab.press("\r\r").contains("Name of factor")
+  expect lab.press("{down}\r 2\r").contains("coat 2")
+  expect lab.press("6d5{up}\r 2\r").contains("kiln heat 2")
+}
