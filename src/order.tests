@@ -94,3 +94,13 @@ test "every order is about as likely as any other" {
 
   expect counts.size == 6 and counts.all((_, count) => 900 < count < 1100)
 }
+
+test "the sheet can be followed when two levels, or two factors, have the same words" {
+  var study = study_of(trials_of("-+----- -------"))
+  study.rename_factor(1, Factor { name: "soak", low: "thick", high: "thick" })
+  expect sheet(study) == [
+    "Step  Tile  A kiln heat  B soak     C grinding  D soak  E cooling  F silica  G clay  Gloss",
+    "   1     1  1220 °C      thick (+)  1 h         10 min  slow       25%       buff",
+    "   2     2  1220 °C      thick (-)  1 h         10 min  slow       25%       buff",
+  ]
+}
