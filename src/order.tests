@@ -1,4 +1,5 @@
-import ./samples { drawn_study, sixteen_trials, study_of, trials_of }
+import ./samples { drawn_study, sixteen_trials, study_of, study_with_factors, trials_of }
+import ./wording
 
 fn numbers(study: Experiment) -> List<Int> { shuffled(study).map(tile => tile.number) }
 
@@ -103,4 +104,37 @@ test "the sheet can be followed when two levels, or two factors, have the same w
     "   1     1  1220 °C      thick (+)  1 h         10 min  slow       25%       buff",
     "   2     2  1220 °C      thick (-)  1 h         10 min  slow       25%       buff",
   ]
+}
+
+// Labels that print alike, or that look like what the program adds to a label.
+table Label   | words: Str {
+  plain       | "thin"
+  other       | "thick"
+  padded      | "thin "
+  hidden      | "th\u{200b}in"
+  marked      | "thin\u{200e}"
+  bell        | "\x07"
+  backspace   | "\x08"
+  with_sign   | "thin (+)"
+  with_letter | "A thin"
+}
+
+fn all_read_differently(texts: [Text]) -> Bool {
+  seen = texts.map(text => text.replace("\u{200b}", "").replace("\u{200e}", ""))
+  Set.of(seen.map(text => text.words().list().join(" "))).size == texts.size
+}
+
+test "whatever the words are, different settings never read the same" (labels: [[Label; 3]; 2]) {
+  var study = study_with_factors(2)
+  for at, [name, low, high] in labels {
+    study.rename_factor(at, Factor { name: name.words, low: low.words, high: high.words })
+  }
+
+  study.add_tiles(trials_of("-- +- -+ ++"))
+  lines = sheet(study).map(line => cells_in(line)[2..].map(cell => cell.1))
+  expect all_read_differently(lines[0])
+  expect all_read_differently(lines[1..].map(cells => cells.join(" | ")))
+
+  rules: List<forbidden.Combination> = [[:low, none], [:high, none], [none, :low], [none, :high]]
+  expect all_read_differently(rules.map(rule => wording.combination(rule, study.factors)))
 }
