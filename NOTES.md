@@ -33,5 +33,6 @@
 - A suggestion describes the table as it would be with the suggested tiles. Effects that would still be twins then are named together, with their signs, as in `B=-AB`.
 - With up to 12 factors, follow-up tiles are chosen from every allowed trial. With more they're chosen from a sample, and the screen says only that none that were tried can clear an effect.
 - The making order stays the same until it's shuffled again. Firing, adding or deleting a tile doesn't reorder the others.
+- On the sheet and in the list of forbidden combinations, two levels whose words look alike get their signs, as in `thick (+)`, and if two factors' names look alike, every factor gets its letter.
 - Undo goes back as far as the start of this run.
 - A failed save is shown and tried again. A file that something else has changed is never overwritten. If the last save fails, the experiment is printed as JSON, and the exit code is 1.

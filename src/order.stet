@@ -3,6 +3,7 @@ import random
 import unicode
 import ./experiment { Experiment, Factor, Tile }
 import ./forbidden { is_allowed }
+import ./wording { factor_names, is_level_name, level_name }
 
 // Each tile draws a lot of its own, so the others keep their order when it's fired or deleted, and
 // a sheet that was printed earlier stays right.
@@ -42,9 +43,7 @@ pub fn sheet(study: Experiment) -> List<Text> {
 }
 
 fn rows(tiles: [Tile], study: Experiment) -> List<Text> {
-  var cells: List<List<Text>> = [
-    ["Step", "Tile"] + study.factors.map(factor => factor.name) + ["Gloss"],
-  ]
+  var cells: List<List<Text>> = [["Step", "Tile"] + factor_names(study.factors) + ["Gloss"]]
   for at, tile in tiles { cells.push(row_of(at + 1, tile, study.factors)) }
   unicode.format_table(cells, [:right, :right]).lines().map(line => copy line)
 }
@@ -52,11 +51,9 @@ fn rows(tiles: [Tile], study: Experiment) -> List<Text> {
 fn row_of(step: Int, tile: Tile, factors: [Factor]) -> List<Text> {
   // The tile's number is followed by its own levels, each in its own factor's words.
   claim result.size == 2 + tile.levels.size and result[1] == "{tile.number}"
-  claim every at, level in tile.levels {
-    result[2 + at] == if level == :low { factors[at].low } else { factors[at].high }
-  }
+  claim every at, level in tile.levels { is_level_name(result[2 + at], factors[at], level) }
 
   var row: List<Text> = ["{step}", "{tile.number}"]
-  for factor, level in tile.levels { row.push(factors[factor].describe(level)) }
+  for factor, level in tile.levels { row.push(level_name(factors[factor], level)) }
   row
 }

@@ -1,8 +1,10 @@
 // Puts effects and numbers into the technician's words.
+import unicode
 import ./design { Contrast }
 import ./effects { Effect, Group }
 import ./experiment { Factor }
 import ./forbidden { Combination }
+import ./trial { Level, factor_letter }
 
 // Names the groups in one line, as in "A B=-CD".
 pub fn group_list(groups: [Group]) -> Text { groups.map(group => group.label("=")).join(" ") }
@@ -45,10 +47,39 @@ pub fn effect_name(effect: Effect, factors: [Factor]) -> Text {
   }
 }
 
+// Returns the factors' names, which all get their letters if any two look alike.
+pub fn factor_names(factors: [Factor]) -> List<Text> {
+  names = factors.map(factor => factor.name)
+  if Set.of(names.map(name => visible_part(name))).size == names.size { return names }
+  List.filled_by(names.size, at => "{factor_letter(at)} {names[at]}")
+}
+
+// Returns the level's words, with its sign after them if the other level's look the same.
+pub fn level_name(factor: Factor, level: Level) -> Text {
+  claim is_level_name(result, factor, level)
+
+  words = factor.describe(level)
+  if visible_part(factor.low) == visible_part(factor.high) {
+    "{words} ({level.mark})"
+  } else {
+    words
+  }
+}
+
+pub spec fn is_level_name(text: Str, factor: Factor, level: Level) -> Bool {
+  words = if level == :low { factor.low } else { factor.high }
+  text == words or text == "{words} ({level.mark})"
+}
+
+// Leaves out what a reader could miss: case, spaces, and characters that don't print.
+fn visible_part(label: Str) -> List<Char> {
+  unicode.name_key(label).char_list().filter(c => unicode.char_width(c) > 0 and not c.is_space())
+}
+
 pub fn combination(levels: Combination, factors: [Factor]) -> Text {
   var parts = List<Text>()
-  for at, factor in factors {
-    if levels[at] is some(level) { parts.push("{factor.name}: {factor.describe(level)}") }
+  for at, name in factor_names(factors) {
+    if levels[at] is some(level) { parts.push("{name}: {level_name(factors[at], level)}") }
   }
 
   parts.join(" and ")
