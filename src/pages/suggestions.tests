@@ -2,6 +2,7 @@ import /src/driver { Driver, down, expect_paragraphs, panel_lines }
 import /src/effects
 import /src/exact
 import /src/samples { drawn_study, sixteen_trials, study_of, study_with_factors }
+import /src/trial { Level }
 
 fn open_lab() -> Driver {
   var lab = Driver.new(study_of(sixteen_trials()))
@@ -109,4 +110,14 @@ test "the page names whole sets of twins, and shows just the tiles that a adds" 
   }
 
   expect_paragraphs(panel_lines(screen, 1), wanted)
+}
+
+test "a chain that's wider than the panel isn't wrapped inside a name" {
+  var study = study_of([])
+  for factor in 0..7 {
+    study.add_rule(List.filled_by(7, at => if at == factor { Level.low } else { none }))
+  }
+
+  var lab = Driver.new(study)
+  expect panel_lines(lab.press("3\r"), 1).any(line => line.contains("BE"))
 }
