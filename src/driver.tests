@@ -31,7 +31,7 @@ pub fn panel_lines(screen: Str, at: Size) -> List<Text> {
   inside.filter(line => not line.is_blank())
 }
 
-// Expects the lines to be just these paragraphs, however those have been wrapped.
+// Expects the lines to be just these paragraphs, which may have been wrapped at any of their spaces.
 pub fn expect_paragraphs(lines: [Text], paragraphs: [Text]) {
   var next = 0
   for paragraph in paragraphs {
@@ -39,6 +39,7 @@ pub fn expect_paragraphs(lines: [Text], paragraphs: [Text]) {
     while not rest.is_empty() {
       line = (lines.get(next) else "").trim()
       expect line == rest.first_bytes(line.size) and not line.is_empty()
+      expect line.size == rest.size or rest[line.size] == ' '
       rest = rest[line.size..].trim_start()
       next += 1
     }

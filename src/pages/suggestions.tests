@@ -67,6 +67,7 @@ test "twins that no allowed tile can separate are still named together" {
 test "the page names whole sets of twins, and shows just the tiles that a adds" (
   seed: u32,
   choice: u8,
+  extra_width: u8,
 ) {
   set_time_limit(120s)
   study = drawn_study(seed, share_measured: each(0.1, 0.9))
@@ -75,7 +76,7 @@ test "the page names whole sets of twins, and shows just the tiles that a adds" 
   goals = exact.chains(all, had).filter(chain => not was_clear.has(chain.first))
   goal = choice % (goals.size + 1)
 
-  var lab = Driver.new(study, (80, 100))
+  var lab = Driver.new(study, (50 + extra_width % 50, 100))
   screen = lab.press("3{down.repeat(goal)}\r")
   expect_paragraphs(
     panel_lines(screen, 0),
