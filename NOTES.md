@@ -30,7 +30,7 @@
 - Factors are lettered by position, without I, and after Z come A2, B2 and so on.
 - A standard design takes no notice of forbidden combinations. Its forbidden tiles are flagged, and Follow-up suggests what to make in their place.
 - The tiles that are suggested for chosen effects are all needed, but some other set might be smaller.
-- A suggestion describes the table as it would be with the suggested tiles. Effects that would still be twins then are named together, with their signs, as in `B=-AB`.
+- A suggestion describes the table as it would be with the suggested tiles. Effects that would still be twins then are named together, with their signs, as in `B = -AB`.
 - With up to 12 factors, follow-up tiles are chosen from every allowed trial. With more they're chosen from a sample, and the screen says only that none that were tried can clear an effect.
 - The making order stays the same until it's shuffled again. Firing, adding or deleting a tile doesn't reorder the others.
 - On the sheet and in the list of forbidden combinations, two levels whose words look alike get their signs, as in `thick (+)`, and if two factors' names look alike, every factor gets its letter.

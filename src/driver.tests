@@ -31,7 +31,8 @@ pub fn panel_lines(screen: Str, at: Size) -> List<Text> {
   inside.filter(line => not line.is_blank())
 }
 
-// Expects the lines to be just these paragraphs, which may have been wrapped at any of their spaces.
+// Expects the lines to be just these paragraphs, which may have been wrapped at any of their
+// spaces.
 pub fn expect_paragraphs(lines: [Text], paragraphs: [Text]) {
   var next = 0
   for paragraph in paragraphs {

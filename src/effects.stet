@@ -180,9 +180,10 @@ pub fn groups(effects: [Effect], trials: [Trial]) -> List<Group> {
   found
 }
 
-// Names all of the group's effects, as in "A = -BC".
-pub fn Group.label(self, separator: Str) -> Text {
+// Names all of the group's effects, as in "A = -BC". The spaces let a long chain wrap between
+// names.
+pub fn Group.label(self) -> Text {
   @effects
     .map(effect => if @opposed.has(effect) { "-{effect.label()}" } else { effect.label() })
-    .join(separator)
+    .join(" = ")
 }

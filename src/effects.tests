@@ -1,7 +1,7 @@
 import ./samples { sixteen_trials, trials_of }
 
 fn group_labels(factor_count: Size, trials: [Trial]) -> Text {
-  groups(all(factor_count), trials).map(group => group.label("=")).join(" ")
+  groups(all(factor_count), trials).map(group => group.label().replace(" ", "")).join(" ")
 }
 
 test "the textbook design has the textbook's alias chains" {

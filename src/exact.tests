@@ -43,7 +43,7 @@ pub fn chains(all: [Effect], trials: [Trial]) -> List<Chain> {
 }
 
 pub fn in_one_line(listed: [Chain]) -> Text {
-  listed.map(chain => chain.labels.join("=")).join(" ")
+  listed.map(chain => chain.labels.join(" = ")).join(", ")
 }
 
 // Returns how many of the effects' columns are independent, by Bareiss's elimination.

@@ -47,7 +47,7 @@ test "it says what a forbidden combination makes impossible" {
   study.add_rule([:high, :low, none, none, none, none, none])
   proposal = separate_all(study)
   expect proposal.trials.all(trial => trial[0] == :low or trial[1] == :high)
-  expect wording.group_list(proposal.still_mixed) == "average A B AB"
+  expect wording.group_list(proposal.still_mixed) == "average, A, B, AB"
 }
 
 test "it proposes the fewest allowed trials that tell all that can be told" (
@@ -78,7 +78,7 @@ test "with too many factors to list every trial, it still separates them" {
   study.add_rule(rule)
   proposal = separate_all(study)
   expect proposal.trials.all(trial => trial[2] == :high or trial[13] == :high)
-  expect wording.group_list(proposal.still_mixed) == "average C O CO"
+  expect wording.group_list(proposal.still_mixed) == "average, C, O, CO"
 }
 
 test "one chain of twins takes far fewer tiles than all of them" {

@@ -6,8 +6,10 @@ import ./experiment { Factor }
 import ./forbidden { Combination }
 import ./trial { Level, factor_letter }
 
-// Names the groups in one line, as in "A B=-CD".
-pub fn group_list(groups: [Group]) -> Text { groups.map(group => group.label("=")).join(" ") }
+pub fn effect_list(all: [Effect]) -> Text { all.map(effect => effect.label()).join(" ") }
+
+// Names the groups in one paragraph, as in "A, B = -CD".
+pub fn group_list(groups: [Group]) -> Text { groups.map(group => group.label()).join(", ") }
 
 // Names every effect in the contrast, as in "A - BC + 0.5 DE".
 pub fn formula(contrast: Contrast) -> Text {

@@ -27,11 +27,11 @@ pub fn show(app: App) {
 }
 
 fn findings(design: Design) {
-  alone = design.groups.filter(group => group.effects.size == 1)
-  clear = alone.filter(group => design.is_clear(group.effects[0]))
+  alone = design.groups.filter(group => group.effects.size == 1).map(group => group.effects[0])
+  clear = alone.filter(effect => design.is_clear(effect))
   if not clear.is_empty() {
     heading("Clear of all the others", :green)
-    ui.text(wording.group_list(clear))
+    ui.text(wording.effect_list(clear))
     if worst_factor_noise(design) is some(noise) {
       ui.text("Factor error ≤ {noise.to_fixed(2)} × tile scatter", style: Style { dim: true })
     }
@@ -40,7 +40,7 @@ fn findings(design: Design) {
   shared = design.groups.filter(group => group.effects.size > 1)
   if not shared.is_empty() {
     heading("Impossible to tell apart", :red)
-    for group in shared { ui.text(group.label(" = ")) }
+    for group in shared { ui.text(group.label()) }
   }
 
   mixed = design.groups.filter(group => design.is_partly_mixed(group))

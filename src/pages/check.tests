@@ -28,7 +28,8 @@ test "two broken tiles leave some factors partly mixed" {
   // Tiles 1 and 2 differ in A, E and G. The columns in which they agree are the ones that suffer.
   screen = lab.press("{down}b")
   expect screen.contains("│ A E G  ") and screen.contains("Partly mixed")
-  expect screen.contains("│ average B C D F AE=BC=DF AG=BF=CD ")
+  expect screen.contains("│ average, B, C, D, F, AE = BC = DF, ")
+    and screen.contains("│ AG = BF = CD")
 }
 
 test "one broken tile makes the factors less sure" {
@@ -49,7 +50,7 @@ test "the check names each effect with all of its twins and their signs" (seed: 
 
   var wanted = List<Text>()
   if not clear.is_empty() {
-    wanted += ["Clear of all the others", exact.in_one_line(clear)]
+    wanted += ["Clear of all the others", clear.map(chain => chain.labels[0]).join(" ")]
   }
 
   if not shared.is_empty() { wanted += ["Impossible to tell apart"] + shared }

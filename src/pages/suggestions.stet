@@ -3,7 +3,6 @@ import extra/term_ui as ui
 import extra/tui { Style }
 import /src/app { App }
 import /src/candidates
-import /src/effects { Effect }
 import /src/follow_up { Proposal }
 import /src/trial { factor_letter }
 import /src/widgets { heading }
@@ -20,7 +19,7 @@ pub fn show(edit app: App) {
   ui.row(height: :fill, () => {
     ui.panel("What to separate", width: :percent(35), () => {
       app.select_goal(ui.list("goals", mixed.size + 1, app.goal, at => {
-        ui.text(if at == 0 { "Everything" } else { mixed[at - 1].label(" = ") })
+        ui.text(if at == 0 { "Everything" } else { mixed[at - 1].label() })
       }))
     })
 
@@ -51,12 +50,10 @@ fn describe(proposal: Proposal, factor_count: Size) {
     heading("{count} would leave less mixed, but clear nothing", :yellow)
   } else {
     heading("{count} would clear", :green)
-    ui.text(labels(proposal.cleared))
+    ui.text(wording.effect_list(proposal.cleared))
   }
 
   letters = List.filled_by(factor_count, factor => factor_letter(factor))
   ui.text(letters.map(letter => letter.pad_end(2)).join(" "), style: Style { bold: true })
   for levels in proposal.trials { ui.text(levels.map(level => level.mark).join("  ")) }
 }
-
-fn labels(all: [Effect]) -> Text { all.map(effect => effect.label()).join(" ") }

@@ -40,7 +40,7 @@ test "a suggestion made before a combination was forbidden can't be added" {
   expect lab.press("a").contains("Choose what") and lab.app.experiment.tiles.size == 16
 
   screen = lab.press("\r")
-  expect screen.contains("No allowed tiles can clear") and screen.contains("│ average A B AB  ")
+  expect screen.contains("No allowed tiles can clear") and screen.contains("│ average, A, B, AB  ")
 }
 
 test "with every trial forbidden, there's nothing to add" {
@@ -61,7 +61,9 @@ test "twins that no allowed tile can separate are still named together" {
   var study = study_of(sixteen_trials())
   study.add_rule([:high, none, none, none, none, none, none])
   var lab = Driver.new(study)
-  expect lab.press("3\r").contains("│ average=-A B=-AB C=-AC D=-AD E=-AE F=-AF G=-AG ")
+  expect_paragraphs(panel_lines(lab.press("3\r"), 1)[1..3], [
+    "average = -A, B = -AB, C = -AC, D = -AD, E = -AE, F = -AF, G = -AG",
+  ])
 }
 
 test "the page names whole sets of twins, and shows just the tiles that a adds" (
