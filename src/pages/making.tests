@@ -24,3 +24,9 @@ test "the page shows every line of the sheet" (seed: u32) {
   var lab = Driver.new(study, (140, 40))
   expect panel_lines(lab.open(:order), 0).map(line => copy line.trim_end()) == order.sheet(study)
 }
+
+test "the page isn't left blank when the sheet gets narrower" {
+  var lab = Driver.new(study_of(sixteen_trials()[..1]), (40, 24))
+  _ = lab.press("4{right.repeat(5)}1\r50\r")
+  expect lab.open(:order).contains("No tiles are waiting to be made.")
+}
