@@ -1,3 +1,4 @@
+import extra/tui
 import /src/driver { Driver, left, panel_lines, right }
 import /src/order
 import /src/samples { drawn_study, sixteen_trials, study_of }
@@ -29,4 +30,40 @@ test "the page isn't left blank when the sheet gets narrower" {
   var lab = Driver.new(study_of(sixteen_trials()[..1]), (40, 24))
   _ = lab.press("4{right.repeat(5)}1\r50\r")
   expect lab.open(:order).contains("No tiles are waiting to be made.")
+}
+
+type Step = scroll_left | scroll_right | delete_factor | break_tile | resize(u8)
+type Steps = List<Step> where it.size <= 12
+
+test "a sheet that fits is shown whole, and a wider one fills the page and scrolls to its end" (
+  steps: Steps,
+) {
+  var width = 40, lab = Driver.new(study_of(sixteen_trials()[..1]), (width, 24))
+  _ = lab.open(:order)
+  for step in steps {
+    if step is :resize(extra) {
+      width = 30 + extra % 70
+      lab.session.resize((width, 24))
+    }
+
+    screen = lab.press(match step {
+      :scroll_left => left
+      :scroll_right => right.repeat(3)
+      :delete_factor => "5d4"
+      :break_tile => "1b4"
+      :resize(_) => ""
+    })
+
+    // The borders and the scroll bar take three columns.
+    heading = order.sheet(lab.app.experiment)[0]
+    shown = (panel_lines(screen, 0).first() else "").trim_end()
+    if tui.display_width(heading) <= width - 3 {
+      expect shown == heading
+    } else {
+      expect tui.display_width(shown) >= width - 3
+    }
+  }
+
+  ending = copy order.sheet(lab.app.experiment)[0].last_bytes(5)
+  expect lab.press(right.repeat(12)).contains(ending)
 }
