@@ -7,21 +7,9 @@ import /src/order
 const sideways_step = 8
 
 pub fn show(edit app: App) {
-  lines = order.sheet(app.experiment)
   ui.panel("Make the tiles in this order", height: :fill, () => {
-    ui.label(lines[0], style: tui.Style { bold: true }, first_column: app.sheet_column)
-    ui.scroll_list(
-      "order",
-      lines.size - 1,
-      at => ui.label(lines[at + 1], first_column: app.sheet_column),
-    )
+    ui.with_size((width, _) => sheet(edit app, width))
   })
-
-  if ui.is_pressed(:left) { app.sheet_column = max(app.sheet_column - sideways_step, 0) }
-  if ui.is_pressed(:right)
-      and lines.any(line => line.char_count() > app.sheet_column + sideways_step) {
-    app.sheet_column += sideways_step
-  }
 
   if ui.is_pressed(:char('s'), help: "shuffle again") {
     seed = order.new_seed()
@@ -31,5 +19,21 @@ pub fn show(edit app: App) {
   if ui.is_pressed(:char('p'), help: "print and quit") {
     app.wants_sheet = true
     ui.quit()
+  }
+}
+
+fn sheet(edit app: App, width: Size) {
+  lines = order.sheet(app.experiment)
+
+  // The sheet or the terminal may have changed since she scrolled. The scroll bar takes a column.
+  widest = lines.map(line => tui.display_width(line)).max() else panic("a sheet has a line")
+  furthest = max(widest + 1 - width, 0)
+  first_column = min(app.sheet_column, furthest)
+  ui.label(lines[0], style: tui.Style { bold: true }, first_column: first_column)
+  ui.scroll_list("order", lines.size - 1, at => ui.label(lines[at + 1], first_column: first_column))
+
+  if ui.is_pressed(:left) { app.sheet_column = max(first_column - sideways_step, 0) }
+  if ui.is_pressed(:right) {
+    app.sheet_column = min(first_column + sideways_step, furthest)
   }
 }
