@@ -1,4 +1,5 @@
 import /src/driver { Driver, down, escape }
+import /src/experiment { Factor }
 import /src/samples { sixteen_trials, study_of }
 
 // Forbids high heat with a thin coat, which tiles 2, 6, 10 and 14 have.
@@ -39,4 +40,12 @@ test "a rule stays with its factors when others come and go" {
   lab.app.factor = 0
   _ = lab.press("dnflux\r")
   expect lab.open(:forbidden).contains("│ grinding: 4 h  ")
+}
+
+test "the level that's about to be forbidden is shown, even after a long name" {
+  var study = study_of([])
+  name = "peak kiln temperature at the middle shelf"
+  study.rename_factor(0, Factor { name, low: "cone 6", high: "cone 8" })
+  var lab = Driver.new(study)
+  expect lab.press("6n ").contains("cone 8")
 }
