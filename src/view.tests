@@ -1,5 +1,6 @@
+import arrays
 import ./driver { Driver }
-import ./experiment { Experiment }
+import ./experiment { Experiment, Factor }
 import ./samples { study_with_factors }
 
 test "u takes back one change at a time" {
@@ -90,5 +91,27 @@ test "no keys break the screen, and only x, Enter, u and r change a gloss" (
     if event is not :key(:char('x' | 'u' | 'r') | :enter, _) {
       expect measurements(lab.app.experiment) == before
     }
+  }
+}
+
+test "no page cuts a factor's name or levels short" (lengths: [u8; 3]) {
+  [name, low, high] = arrays.map(lengths, length => "word ".repeat(length % 20))
+  var study = study_with_factors(1)
+  study.rename_factor(0, Factor { name: "{name}heat", low: "{low}cool", high: "{high}hot" })
+  var lab = Driver.new(study, (80, 60))
+  _ = lab.press("nn \r60\r")
+  lab.app.tile = 0
+  _ = lab.press("\r50\r")
+
+  // The Order page scrolls sideways, and has tests of its own.
+  for (keys, ends) in [
+    ("1", "heat: hot"),
+    ("2", "heat, cool hot"),
+    ("5", "heat cool hot"),
+    ("6n ", "heat: hot"),
+    ("\r", "heat: hot"),
+  ] {
+    screen = lab.press(keys)
+    expect not screen.contains("…") and ends.words().all(end => screen.contains(end))
   }
 }
