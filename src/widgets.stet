@@ -13,11 +13,11 @@ pub fn right_column(title: Str, width: Size) -> ui.TableColumn {
 
 // The selected cell has a mark as well as a color, for a terminal that shows no colors.
 pub fn cell(text: Str, is_selected: Bool) {
-  if is_selected {
-    ui.label(">{text}", style: Style { color: :cyan, bold: true })
-  } else {
-    ui.label(" {text}")
-  }
+  style = if is_selected { Style { color: :cyan, bold: true } } else { Style {} }
+  ui.row(() => {
+    ui.label(if is_selected { ">" } else { " " }, style: style, width: :fixed(1))
+    ui.text(text, style: style, width: :fill)
+  })
 }
 
 // A dialog that edits `app.typed`. At Enter it calls `accept`, and closes if that returns true.

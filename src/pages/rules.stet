@@ -35,7 +35,7 @@ fn rule_dialog(edit app: App, take draft: Combination) {
     app.factor = ui.list("levels", rule.size, app.factor, height: :at_most(12), at => {
       factor = app.experiment.factors[at]
       choice = if rule[at] is some(level) { "{level.mark} {factor.describe(level)}" } else { "any" }
-      ui.label("{factor_letter(at)} {factor.name}: {choice}")
+      ui.text("{factor_letter(at)} {factor.name}: {choice}")
     })
 
     if ui.is_pressed(:char(' '), help: "high/low/any") {

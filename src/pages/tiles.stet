@@ -16,7 +16,7 @@ pub fn show(edit app: App) {
   ui.row(height: :fill, () => {
     ui.panel("Tiles", width: :fill, () => {
       ui.with_size((width, _) => tile_table(edit app, width))
-      ui.label(selected_cell(app), style: Style { color: :cyan })
+      ui.text(selected_cell(app), style: Style { color: :cyan })
     })
 
     check.show(app)
