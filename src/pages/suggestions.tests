@@ -124,3 +124,10 @@ test "a chain that's wider than the panel isn't wrapped inside a name" {
   var lab = Driver.new(study)
   expect panel_lines(lab.press("3\r"), 1).any(line => line.contains("BE"))
 }
+
+test "a chain that's taller than the list of goals can be read to its end" {
+  var study = study_with_factors(14)
+  study.add_tile(List.filled(14, Level.low))
+  var lab = Driver.new(study)
+  expect lab.press("3{down}\t{down.repeat(9)}").contains("= NO")
+}
