@@ -1,7 +1,9 @@
 import arrays
-import ./driver { Driver }
+import ./app { Page }
+import ./driver { Driver, down, panel_lines }
 import ./experiment { Experiment, Factor }
-import ./samples { study_with_factors }
+import ./samples { measure, study_with_factors, trial_from_bits }
+import ./trial { Level }
 
 test "u takes back one change at a time" {
   var lab = Driver.new(Experiment.glaze_study())
@@ -114,4 +116,46 @@ test "no page cuts a factor's name or levels short" (lengths: [u8; 3]) {
     screen = lab.press(keys)
     expect not screen.contains("…") and ends.words().all(end => screen.contains(end))
   }
+}
+
+// Returns the words in one of the page's panels that Down and Tab bring into view.
+fn words_reached(edit lab: Driver, page: Page, panel: Size) -> Set<Text> {
+  _ = lab.open(page)
+  var seen = Set<Text>()
+  for _ in 0..3 {
+    var screen = lab.press(""), previous = ""
+    while screen != previous {
+      for line in panel_lines(screen, panel) {
+        for word in line.replace("┃", " ").words() { seen.add(word) }
+      }
+
+      previous = replace(edit screen, lab.press(down))
+    }
+
+    _ = lab.press("\t")
+  }
+
+  seen
+}
+
+test "whatever a tall terminal shows can be scrolled to in a short one" (bits: u8, extra: u8) {
+  set_time_limit(120s)
+  var study = study_with_factors(8)
+  for at in 0..8 {
+    study.rename_factor(at, Factor {
+      name: "the bath at stage{at}",
+      low: "cool{at}",
+      high: "hot{at}",
+    })
+  }
+
+  study.add_tile(trial_from_bits(bits, 8))
+  measure(edit study, 0, 5000)
+  study.add_rule(List.filled(8, Level.high))
+
+  (page, panel) =
+    each((Page.tiles, 1), (Page.estimates, 0), (Page.follow_up, 0), (Page.forbidden, 0))
+  var tall = Driver.new(study, (70, 100)), short = Driver.new(study, (70, 7 + extra % 6))
+  missed = words_reached(edit tall, page, panel).difference(words_reached(edit short, page, panel))
+  expect missed.keys() == []
 }
