@@ -3,6 +3,8 @@ import extra/term_ui as ui
 import extra/tui { Style }
 import ./app { App }
 
+pub const scroll_bar_width = 1
+
 pub fn heading(title: Str, color: tui.Color = :usual) {
   ui.text(title, style: Style { color, bold: true })
 }
@@ -18,6 +20,21 @@ pub fn cell(text: Str, is_selected: Bool) {
     ui.label(if is_selected { ">" } else { " " }, style: style, width: :fixed(1))
     ui.text(text, style: style, width: :fill)
   })
+}
+
+// Returns the selected position. A list scrolls by whole items, so a paragraph that's taller than
+// the list gets a scroll of its own, which Tab goes to.
+pub fn paragraph_list(name: Str, paragraphs: [Text], selected: Size) -> Size {
+  var chosen = selected
+  ui.with_size((width, height) => {
+    chosen = ui.list(name, paragraphs.size, selected, at => {
+      rows = tui.wrap([tui.Run { text: paragraphs[at] }], max(width - scroll_bar_width, 1))
+      if rows.size <= height { return ui.text(paragraphs[at]) }
+      ui.scroll("{name} {at}", height: :fixed(height), () => ui.text(paragraphs[at]))
+    })
+  })
+
+  chosen
 }
 
 // A dialog that edits `app.typed`. At Enter it calls `accept`, and closes if that returns true.

@@ -3,6 +3,7 @@ import extra/term_ui as ui
 import extra/tui
 import /src/app { App }
 import /src/order
+import /src/widgets { scroll_bar_width }
 
 const sideways_step = 8
 
@@ -25,9 +26,9 @@ pub fn show(edit app: App) {
 fn sheet(edit app: App, width: Size) {
   lines = order.sheet(app.experiment)
 
-  // The sheet or the terminal may have changed since she scrolled. The scroll bar takes a column.
+  // The sheet or the terminal may have changed since she scrolled.
   widest = lines.map(line => tui.display_width(line)).max() else panic("a sheet has a line")
-  furthest = max(widest + 1 - width, 0)
+  furthest = max(widest + scroll_bar_width - width, 0)
   first_column = min(app.sheet_column, furthest)
   ui.label(lines[0], style: tui.Style { bold: true }, first_column: first_column)
   ui.scroll_list("order", lines.size - 1, at => ui.label(lines[at + 1], first_column: first_column))

@@ -3,6 +3,7 @@ import extra/term_ui as ui
 import /src/app { App }
 import /src/forbidden { Combination }
 import /src/trial { Level, factor_letter }
+import /src/widgets { paragraph_list }
 import /src/wording
 
 pub fn show(edit app: App) {
@@ -12,9 +13,8 @@ pub fn show(edit app: App) {
       return ui.text("Nothing is forbidden. Press n to forbid a combination.")
     }
 
-    app.rule = ui.list("rules", count, app.rule, at => {
-      ui.text(wording.combination(app.experiment.rules[at], app.experiment.factors))
-    })
+    rules = app.experiment.rules.map(rule => wording.combination(rule, app.experiment.factors))
+    app.rule = paragraph_list("rules", rules, app.rule)
   })
 
   if ui.is_pressed(:char('n'), help: "new") {

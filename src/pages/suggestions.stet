@@ -5,7 +5,7 @@ import /src/app { App }
 import /src/candidates
 import /src/follow_up { Proposal }
 import /src/trial { factor_letter }
-import /src/widgets { heading }
+import /src/widgets { heading, paragraph_list }
 import /src/wording
 
 pub fn show(edit app: App) {
@@ -18,9 +18,8 @@ pub fn show(edit app: App) {
 
   ui.row(height: :fill, () => {
     ui.panel("What to separate", width: :percent(35), () => {
-      app.select_goal(ui.list("goals", mixed.size + 1, app.goal, at => {
-        ui.text(if at == 0 { "Everything" } else { mixed[at - 1].label() })
-      }))
+      goals = ["Everything"] + mixed.map(group => group.label())
+      app.select_goal(paragraph_list("goals", goals, app.goal))
     })
 
     ui.panel("Suggested tiles", width: :fill, padding: (1, 0), () => ui.scroll("proposal", () => {
