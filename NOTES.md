@@ -5,7 +5,9 @@
 - **What about effects that are mixed without having identical columns,** as after two tiles break? The spec is silent. They're reported as partly mixed, and an estimate names everything that's in it.
 - **What about a tile that's already in the table when its combination is forbidden?** If it has been fired, its result stands. If not, it's flagged, and left out of the check and the making order until it's changed.
 - **Can follow-up tiles be compared with the first ones?** They're taken to be. A drift between the two batches would show up in the estimates as effects.
-- **May a factor or a level be renamed once tiles are fired?** The spec is silent. It may, so that a slip can be corrected, and the new words then describe the fired tiles too. Nothing stops the two levels from being swapped that way, or given the same words.
+- **May a factor or a level be renamed once tiles are fired?** The spec is silent. It may, so that a slip can be corrected, and the new words then describe the fired tiles too. The program can't tell a slip from a new setting, so swapping the two levels' words reverses what the estimates say, and moving the heat up for a second batch relabels the first. The alternative is to fix the words at the first result, which would make a slip permanent.
+- **When is a tile made?** The program only learns of it when a gloss or a break is entered. Until then, a tile on a printed order can be changed or deleted, and if it's the last, its number is given to the next new tile. The alternative is to lock the tiles when the order is printed.
+- **Should Follow-up part twins that it can't clear?** If A = B, and high A with low B is forbidden, one more tile would make their columns differ but leave both partly mixed. Choosing that chain suggests nothing, and only Everything suggests the tile. The alternative is to suggest it for the chain too.
 
 ## Rules that must always hold
 1. Two effects whose columns are identical or exactly opposite are always reported together, and neither gets sole credit.
@@ -14,7 +16,7 @@
 4. The follow-up tiles do separate the effects that they're said to separate.
 5. An estimate is what my measurements say about the effects that it names, and about no others.
 6. The making order has each tile that's still to be made exactly once.
-7. A result that I've entered isn't lost, and stays with the settings that its tile was made at.
+7. A result that I've entered isn't lost, and stays with the levels, high or low, that its tile was made at.
 
 ## Other rules
 - The check counts the tiles that are measured or still to be made. The estimates count only the measured ones, and are grouped by what those can tell apart.
@@ -22,11 +24,11 @@
 - Standard errors come from the tiles that are left over once every estimate is fitted. With none left over, none are shown.
 - Gloss is a number from 0 up, with at most two decimals.
 - A fired tile can't be changed or deleted, and a table that has one can't be laid out again.
-- A measured tile that's marked as broken keeps its gloss unused, and gets it back if the mark is removed.
+- A measured tile that's marked as broken keeps its gloss unused, and gets it back if the mark is removed, unless `x` has erased it.
 - A new tile is a copy of the selected one, with the number after the last. Deleting a tile doesn't renumber the others.
 - A new factor is low in every tile that's already there.
 - While a forbidden combination names a factor, that factor's name and levels can't be reworded.
-- A factor can't be deleted if it's the last, if a forbidden combination names it, or if measured tiles differ in it.
+- A factor can't be deleted if it's the last, if a forbidden combination names it, or if tiles with a gloss differ in it. That includes broken ones, since the mark can be removed.
 - Factors are lettered by position, without I, and after Z come A2, B2 and so on.
 - A standard design takes no notice of forbidden combinations. Its forbidden tiles are flagged, and Follow-up suggests what to make in their place.
 - The tiles that are suggested for chosen effects are all needed, but some other set might be smaller.
