@@ -1,4 +1,3 @@
-import arrays
 import ./app { Page }
 import ./driver { Driver, down, panel_lines }
 import ./experiment { Experiment, Factor }
@@ -97,7 +96,8 @@ test "no keys break the screen, and only x, Enter, u and r change a gloss" (
 }
 
 test "no page cuts a factor's name or levels short" (lengths: [u8; 3]) {
-  [name, low, high] = arrays.map(lengths, length => "word ".repeat(length % 20))
+  starts = lengths.map(length => "word ".repeat(length % 20))
+  (name, low, high) = (starts[0], starts[1], starts[2])
   var study = study_with_factors(1)
   study.rename_factor(0, Factor { name: "{name}heat", low: "{low}cool", high: "{high}hot" })
   var lab = Driver.new(study, (80, 60))
