@@ -1,13 +1,7 @@
 # Notes
 
 ## Open questions about the spec
-- **Which effects count?** The spec doesn't say. They are the average, each factor, and each pair of factors acting together. Three or more factors acting together are taken to do nothing, as is usual for so few tiles.
-- **What about effects that are mixed without having identical columns,** as after two tiles break? The spec is silent. They're reported as partly mixed, and an estimate names everything that's in it.
-- **What about a tile that's already in the table when its combination is forbidden?** If it has been fired, its result stands. If not, it's flagged, and left out of the check and the making order until it's changed.
-- **Can follow-up tiles be compared with the first ones?** They're taken to be. A drift between the two batches would show up in the estimates as effects.
 - **May a factor or a level be renamed once tiles are fired?** The spec is silent. It may, so that a slip can be corrected, and the new words then describe the fired tiles too. The program can't tell a slip from a new setting, so swapping the two levels' words reverses what the estimates say, and moving the heat up for a second batch relabels the first. The alternative is to fix the words at the first result, which would make a slip permanent.
-- **When is a tile made?** The program only learns of it when a gloss or a break is entered. Until then, a tile on a printed order can be changed or deleted, and if it's the last, its number is given to the next new tile. The alternative is to lock the tiles when the order is printed.
-- **Should Follow-up part twins that it can't clear?** If A = B, and high A with low B is forbidden, one more tile would make their columns differ but leave both partly mixed. Choosing that chain suggests nothing, and only Everything suggests the tile. The alternative is to suggest it for the chain too.
 
 ## Rules that must always hold
 1. Two effects whose columns are identical or exactly opposite are always reported together, and neither gets sole credit.
@@ -19,6 +13,10 @@
 7. A result that I've entered isn't lost, and stays with the levels, high or low, that its tile was made at.
 
 ## Other rules
+- The effects are the average, each factor, and each pair of factors acting together. Three or more factors acting together are taken to do nothing.
+- Effects that are mixed without having identical columns, as after two tiles break, are reported as partly mixed, and an estimate names everything that's in it.
+- When a tile's combination becomes forbidden, its result stands if it has been fired. If not, it's flagged, and left out of the check and the making order until it's changed.
+- A tile counts as fired once a gloss or a break is entered. Until then it can be changed or deleted, even if it's on a printed order.
 - The check counts the tiles that are measured or still to be made. The estimates count only the measured ones, and are grouped by what those can tell apart.
 - When effects are partly mixed, the simplest get the estimates, and the others are named in each estimate that they leak into.
 - Standard errors come from the tiles that are left over once every estimate is fitted. With none left over, none are shown.
@@ -32,6 +30,7 @@
 - Factors are lettered by position, without I, and after Z come A2, B2 and so on.
 - A standard design takes no notice of forbidden combinations. Its forbidden tiles are flagged, and Follow-up suggests what to make in their place.
 - The tiles that are suggested for chosen effects are all needed, but some other set might be smaller.
+- Choosing twins that can be parted but not cleared suggests nothing, as when A = B and high A with low B is forbidden. Only Everything suggests the tile that parts them.
 - A suggestion describes the table as it would be with the suggested tiles. Effects that would still be twins then are named together, with their signs, as in `B = -AB`.
 - With up to 12 factors, follow-up tiles are chosen from every allowed trial. With more they're chosen from a sample, and the screen says only that none that were tried can clear an effect.
 - The making order stays the same until it's shuffled again. Firing, adding or deleting a tile doesn't reorder the others.
