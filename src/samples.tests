@@ -40,6 +40,14 @@ pub fn measure(edit study: Experiment, row: Size, hundredths: Int) {
   study.set_gloss(row, Gloss.of(Hundredths.units(hundredths)) else panic("it isn't negative"))
 }
 
+// Returns the starter with a gloss of 60 on the even tiles, which have high kiln heat, and 50 on
+// the odd ones.
+pub fn fired_starter() -> Experiment {
+  var study = Experiment.starter(0)
+  for row in 0..16 { study.set_gloss(row, if row % 2 == 1 { 60 } else { 50 }) }
+  study
+}
+
 // Returns a study of seven factors, as it might be partway through. It's the textbook design or
 // half of it, with some columns reversed. Up to eight tiles are added, a few are broken, and up to
 // three combinations are forbidden, which takes out the tiles that have one and aren't measured.

@@ -1,7 +1,7 @@
-import /src/driver { Driver, down, escape, left, right, up }
-import /src/experiment { Tile }
+import /src/driver { Driver, down, escape, left, panel_lines, right, up }
+import /src/experiment { Experiment, Tile }
 import /src/order
-import /src/samples { sixteen_trials, study_of, trials_of }
+import /src/samples { fired_starter, sixteen_trials, study_of, trials_of }
 
 const clear_line = "\x15"
 
@@ -80,4 +80,49 @@ test "a forbidden combination holds only its own factors' words, and only while 
   expect not lab.press("\r\r").contains("Name of factor")
   expect lab.press("{down}\r 2\r").contains("coat 2")
   expect lab.press("6d5{up}\r 2\r").contains("kiln heat 2")
+}
+
+test "rewording a level that tiles were fired at asks first, and only y does it" {
+  var lab = Driver.new(fired_starter())
+  question = lab.press("5{right}{right}\r{clear_line}1300 °C\r")
+  expect lab.app.experiment == fired_starter()
+  for words in ["Old: 1260 °C", "New: 1300 °C", "8 fired tiles", "slip", "new experiment"] {
+    expect question.contains(words)
+  }
+
+  expect lab.press("\r") == question
+  expect not lab.press(each(escape, "n")).contains("1300 °C") and lab.app.question is none
+  expect lab.app.experiment == fired_starter()
+  expect heat_estimate(edit lab) == "+10.00 1220 °C → 1260 °C"
+
+  _ = lab.press("5\r{clear_line}1300 °C\ry")
+  expect heat_estimate(edit lab) == "+10.00 1220 °C → 1300 °C"
+  _ = lab.press("u")
+  expect lab.app.experiment == fired_starter()
+  _ = lab.press("r")
+  expect heat_estimate(edit lab) == "+10.00 1220 °C → 1300 °C"
+}
+
+fn heat_estimate(edit lab: Driver) -> Text {
+  rows = panel_lines(lab.open(:estimates), 0).map(line => line.cut_text("A kiln heat, "))
+  (figures, some(levels)) = rows.first_where(row => row.1 is not none) else return ""
+  "{figures.words().first() else ""} {levels.trim()}"
+}
+
+test "only the words of a fired tile are asked about, and a refusal comes with no question" {
+  var lab = Driver.new(Experiment.starter(0))
+  _ = lab.press("\r50\r5{right}{right}\r{clear_line}1300 °C\r")
+  expect lab.app.question is none and lab.app.experiment.factors[0].high == "1300 °C"
+  for _ in ["low", "name"] {
+    expect lab.press("{left}\r 2\r").contains("1 fired tile.")
+    _ = lab.press("n\r\r")
+    expect lab.app.question is none  // The words are unchanged.
+  }
+
+  expect lab.press("\r{clear_line}\r").contains("can't be blank")
+  _ = lab.press(escape)
+  refusal = lab.press("6n {down} \r5{up}{right}\r 2\r")
+  expect refusal.contains("Delete the combination first") and not refusal.contains("fired tile")
+  expect lab.app.experiment.factors[0]
+    == Factor { name: "kiln heat", low: "1220 °C", high: "1300 °C" }
 }
