@@ -44,6 +44,12 @@ pub type Experiment {
   }
   // Levels go by position, so they'd mean something else if the factors moved.
   claim every method except [add_factor, rename_factor, remove_factor] { @factors == old @factors }
+  // A fired tile also keeps the words that say what it was made at.
+  claim every method except [add_factor, remove_factor] {
+    every tile in old @tiles {
+      (tile.gloss is none and not tile.is_broken) or reads_the_same(tile, old @factors, @factors)
+    }
+  }
   // A combination stays forbidden until she allows it again.
   claim every method except [remove_rule, add_factor, remove_factor] {
     every rule in old @rules { @rules.has(rule) }
@@ -62,6 +68,13 @@ spec fn keeps_measurements(was: [Tile], now: [Tile]) -> Bool {
   every tile in was {
     tile.gloss is none
       or any kept in now { kept.number == tile.number and kept.gloss == tile.gloss }
+  }
+}
+
+spec fn reads_the_same(tile: Tile, was: [Factor], now: [Factor]) -> Bool {
+  every at, level in tile.levels {
+    now[at].name == was[at].name
+      and if level == :low { now[at].low == was[at].low } else { now[at].high == was[at].high }
   }
 }
 

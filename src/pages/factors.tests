@@ -1,7 +1,9 @@
 import /src/driver { Driver, down, escape, left, panel_lines, right, up }
 import /src/experiment { Experiment, Tile }
 import /src/order
-import /src/samples { fired_starter, sixteen_trials, study_of, trials_of }
+import /src/samples {
+  fired_starter, sixteen_trials, study_of, study_with_factors, trial_from_bits, trials_of,
+}
 
 const clear_line = "\x15"
 
@@ -125,4 +127,93 @@ test "only the words of a fired tile are asked about, and a refusal comes with n
   expect refusal.contains("Delete the combination first") and not refusal.contains("fired tile")
   expect lab.app.experiment.factors[0]
     == Factor { name: "kiln heat", low: "1220 °C", high: "1300 °C" }
+}
+
+// Returns what each fired tile was made at, in the lab's words.
+fn fired_settings(tiles: [Tile], factors: [Factor]) -> List<List<Text>> {
+  tiles.filter(tile => tile.gloss is not none or tile.is_broken).map(tile => {
+    List.filled_by(factors.size, at => {
+      factor = factors[at]
+      "{factor.name}: {if tile.levels[at] == :high { factor.high } else { factor.low }}"
+    })
+  })
+}
+
+// Keys that mean something on a page, or that could be taken for a yes.
+table Stray | keys: Str {
+  enter     | "\r"
+  space     | " "
+  capital   | "Y"
+  tab       | "\t"
+  next_row  | "\x1b[B"
+  next_cell | "\x1b[C"
+  delete    | "d"
+  undo      | "u"
+  page      | "1"
+}
+
+type Fate = measured | broken | measured_and_broken | unfired
+
+test "what a fired tile was made at changes only by a y, after being told how many would change" (
+  tiles: [(u8, Fate); 3],
+  is_forbidden: Bool,
+  stray: Stray,
+  is_confirmed: Bool,
+) {
+  set_time_limit(120s)
+  var study = study_with_factors(2)
+  for row, (bits, fate) in tiles {
+    study.add_tile(trial_from_bits(bits, 2))
+    if fate is :measured | :measured_and_broken { study.set_gloss(row, 50) }
+    if fate is :broken | :measured_and_broken { study.toggle_broken(row) }
+  }
+
+  if is_forbidden { study.add_rule([none, :high]) }
+  for at, was in study.factors {
+    for field in Field.all {
+      for typed in [was.name, was.low, was.high] {
+        expect_rewording(study, at, field, typed, stray, is_confirmed)
+      }
+    }
+  }
+}
+
+fn expect_rewording(
+  study: Experiment,
+  at: Size,
+  field: Field,
+  typed: Str,
+  stray: Stray,
+  is_confirmed: Bool,
+) {
+  var wanted = copy study.factors
+  shown = match field {
+    :name => replace(edit wanted[at].name, typed)
+    :low => replace(edit wanted[at].low, typed)
+    :high => replace(edit wanted[at].high, typed)
+  }
+
+  before = fired_settings(study.tiles, study.factors)
+  after = fired_settings(study.tiles, wanted)
+  count = List.filled_by(before.size, row => before[row] != after[row]).count(differs => differs)
+
+  var lab = Driver.new(study)
+  (lab.app.page, lab.app.factor, lab.app.field) = (:factors, at, field)
+  screen = lab.press("\r{clear_line}{typed}\r")
+  if typed != shown and study.rules.any(rule => rule[at] is not none) {
+    expect screen.contains("Delete the combination first") and not screen.contains("fired tile")
+    expect lab.app.experiment == study
+    return
+  }
+
+  if count > 0 {
+    expect lab.press(stray.keys) == screen and lab.app.experiment == study
+    expect screen.contains("Old: {shown} ") and screen.contains("New: {typed} ")
+    expect screen.contains(" {count} fired tile")
+    _ = lab.press(if is_confirmed { "y" } else { "n" })
+  }
+
+  is_changed = count == 0 or is_confirmed
+  expect lab.app.question is none and lab.app.experiment.tiles == study.tiles
+  expect lab.app.experiment.factors == if is_changed { wanted } else { study.factors }
 }
