@@ -1,7 +1,7 @@
 # Notes
 
 ## Open questions about the spec
-- **May a factor or a level be renamed once tiles are fired?** The spec is silent. It may, so that a slip can be corrected, and the new words then describe the fired tiles too. The program can't tell a slip from a new setting, so swapping the two levels' words reverses what the estimates say, and moving the heat up for a second batch relabels the first. The alternative is to fix the words at the first result, which would make a slip permanent.
+- **Should deleting a factor ask too, once tiles are fired?** The spec is silent. A factor that's the same in every tile with a gloss can be deleted without a question, and the record of that setting goes with it, until it's undone. The alternative is to ask, as for a correction.
 
 ## Rules that must always hold
 1. Two effects whose columns are identical or exactly opposite are always reported together, and neither gets sole credit.
@@ -10,7 +10,7 @@
 4. The follow-up tiles do separate the effects that they're said to separate.
 5. An estimate is what my measurements say about the effects that it names, and about no others.
 6. The making order has each tile that's still to be made exactly once.
-7. A result that I've entered isn't lost, and stays with the levels, high or low, that its tile was made at.
+7. A result that I've entered isn't lost, and stays with the settings that its tile was made at. Their words change only when I confirm a correction, or undo or redo one.
 
 ## Other rules
 - The effects are the average, each factor, and each pair of factors acting together. Three or more factors acting together are taken to do nothing.
@@ -25,7 +25,8 @@
 - A measured tile that's marked as broken keeps its gloss unused, and gets it back if the mark is removed, unless `x` has erased it.
 - A new tile is a copy of the selected one, with the number after the last. Deleting a tile doesn't renumber the others.
 - A new factor is low in every tile that's already there.
-- While a forbidden combination names a factor, that factor's name and levels can't be reworded.
+- While a forbidden combination names a factor, that factor's name and levels can't be reworded. That refusal, and the one of blank words, comes without any question.
+- Changing a factor's name while any tile is fired, or a level's words while a tile is fired at that level, first shows the old words, the new words and how many fired tiles they describe, counting broken ones. Only `y` makes the change. `n` or Escape cancels it, and Enter does nothing. Unchanged words, undo and redo ask nothing.
 - A factor can't be deleted if it's the last, if a forbidden combination names it, or if tiles with a gloss differ in it. That includes broken ones, since the mark can be removed.
 - Factors are lettered by position, without I, and after Z come A2, B2 and so on.
 - A standard design takes no notice of forbidden combinations. Its forbidden tiles are flagged, and Follow-up suggests what to make in their place.

@@ -22,7 +22,13 @@ pub table Field | title: Str {
 }
 
 // What an open dialog is asking for.
-pub type Question = gloss | layout(selected: Size) | new_factor | factor_field | rule(Combination)
+pub type Question =
+  | gloss
+  | layout(selected: Size)
+  | new_factor
+  | factor_field
+  | correction(words: Text)  // whether to give the selected field these words, after firing
+  | rule(Combination)
 
 pub type App {
   pub readonly experiment: Experiment,

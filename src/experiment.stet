@@ -43,9 +43,11 @@ pub type Experiment {
     }
   }
   // Levels go by position, so they'd mean something else if the factors moved.
-  claim every method except [add_factor, rename_factor, remove_factor] { @factors == old @factors }
-  // A fired tile also keeps the words that say what it was made at.
-  claim every method except [add_factor, remove_factor] {
+  claim every method except [add_factor, rename_factor, correct_factor, remove_factor] {
+    @factors == old @factors
+  }
+  // A fired tile also keeps the words that say what it was made at, unless she corrects them.
+  claim every method except [add_factor, correct_factor, remove_factor] {
     every tile in old @tiles {
       (tile.gloss is none and not tile.is_broken) or reads_the_same(tile, old @factors, @factors)
     }
@@ -104,6 +106,7 @@ pub table Refusal   | message: Str {
   tile_is_broken    | "That tile is marked as broken, so it can't be measured."
   has_results       | "Some tiles have been fired, so the table can't be replaced."
   blank_label       | "A factor's name and levels can't be blank."
+  words_are_fired   | "Those words describe fired tiles, so a change has to be confirmed."
   last_factor       | "An experiment needs at least one factor."
   factor_was_varied | "Measured tiles differ in that factor, so its effect can't be left out."
   factor_in_rule    | "A forbidden combination names that factor. Delete the combination first."
@@ -168,14 +171,44 @@ pub fn Experiment.add_factor(edit self, take factor: Factor) {
   for edit rule in @rules { rule.push(none) }
 }
 
+// Returns how many fired tiles would read differently if the factor at this position had these
+// words.
+pub fn Experiment.count_reworded(self, at: Size, factor: Factor) -> Size {
+  require at < @factors.size
+
+  was = @factors[at]
+  @tiles.count(tile => {
+    level = tile.levels[at]
+    tile.is_fired() and (factor.name != was.name or factor.describe(level) != was.describe(level))
+  })
+}
+
+// Returns why the factor can't have these words, even as a correction.
+pub fn Experiment.wording_refusal(self, at: Size, factor: Factor) -> Refusal? {
+  require at < @factors.size
+
+  if factor.has_blank() { return :blank_label }
+
+  // A corrected slip looks just like a new setting, which would change what's forbidden.
+  if factor != @factors[at] and @is_in_rule(at) { return :factor_in_rule }
+  none
+}
+
+// Changes words that no fired tile was made at.
 pub fn Experiment.rename_factor(edit self, at: Size, take factor: Factor) {
   require at < @factors.size
   claim @factors == if fails { old @factors } else { (old @factors).with_item_at(at, factor) }
 
-  if factor.has_blank() { fail Refusal.blank_label }
+  if @count_reworded(at, factor) > 0 { fail Refusal.words_are_fired }
+  @correct_factor(at, factor)
+}
 
-  // A corrected slip looks just like a new setting, which would change what's forbidden.
-  if factor != @factors[at] and @is_in_rule(at) { fail Refusal.factor_in_rule }
+// Changes the words for the fired tiles too, so she has to have confirmed that they were a slip.
+pub fn Experiment.correct_factor(edit self, at: Size, take factor: Factor) {
+  require at < @factors.size
+  claim @factors == if fails { old @factors } else { (old @factors).with_item_at(at, factor) }
+
+  if @wording_refusal(at, factor) is some(refusal) { fail refusal }
   @factors[at] = factor
 }
 

@@ -44,7 +44,10 @@ pub fn measure(edit study: Experiment, row: Size, hundredths: Int) {
 // the odd ones.
 pub fn fired_starter() -> Experiment {
   var study = Experiment.starter(0)
-  for row in 0..16 { study.set_gloss(row, if row % 2 == 1 { 60 } else { 50 }) }
+  for row in 0..16 {
+    study.set_gloss(row, if row % 2 == 1 { 60 } else { 50 })
+  }
+
   study
 }
 

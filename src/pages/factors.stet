@@ -3,7 +3,7 @@ import extra/term_ui as ui
 import /src/app { App, Field }
 import /src/experiment { Factor }
 import /src/trial { factor_letter }
-import /src/widgets { ask, cell, right_column }
+import /src/widgets { ask, cell, heading, right_column }
 
 const columns = [
   right_column("", 2),
@@ -31,9 +31,8 @@ pub fn show(edit app: App) {
   }
 
   if app.question is :new_factor { ask(edit app, "Name of the new factor", add_factor) }
-  if app.question is :factor_field {
-    ask(edit app, "{app.field.title} of factor {factor_letter(at)}", set_field)
-  }
+  if app.question is :factor_field { ask(edit app, field_title(app), set_field) }
+  if app.question is :correction(words) { correction_dialog(edit app, words) }
 }
 
 fn factor_table(edit app: App) {
@@ -55,16 +54,54 @@ fn field_text(app: App, at: Size, field: Field) -> Text {
   }
 }
 
-fn set_field(edit app: App, answer: Str) -> Bool {
-  at = app.factor
-  var factor = app.experiment.factors[at]
+fn field_title(app: App) -> Text { "{app.field.title} of factor {factor_letter(app.factor)}" }
+
+// Returns the selected factor, with these words in the selected field.
+fn reworded(app: App, words: Str) -> Factor {
+  var factor = app.experiment.factors[app.factor]
   match app.field {
-    :name => factor.name = answer
-    :low => factor.low = answer
-    :high => factor.high = answer
+    :name => factor.name = words
+    :low => factor.low = words
+    :high => factor.high = words
+  }
+
+  factor
+}
+
+fn set_field(edit app: App, answer: Str) -> Bool {
+  (at, factor) = (app.factor, reworded(app, answer))
+  if app.experiment.wording_refusal(at, factor) is some(refusal) {
+    app.notice = refusal.message
+    return false
+  }
+
+  if app.experiment.count_reworded(at, factor) > 0 {
+    app.ask(:correction(words: answer))
+    return false
   }
 
   app.change((edit study) => study.rename_factor(at, factor))
+}
+
+// Enter does nothing here, since it's the key that opened the dialog.
+fn correction_dialog(edit app: App, words: Str) {
+  (at, factor) = (app.factor, reworded(app, words))
+  count = app.experiment.count_reworded(at, factor)
+  ui.dialog("correction", field_title(app), () => {
+    ui.text("Old: {field_text(app, at, app.field)}")
+    ui.text("New: {words}")
+    heading("These words describe {count.with_noun("fired tile")}.", :yellow)
+    ui.text("This is only for correcting a slip.")
+    ui.text("A new setting needs a new experiment.")
+
+    if ui.is_pressed(:char('y'), help: "correct the slip") {
+      _ = app.change((edit study) => study.correct_factor(at, factor))
+      app.question = none
+    }
+
+    if ui.is_pressed(:char('n'), help: "cancel") { app.question = none }
+    if ui.is_pressed(:escape, help: "cancel") { app.question = none }
+  })
 }
 
 fn add_factor(edit app: App, name: Str) -> Bool {

@@ -108,7 +108,7 @@ test "rewording a level that tiles were fired at asks first, and only y does it"
 fn heat_estimate(edit lab: Driver) -> Text {
   rows = panel_lines(lab.open(:estimates), 0).map(line => line.cut_text("A kiln heat, "))
   (figures, some(levels)) = rows.first_where(row => row.1 is not none) else return ""
-  "{figures.words().first() else ""} {levels.trim()}"
+  "{figures.words().first() else ""} {levels.replace("┃", "").trim()}"
 }
 
 test "only the words of a fired tile are asked about, and a refusal comes with no question" {
