@@ -4,6 +4,8 @@ import server/scenarios {
   CommandResult, HostProcess, becomes_true, main_host, read_file, run_command, start_command,
   write_file,
 }
+import ./driver { down }
+import ./experiment { Tile }
 
 fn screen(program: HostProcess) -> Text {
   var pane = tui.Pane.new(80, 24, 0)
@@ -101,5 +103,52 @@ test "it says so if there's no terminal, or no order to print" with scenarios {
     expect failed.exit_code == 1 and failed.stderr.contains("can't use the terminal")
     expect run_command("glaze.json --order")
       == CommandResult { exit_code: 1, stderr: "tiles: there's no experiment in that file yet\n" }
+  })
+}
+
+fn quit(program: HostProcess) {
+  program.type_text("q")
+  expect program.wait_for_exit(2s) == 0
+}
+
+fn saved_study() -> Experiment {
+  json.decode_saved<Experiment>(read_file("glaze.json") else "")
+}
+
+test "a deleted tile's number isn't given out again, until the table is laid out afresh"
+    with scenarios {
+  scenarios.run(main, autostart: false, () => {
+    first = start()
+    first.type_text("{down.repeat(15)}d")
+    quit(first)
+
+    second = start()
+    press(second, "n", "17 >")
+    press(second, "u", "Took back")
+    press(second, "n", "17 >")
+    press(second, "d3\ra", "Added tiles 18 to")
+    second.type_text("l\rn")
+    quit(second)
+    expect saved_study().tiles.map(tile => tile.number) == List.filled_by(17, at => at + 1)
+  })
+}
+
+test "a file from before deleted numbers were kept goes on from its highest" with scenarios {
+  scenarios.run(main, autostart: false, () => {
+    write_file(
+      "glaze.json",
+      `{"factors":[{"name":"coat","low":"thin","high":"thick"}],"tiles":[`
+        + `{"number":1,"levels":["low"],"gloss":50.00,"is_broken":false},`
+        + `{"number":2,"levels":["high"],"gloss":60.00,"is_broken":true},`
+        + `{"number":5,"levels":["high"],"is_broken":false}],"rules":[],"seed":7}`,
+    )
+    program = start()
+    program.type_text("{down}{down}dn")
+    quit(program)
+    expect saved_study().tiles == [
+      Tile { number: 1, levels: [:low], gloss: 50 },
+      Tile { number: 2, levels: [:high], gloss: 60, is_broken: true },
+      Tile { number: 6, levels: [:high] },
+    ]
   })
 }
