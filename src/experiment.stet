@@ -33,6 +33,13 @@ pub type Experiment {
     rule.size == @factors.size and rule.any(level => level is not none)
   }
   claim every at in 1..@tiles.size { @tiles[at - 1].number < @tiles[at].number }
+  // Until the table is laid out afresh, a number that has been used stays used, and no new tile
+  // gets one.
+  claim every method except [lay_out] {
+    @highest_number() >= (old self).highest_number() and every tile in @tiles {
+      tile.number > (old self).highest_number() or any was in old @tiles { was.number == tile.number }
+    }
+  }
   // Only entering or erasing a tile's own gloss can lose a measurement.
   claim every method except [set_gloss] { keeps_measurements(old @tiles, @tiles) }
   // A fired tile keeps its number, levels, gloss and broken mark. Each of these four methods says
@@ -243,6 +250,13 @@ pub fn Experiment.remove_factor(edit self, at: Size) {
   for edit rule in @rules { _ = rule.remove(at) }
 }
 
+// Returns the highest number that the table has had since it was laid out, or 0 if it has had none.
+fn Experiment.highest_number(self) -> Int {
+  claim every tile in @tiles { tile.number <= result }
+
+  @tiles.last()?.number else 0
+}
+
 pub fn Experiment.add_tile(edit self, take levels: Trial) {
   require levels.size == @factors.size
   claim if fails {
@@ -254,8 +268,7 @@ pub fn Experiment.add_tile(edit self, take levels: Trial) {
       and @tiles == old @tiles + [added]
   }
 
-  last: Int = @tiles.last()?.number else 0
-  number = last.checked_add(1) else fail Refusal.out_of_numbers
+  number = @highest_number().checked_add(1) else fail Refusal.out_of_numbers
   @tiles.push(Tile { number, levels })
 }
 

@@ -1,6 +1,7 @@
+import json
 import /src/driver { Driver, down, escape, left, panel_lines, right, up }
 import /src/experiment { Experiment }
-import /src/samples { drawn_study, sixteen_trials, study_of }
+import /src/samples { drawn_study, sixteen_trials, study_of, study_with_factors }
 
 test "Space switches the selected factor of the selected tile" {
   var lab = Driver.new(Experiment.glaze_study())
@@ -78,5 +79,57 @@ test "each row of the table has its own tile's levels and result" (seed: u32) {
     }
 
     expect lines[1 + at].replace(">", "").words().map(word => copy word) == wanted
+  }
+}
+
+table Step     | keys: Str {
+  copy_tile    | "1n"
+  delete_first | "1\x1b[Hd"
+  delete_last  | "1\x1b[Fd"
+  follow_up    | "3\ra"
+  lay_out      | "1l\x1b[A\r"
+  undo         | "u"
+  redo         | "r"
+  reopen       | ""
+}
+
+type Steps = List<Step> where it.size <= 12
+
+// A version of the table, with each number that has been on a tile since it was laid out.
+data Numbering { study: Experiment, used: List<Int> }
+
+fn numbers(study: Experiment) -> List<Int> { study.tiles.map(tile => tile.number) }
+
+test "each new tile gets the number after the highest that the table has had" (steps: Steps) {
+  set_time_limit(120s)
+  var start = study_with_factors(3)
+  start.lay_out(4)
+  var lab = Driver.new(start), current = 0
+  var versions = List.filled(1, Numbering { study: start, used: numbers(start) })
+
+  // Whatever the steps leave, the next number is checked too.
+  for step in steps + [Step.delete_last, Step.copy_tile] {
+    was = copy versions[current]
+    _ = lab.press(step.keys)
+    study = copy lab.app.experiment
+    match step {
+      :undo => current = max(current - 1, 0)
+      :redo => current = min(current + 1, versions.size - 1)
+      :reopen => {
+        lab = Driver.new(json.decode_saved<Experiment>(json.encode(study)))
+        (versions, current) = ([was], 0)
+      }
+      else => if study != was.study {
+        kept = if step == :lay_out { List<Int>() } else { numbers(was.study) }
+        used = if step == :lay_out { List<Int>() } else { was.used }
+        added = numbers(study).filter(number => not kept.has(number))
+        expect added == List.filled_by(added.size, at => (used.max() else 0) + 1 + at)
+        current += 1
+        versions.truncate(current)
+        versions.push(Numbering { study, used: used + added })
+      }
+    }
+
+    expect lab.app.experiment == versions[current].study
   }
 }
