@@ -11,6 +11,7 @@
 5. An estimate is what my measurements say about the effects that it names, and about no others.
 6. The making order has each tile that's still to be made exactly once.
 7. A result that I've entered isn't lost, and stays with the settings that its tile was made at. Their words change only when I confirm a correction, or undo or redo one.
+8. A deleted tile's number never goes to another tile, until I lay the table out afresh.
 
 ## Other rules
 - The effects are the average, each factor, and each pair of factors acting together. Three or more factors acting together are taken to do nothing.
@@ -23,7 +24,8 @@
 - Gloss is a number from 0 up, with at most two decimals.
 - A fired tile can't be changed or deleted, and a table that has one can't be laid out again.
 - A measured tile that's marked as broken keeps its gloss unused, and gets it back if the mark is removed, unless `x` has erased it.
-- A new tile is a copy of the selected one, with the number after the last. Deleting a tile doesn't renumber the others.
+- A new tile is a copy of the selected one. Deleting a tile doesn't renumber the others.
+- A new or suggested tile gets the number after the highest that the table has had, also in a later run. Laying out a standard design starts afresh from 1, and undoing an addition gives its numbers back. A file that has no record of deleted numbers goes on from its highest.
 - A new factor is low in every tile that's already there.
 - While a forbidden combination names a factor, that factor's name and levels can't be reworded. That refusal, and the one of blank words, comes without any question.
 - Changing a factor's name while any tile is fired, or a level's words while a tile is fired at that level, first shows the old words, the new words and how many fired tiles they describe, counting broken ones. Only `y` makes the change. `n` or Escape cancels it, and Enter does nothing. Unchanged words, undo and redo ask nothing.

@@ -26,6 +26,8 @@ pub type Experiment {
   pub readonly rules: List<Combination> = [],
   // This decides the making order.
   pub readonly seed: u32 = 0,
+  // The highest number that's been deleted since the table was laid out. It may be on a sheet.
+  highest_deleted: TileNumber? = none,
 }
   claim @factors.size >= 1
   claim every tile in @tiles { tile.levels.size == @factors.size }
@@ -37,7 +39,8 @@ pub type Experiment {
   // gets one.
   claim every method except [lay_out] {
     @highest_number() >= (old self).highest_number() and every tile in @tiles {
-      tile.number > (old self).highest_number() or any was in old @tiles { was.number == tile.number }
+      tile.number > (old self).highest_number()
+        or any was in old @tiles { was.number == tile.number }
     }
   }
   // Only entering or erasing a tile's own gloss can lose a measurement.
@@ -154,11 +157,13 @@ pub fn Experiment.starter(seed: u32) -> Experiment {
   study
 }
 
-// Replaces the table with a standard design. `tile_count` is one of `layout.sizes`.
+// Replaces the table with a standard design, numbered from 1. `tile_count` is one of
+// `layout.sizes`.
 pub fn Experiment.lay_out(edit self, tile_count: Size) {
   if @tiles.any(tile => tile.is_fired()) { fail Refusal.has_results }
   trials = layout.trials(@factors.size, tile_count)
   @tiles = List.filled_by(trials.size, at => Tile { number: at + 1, levels: trials[at] })
+  @highest_deleted = none
 }
 
 // The tiles that are already in the table have the new factor low.
@@ -254,7 +259,7 @@ pub fn Experiment.remove_factor(edit self, at: Size) {
 fn Experiment.highest_number(self) -> Int {
   claim every tile in @tiles { tile.number <= result }
 
-  @tiles.last()?.number else 0
+  max(@tiles.last()?.number else 0, @highest_deleted else 0)
 }
 
 pub fn Experiment.add_tile(edit self, take levels: Trial) {
@@ -291,7 +296,8 @@ pub fn Experiment.remove_tile(edit self, row: Size) {
   require row < @tiles.size
 
   if @tiles[row].is_fired() { fail Refusal.already_fired }
-  _ = @tiles.remove(row)
+  deleted = @tiles.remove(row).number
+  @highest_deleted = max(@highest_deleted else deleted, deleted)
 }
 
 // Switches one factor of one tile between low and high.
