@@ -1,7 +1,7 @@
 import json
 import /src/driver { Driver, down, escape, left, panel_lines, right, up }
 import /src/experiment { Experiment }
-import /src/samples { drawn_study, sixteen_trials, study_of, study_with_factors }
+import /src/samples { drawn_study, fired_starter, sixteen_trials, study_of, study_with_factors }
 
 test "Space switches the selected factor of the selected tile" {
   var lab = Driver.new(Experiment.glaze_study())
@@ -49,6 +49,16 @@ test "a broken tile takes no gloss, and one marked by mistake gets its own back"
   expect lab.press("{down}b\r50\r").contains("can't be measured")
   expect not lab.press("b\r50\r{up}b").contains("50.00")
   expect lab.press("b").contains("50.00")
+}
+
+test "a gloss that's erased or replaced is announced, even on a broken tile" {
+  var lab = Driver.new(fired_starter())
+  expect lab.press("bx").contains("Erased tile 1's gloss of 50.00. Press u to bring it back.")
+  expect panel_lines(lab.press("ub"), 0)[1].contains("50.00")
+  expect lab.press("{down}\r61\r")
+    .contains("Replaced tile 2's gloss of 60.00 with 61.00. Press u to bring it back.")
+
+  for keys in ["\r50\r", "nx", "\r70\r"] { expect not lab.press(keys).contains("bring it back") }
 }
 
 test "l lays out a design of the chosen size, unless a tile has been fired" {
