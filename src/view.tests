@@ -95,6 +95,63 @@ test "no keys break the screen, and only x, Enter, u and r change a gloss" (
   }
 }
 
+table Entry   | keys: Str {
+  fifty       | "\r50\r"
+  sixty       | "\r60\r"
+  erase       | "x"
+  break_tile  | "b"
+  delete_tile | "d"
+  undo        | "u"
+  redo        | "r"
+  undo_redo   | "u2r"
+}
+
+type Entries = List<(Entry, u8)> where it.size <= 20
+
+test "whatever loses a gloss says which, and how to get it back, and nothing else does" (
+  entries: Entries,
+) {
+  set_time_limit(120s)
+  var start = study_with_factors(1)
+  start.lay_out(4)
+  start.remove_tile(0)  // After this, a tile's number isn't its position.
+  for row in 0..2 { start.set_gloss(row, 50) }
+
+  var lab = Driver.new(start)
+  for (entry, row) in entries {
+    if lab.app.experiment.tiles.is_empty() { break }
+    (lab.app.page, lab.app.tile) = (:tiles, row % lab.app.experiment.tiles.size)
+
+    // Only the last key's message is still on the screen.
+    _ = lab.press(entry.keys[..entry.keys.size - 1])
+    before = copy lab.app.experiment
+    screen = lab.press(entry.keys.last_bytes(1))
+    after = copy lab.app.experiment
+    lost = before.tiles.first_where(tile => {
+      tile.gloss is some(gloss) and not measurements(after).has("{tile.number}: {gloss}")
+    })
+
+    if lost is none {
+      expect not screen.contains("bring it back")
+    } else if entry == :undo {
+      expect screen.contains("Press r to redo it")
+    } else if lost is some(tile) and tile.gloss is some(gloss) {
+      message = screen.lines().first_where(line => line.contains("u to bring it back")) else ""
+      now = after.tiles.first_where(kept => kept.number == tile.number)?.gloss
+      expect message.contains("tile {tile.number}'s gloss of {gloss}")
+      expect if now is some(new) {
+        message.contains("with {new}")
+      } else {
+        not message.contains("with")
+      }
+
+      _ = lab.press("u")
+      expect lab.app.experiment == before
+      _ = lab.press("r")
+    }
+  }
+}
+
 test "no page cuts a factor's name or levels short" (lengths: [u8; 3]) {
   starts = lengths.map(length => "word ".repeat(length % 20))
   (name, low, high) = (starts[0], starts[1], starts[2])
