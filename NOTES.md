@@ -24,6 +24,7 @@
 - Gloss is a number from 0 up, with at most two decimals.
 - A fired tile can't be changed or deleted, and a table that has one can't be laid out again.
 - A measured tile that's marked as broken keeps its gloss unused, and gets it back if the mark is removed, unless `x` has erased it.
+- Erasing a gloss or entering a different one over it, or redoing either, shows a message with the tile, the gloss that went, any that replaced it, and that `u` brings it back. Where no gloss is lost, there's no such message.
 - A new tile is a copy of the selected one. Deleting a tile doesn't renumber the others.
 - A new or suggested tile gets the number after the highest that the table has had, also in a later run. Laying out a standard design starts afresh from 1, and undoing an addition gives its numbers back. A file that has no record of deleted numbers goes on from its highest.
 - A new factor is low in every tile that's already there.

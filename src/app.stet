@@ -114,10 +114,26 @@ pub fn App.change(edit self, action: fn(edit Experiment) fails Refusal) -> Bool 
   if changed != @experiment {
     @history.push(Frozen.of(@experiment))
     @undone.clear()
+    @notice = lost_gloss_notice(@experiment, changed)
     @switch_to(changed)
   }
 
   true
+}
+
+// Names the gloss that a change loses, or is empty if it loses none. A change has at most one.
+fn lost_gloss_notice(was: Experiment, now: Experiment) -> Text {
+  glosses = Map.of_pairs(now.tiles.filter_map(tile => (tile.number, try tile.gloss)))
+  for tile in was.tiles {
+    lost = tile.gloss else continue
+    subject = "tile {tile.number}'s gloss of {lost}"
+    gloss = glosses.get(tile.number) else return "Erased {subject}. Press u to bring it back."
+    if gloss != lost {
+      return "Replaced {subject} with {gloss}. Press u to bring it back."
+    }
+  }
+
+  ""
 }
 
 pub fn App.ask(edit self, question: Question, suggestion: Str = "") {
@@ -159,6 +175,7 @@ pub fn App.redo(edit self) {
   }
 
   @history.push(Frozen.of(@experiment))
+  @notice = lost_gloss_notice(@experiment, later.value)
   @switch_to(later.value)
 }
 

@@ -25,7 +25,7 @@ test "each gloss that's entered moves on to the next tile" {
   var lab = Driver.new(study_of(sixteen_trials()))
   screen = lab.press("\r62.5\r\r 0 \r")
   expect screen.contains("62.50") and screen.contains(" 0.00") and lab.app.tile == 2
-  expect not lab.press("{up}x").contains(" 0.00")
+  expect not panel_lines(lab.press("{up}x"), 0).any(line => line.contains(" 0.00"))
 }
 
 test "a gloss that can't be read is refused, and can be corrected or canceled" {
