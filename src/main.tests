@@ -1,11 +1,12 @@
 // These tests run the real main on a simulated machine, where waiting takes no time.
 import extra/tui
 import server/scenarios {
-  CommandResult, HostProcess, becomes_true, main_host, read_file, run_command, start_command,
-  write_file,
+  CommandResult, HostProcess, becomes_true, main_host, read_file, remove_file, run_command,
+  start_command, write_file,
 }
 import ./driver { down }
 import ./experiment { Tile }
+import ./samples { fired_starter }
 
 fn screen(program: HostProcess) -> Text {
   var pane = tui.Pane.new(80, 24, 0)
@@ -19,8 +20,8 @@ fn press(program: HostProcess, keys: Str, expected: Str) {
   expect becomes_true(2s, () => screen(program).contains(expected))
 }
 
-fn start() -> HostProcess {
-  program = start_command("glaze.json", has_terminal: true)
+fn start(path: Str = "glaze.json") -> HostProcess {
+  program = start_command(path, has_terminal: true)
   press(program, "", "Gloss")
   program
 }
@@ -150,5 +151,33 @@ test "a file from before deleted numbers were kept goes on from its highest" wit
       Tile { number: 2, levels: [:high], gloss: 60, is_broken: true },
       Tile { number: 6, levels: [:high] },
     ]
+  })
+}
+
+test "a file that's deleted while it's open is written again at the end" with scenarios {
+  scenarios.run(main, autostart: false, () => {
+    write_file("glaze.json", json.encode(Experiment.starter(0)))
+    program = start()
+    program.type_text("\r50\r\r60\r".repeat(8))
+    expect becomes_true(2s, () => saved_study() == fired_starter())
+    remove_file("glaze.json")
+    quit(program)
+    expect is_saved("gloss") and saved_study() == fired_starter()
+  })
+}
+
+fn remove_lab_folder() {
+  remove_file("lab/glaze.json")
+  main_host().edit_disk(disk => disk.folders.retain((name, _) => name != "lab"))
+}
+
+test "if its folder is gone too, the experiment is printed" with scenarios {
+  scenarios.run(main, autostart: false, () => {
+    write_file("lab/glaze.json", json.encode(fired_starter()))
+    program = start("lab/glaze.json")
+    remove_lab_folder()
+    program.type_text("q")
+    expect program.wait_for_exit(2s) == 1
+    expect program.terminal_output().contains(json.encode(fired_starter()))
   })
 }
