@@ -181,3 +181,36 @@ test "if its folder is gone too, the experiment is printed" with scenarios {
     expect program.terminal_output().contains(json.encode(fired_starter()))
   })
 }
+
+type Mishap = file_deleted | folder_deleted | file_deleted_and_disk_full
+type LastChange = in_earlier_run | saved | not_yet_saved | undone
+
+test "however it ends after the file is lost, the experiment is saved or else printed"
+    with scenarios {
+  ending = each("q", "4p", "\x03", "term")
+  (mishap, last_change) = (each(Mishap.all), each(LastChange.all))
+  scenarios.run(main, autostart: false, () => {
+    var study = fired_starter()
+    write_file("lab/glaze.json", json.encode(study))
+    program = start("lab/glaze.json")
+    if last_change != :in_earlier_run { press(program, "\r62.5\r", "62.50") }
+    if last_change == :saved { scenarios.wait(1s) }
+    if last_change == :undone { press(program, "u", "Took back") }
+    if last_change is :saved | :not_yet_saved { study.set_gloss(0, 62.5) }
+
+    if mishap == :folder_deleted { remove_lab_folder() } else { remove_file("lab/glaze.json") }
+    if mishap == :file_deleted_and_disk_full { main_host().edit_disk(disk => disk.free_bytes = 0) }
+    if ending == "term" { program.signal(:term) } else { program.type_text(ending) }
+    code = program.wait_for_exit(10s)
+
+    is_printed = program.terminal_output().contains(json.encode(study))
+    if mishap == :file_deleted {
+      expect read_file("lab/glaze.json") is not none and not is_printed
+      expect json.decode_saved<Experiment>(read_file("lab/glaze.json") else "") == study
+      if ending is "q" | "4p" { expect code == 0 }
+    } else {
+      expect is_printed
+      if ending != "term" { expect code == 1 }
+    }
+  })
+}
