@@ -2,6 +2,7 @@
 
 ## Open questions about the spec
 - **Should deleting a factor ask too, once tiles are fired?** The spec is silent. A factor that's the same in every tile with a gloss can be deleted without a question, and the record of that setting goes with it, until it's undone. The alternative is to ask, as for a correction.
+- **Should quitting speak up if something else has replaced the file since the last save?** The spec is silent. With nothing left to save, the program leaves that file alone and exits with 0, since a second copy may just have added to it. If it was an older backup, this run's results are gone. The alternative is to treat that as a failed last save.
 
 ## Rules that must always hold
 1. Two effects whose columns are identical or exactly opposite are always reported together, and neither gets sole credit.
@@ -40,4 +41,4 @@
 - The making order stays the same until it's shuffled again. Firing, adding or deleting a tile doesn't reorder the others.
 - On the sheet and in the list of forbidden combinations, two levels whose words look alike get their signs, as in `thick (+)`, and if two factors' names look alike, every factor gets its letter.
 - Undo goes back as far as the start of this run.
-- A failed save is shown and tried again. A file that something else has changed is never overwritten. If the last save fails, the experiment is printed as JSON, and the exit code is 1.
+- A failed save is shown and tried again. A file that something else has changed is never overwritten. A file that's missing when the program ends is written again, as the last save. If the last save fails, the experiment is printed as JSON, and the exit code is 1.

@@ -5,7 +5,7 @@ import ./experiment { Experiment }
 
 // What this run knows about the file.
 pub type Notebook {
-  // The experiment that the file is known to hold, or none if it isn't known to hold one.
+  // The experiment that the file held when it was last read or saved, or none if that isn't known.
   pub readonly saved: Experiment? = none,
   // What the file may hold if nobody else has written it. A failed save may still have landed.
   own_versions: List<List<u8>> = [],
@@ -29,9 +29,10 @@ pub fn Notebook.open(path: Path) -> Notebook {
   Notebook { saved: json.decode_saved<Experiment>(contents), own_versions: [contents] }
 }
 
-// Saves the experiment if it has changed, but never over what someone else has written.
+// Saves the experiment if it has changed or its file is missing, but never over what someone else
+// has written.
 pub fn Notebook.save(edit self, path: Path, study: Experiment) {
-  if @saved == study { return }
+  if @saved == study and io.stat(path) is not none { return }
 
   contents = concat([json.pretty(json.encode(study)), "\n"])
   @saved = none
