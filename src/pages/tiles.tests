@@ -21,6 +21,18 @@ test "a narrow table follows the selected factor" {
   expect lab.press("n{right.repeat(9)}").contains("Tile  D  E  F  G")
 }
 
+test "the starter fits in 80 by 24, and an eighth factor is said to be out of sight" {
+  var lab = Driver.new(Experiment.starter(0))
+  screen = lab.press("")
+  expect screen.contains("Tile  A  B  C  D  E  F  G") and not screen.contains("more to the")
+  expect screen.contains("│   1 >-") and screen.contains("│  16  +")
+
+  at_a = lab.press("5nflux\r1{left.repeat(7)}")
+  expect at_a.contains("1 more to the right") and not at_a.contains("to the left")
+  at_h = lab.press(right.repeat(7))
+  expect at_h.contains("1 more to the left") and not at_h.contains("to the right")
+}
+
 test "each gloss that's entered moves on to the next tile" {
   var lab = Driver.new(study_of(sixteen_trials()))
   screen = lab.press("\r62.5\r\r 0 \r")
