@@ -1,8 +1,8 @@
 import ./app { Page }
-import ./driver { Driver, down, panel_lines }
+import ./driver { Driver, down, panel_lines, right }
 import ./experiment { Experiment, Factor }
 import ./samples { measure, study_with_factors, trial_from_bits }
-import ./trial { Level }
+import ./trial { Level, factor_letter }
 
 test "u takes back one change at a time" {
   var lab = Driver.new(Experiment.glaze_study())
@@ -215,4 +215,41 @@ test "whatever a tall terminal shows can be scrolled to in a short one" (bits: u
   var tall = Driver.new(study, (70, 100)), short = Driver.new(study, (70, 7 + extra % 6))
   missed = words_reached(edit tall, page, panel).difference(words_reached(edit short, page, panel))
   expect missed.keys() == []
+}
+
+// Returns how many factors the panel says are out of sight on this side, or none if it doesn't say.
+fn hinted(lines: [Text], side: Str) -> Int? {
+  text = lines.map(line => line.words().list().join(" ")).join(" ")
+  (before, some(_)) = text.cut_text(" more to the {side}") else return none
+  (try before.words().last()).to_int()
+}
+
+test "each factor is in sight, or is counted on the side where it's hidden" (
+  extra_factors: u8,
+  extra_width: u8,
+  presses: u8,
+) {
+  set_time_limit(120s)
+  count = 1 + extra_factors % 14
+  var study = study_with_factors(count)
+  for at in 0..count {
+    study.rename_factor(at, Factor { name: "x{at}", low: "[cool{at}]", high: "hot" })
+  }
+
+  study.add_tile(List.filled(count, Level.low))
+  for page in [Page.tiles, Page.order] {
+    var lab = Driver.new(study, (36 + extra_width % 90, 24))
+    _ = lab.open(page)
+    lines = panel_lines(lab.press(right.repeat(presses % 16)), 0)
+    in_sight = List.filled_by(count, at => if page == :tiles {
+      lines[0].words().has(factor_letter(at))
+    } else {
+      lines[1].contains("[cool{at}]")
+    })
+
+    first = in_sight.find(true) else panic("one of these columns always fits")
+    after = count - first - in_sight.count(is_shown => is_shown)
+    expect hinted(lines, "left") == if first > 0 { first } else { none }
+    expect hinted(lines, "right") == if after > 0 { after } else { none }
+  }
 }
