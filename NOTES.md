@@ -40,5 +40,6 @@
 - With up to 12 factors, follow-up tiles are chosen from every allowed trial. With more they're chosen from a sample, and the screen says only that none that were tried can clear an effect.
 - The making order stays the same until it's shuffled again. Firing, adding or deleting a tile doesn't reorder the others.
 - On the sheet and in the list of forbidden combinations, two levels whose words look alike get their signs, as in `thick (+)`, and if two factors' names look alike, every factor gets its letter.
+- When factors are out of sight in the table or on the Order page, it says how many, and on which side. One that's partly cut off counts as out of sight. The starter's seven factors and sixteen tiles fit in 80 by 24.
 - Undo goes back as far as the start of this run.
 - A failed save is shown and tried again. A file that something else has changed is never overwritten. A file that's missing when the program ends is written again, as the last save. If the last save fails, the experiment is printed as JSON, and the exit code is 1.

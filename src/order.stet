@@ -5,6 +5,8 @@ import ./experiment { Experiment, Factor, Tile }
 import ./forbidden { is_allowed }
 import ./wording { factor_names, is_level_name, level_name }
 
+const column_gap = 2  // as `unicode.format_table` leaves
+
 // Each tile draws a lot of its own, so the others keep their order when it's fired or deleted, and
 // a sheet that was printed earlier stays right.
 pub fn shuffled(study: Experiment) -> List<Tile> {
@@ -31,7 +33,7 @@ pub fn sheet(study: Experiment) -> List<Text> {
   var lines = if tiles.is_empty() {
     ["No tiles are waiting to be made."]
   } else {
-    rows(tiles, study)
+    aligned(cells(tiles, study))
   }
 
   left_out = study.tiles.filter(tile => not tile.is_fired() and not study.is_to_make(tile))
@@ -42,10 +44,27 @@ pub fn sheet(study: Experiment) -> List<Text> {
   lines
 }
 
-fn rows(tiles: [Tile], study: Experiment) -> List<Text> {
-  var cells: List<List<Text>> = [["Step", "Tile"] + factor_names(study.factors) + ["Gloss"]]
-  for at, tile in tiles { cells.push(row_of(at + 1, tile, study.factors)) }
-  unicode.format_table(cells, [:right, :right]).lines().map(line => copy line)
+// Returns the columns of text that each factor takes on the sheet, as a start and an end. A sheet
+// with no tiles has no factors.
+pub fn factor_spans(study: Experiment) -> List<(Int, Int)> {
+  tiles = shuffled(study)
+  if tiles.is_empty() { return [] }
+
+  // One more row marks where each factor starts, and then where the gloss does.
+  marks: List<Text> = ["", ""] + List.filled(study.factors.size + 1, "|")
+  ruler = aligned(cells(tiles, study) + [marks])[1 + tiles.size]
+  starts = List.filled_by(ruler.size, at => at).filter(at => ruler[at] == '|')
+  List.filled_by(study.factors.size, at => (starts[at], starts[at + 1] - column_gap))
+}
+
+fn cells(tiles: [Tile], study: Experiment) -> List<List<Text>> {
+  var rows: List<List<Text>> = [["Step", "Tile"] + factor_names(study.factors) + ["Gloss"]]
+  for at, tile in tiles { rows.push(row_of(at + 1, tile, study.factors)) }
+  rows
+}
+
+fn aligned(rows: [List<Text>]) -> List<Text> {
+  unicode.format_table(rows, [:right, :right]).lines().map(line => copy line)
 }
 
 fn row_of(step: Int, tile: Tile, factors: [Factor]) -> List<Text> {

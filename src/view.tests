@@ -219,9 +219,8 @@ test "whatever a tall terminal shows can be scrolled to in a short one" (bits: u
 
 // Returns how many factors the panel says are out of sight on this side, or none if it doesn't say.
 fn hinted(lines: [Text], side: Str) -> Int? {
-  text = lines.map(line => line.words().list().join(" ")).join(" ")
-  (before, some(_)) = text.cut_text(" more to the {side}") else return none
-  (try before.words().last()).to_int()
+  hint = try lines.first_where(line => line.trim().ends_with(side))
+  (try hint.cut_text(" more ").0.words().last()).to_int()
 }
 
 test "each factor is in sight, or is counted on the side where it's hidden" (

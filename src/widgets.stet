@@ -22,6 +22,17 @@ pub fn cell(text: Str, is_selected: Bool) {
   })
 }
 
+// Says how many factors are out of sight on each side, if any are. A hint that wrapped would crowd
+// the tiles out of a small terminal, so this uses the longest wording that fits in the width.
+pub fn hidden_factors(left: Size, right: Size, width: Size) {
+  for (count, side) in [(left, "left"), (right, "right")] {
+    if count == 0 { continue }
+    wordings: List<Text> = ["Factors: {count} more to the {side}", "{count} more to the {side}"]
+    hint = wordings.first_where(text => text.size <= width) else "{count} more {side}"
+    ui.text(hint, style: Style { color: :yellow })
+  }
+}
+
 // Returns the selected position. A list scrolls by whole items, so a paragraph that's taller than
 // the list gets a scroll of its own, which Tab goes to.
 pub fn paragraph_list(name: Str, paragraphs: [Text], selected: Size) -> Size {

@@ -3,7 +3,7 @@ import extra/term_ui as ui
 import extra/tui
 import /src/app { App }
 import /src/order
-import /src/widgets { scroll_bar_width }
+import /src/widgets { hidden_factors, scroll_bar_width }
 
 const sideways_step = 8
 
@@ -32,9 +32,23 @@ fn sheet(edit app: App, width: Size) {
   first_column = min(app.sheet_column, furthest)
   ui.label(lines[0], style: tui.Style { bold: true }, first_column: first_column)
   ui.scroll_list("order", lines.size - 1, at => ui.label(lines[at + 1], first_column: first_column))
+  if furthest > 0 {
+    hint_at_hidden(order.factor_spans(app.experiment), first_column, width)
+  }
 
   if ui.is_pressed(:left) { app.sheet_column = max(first_column - sideways_step, 0) }
   if ui.is_pressed(:right) {
     app.sheet_column = min(first_column + sideways_step, furthest)
   }
+}
+
+// A factor counts as hidden unless all of it is in sight.
+fn hint_at_hidden(spans: [(Int, Int)], start: Size, width: Size) {
+  end = start + width - scroll_bar_width
+  rest = spans.filter(span => span.0 >= start)
+
+  // A row that goes on past the end loses its last character to an ellipsis.
+  is_cut = rest.any(span => span.1 > end)
+  right = if is_cut { rest.count(span => span.1 >= end) } else { 0 }
+  hidden_factors(left: spans.size - rest.size, right: right, width: width)
 }

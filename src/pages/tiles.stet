@@ -5,7 +5,7 @@ import /src/app { App }
 import /src/experiment { Experiment, Gloss, Hundredths, Tile }
 import /src/layout
 import /src/trial { Level, factor_letter }
-import /src/widgets { ask, cell, right_column }
+import /src/widgets { ask, cell, hidden_factors, right_column }
 import ./check
 
 const number_width = 4
@@ -112,6 +112,8 @@ fn tile_table(edit app: App, width: Size) {
     factor = shown[column - 1]
     cell(tile.levels[factor].mark, is_selected: row == app.tile and factor == app.factor)
   })
+
+  hidden_factors(left: first, right: app.experiment.factors.size - first - shown.size, width: width)
 }
 
 fn gloss_cell(tile: Tile, study: Experiment) {

@@ -33,6 +33,14 @@ test "the starter fits in 80 by 24, and an eighth factor is said to be out of si
   expect at_h.contains("1 more to the left") and not at_h.contains("to the right")
 }
 
+test "the hints leave room for the selected tile in a small terminal" {
+  var lab = Driver.new(Experiment.starter(0), (40, 12))
+  screen = lab.press("{right}{right}")
+  expect screen.contains("1 >-")
+    and screen.contains("2 more to the left")
+    and screen.contains("4 more right")
+}
+
 test "each gloss that's entered moves on to the next tile" {
   var lab = Driver.new(study_of(sixteen_trials()))
   screen = lab.press("\r62.5\r\r 0 \r")
