@@ -111,6 +111,15 @@ fn heat_estimate(edit lab: Driver) -> Text {
   "{figures.words().first() else ""} {levels.replace("┃", "").trim()}"
 }
 
+test "the mouse can't move the question to another factor" {
+  var lab = Driver.new(fired_starter())
+  question = lab.press("5\r 2\r")
+  (click, wheel) = ("\x1b[<0;8;6M\x1b[<0;8;6m", "\x1b[<65;8;6M")
+  expect lab.press(each(click, wheel)) == question
+  _ = lab.press("y")
+  expect lab.app.experiment.factors[0].name == "kiln heat 2"
+}
+
 test "only the words of a fired tile are asked about, and a refusal comes with no question" {
   var lab = Driver.new(Experiment.starter(0))
   _ = lab.press("\r50\r5{right}{right}\r{clear_line}1300 °C\r")
