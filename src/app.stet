@@ -28,6 +28,7 @@ pub type Question =
   | new_factor
   | factor_field
   | correction(words: Text)  // whether to give the selected field these words, after firing
+  | factor_deletion          // whether to delete the selected factor, after firing
   | rule(Combination)
 
 pub type App {

@@ -228,6 +228,21 @@ fn Experiment.is_in_rule(self, factor: Size) -> Bool {
   @rules.any(rule => rule[factor] is not none)
 }
 
+// Returns why the factor can't be deleted, even if she confirms it.
+pub fn Experiment.removal_refusal(self, at: Size) -> Refusal? {
+  require at < @factors.size
+
+  if @factors.size == 1 { return :last_factor }
+  if @is_in_rule(at) { return :factor_in_rule }
+
+  // Without this, whatever the factor did would be credited to the effects that it's mixed with.
+  measured = @tiles.filter(tile => tile.gloss is not none)
+  if measured.any(tile => tile.levels[at] != measured[0].levels[at]) { return :factor_was_varied }
+  none
+}
+
+pub fn Experiment.count_fired(self) -> Size { @tiles.count(tile => tile.is_fired()) }
+
 pub fn Experiment.remove_factor(edit self, at: Size) {
   require at < @factors.size
   claim if fails { self == old self } else { has_extra_factor(old self, self, at) }
@@ -241,15 +256,7 @@ pub fn Experiment.remove_factor(edit self, at: Size) {
     }
   }
 
-  if @factors.size == 1 { fail Refusal.last_factor }
-  if @is_in_rule(at) { fail Refusal.factor_in_rule }
-
-  // Without this, whatever the factor did would be credited to the effects that it's mixed with.
-  measured = @tiles.filter(tile => tile.gloss is not none)
-  if measured.any(tile => tile.levels[at] != measured[0].levels[at]) {
-    fail Refusal.factor_was_varied
-  }
-
+  if @removal_refusal(at) is some(refusal) { fail refusal }
   _ = @factors.remove(at)
   for edit tile in @tiles { _ = tile.levels.remove(at) }
   for edit rule in @rules { _ = rule.remove(at) }

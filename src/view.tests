@@ -28,7 +28,7 @@ table Step      | keys: Str {
   copy_tile     | "1n"
   delete_tile   | "1d"
   add_factor    | "5nflux\r"
-  delete_factor | "5d"
+  delete_factor | "5dy"
   forbid        | "6n \r"
   allow         | "6d"
   follow_up     | "3\ra"

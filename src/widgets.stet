@@ -2,6 +2,7 @@
 import extra/term_ui as ui
 import extra/tui { Style }
 import ./app { App }
+import ./experiment { Experiment, Refusal }
 
 pub const scroll_bar_width = 1
 
@@ -58,4 +59,16 @@ pub fn ask(edit app: App, title: Str, accept: fn(edit App, Str) -> Bool) {
 
     if ui.is_pressed(:escape, help: "cancel") { app.question = none }
   })
+}
+
+// The keys of a dialog that asks before it changes the record of fired tiles. Only `y` does that.
+// Enter does nothing, since it may be the key that opened the dialog.
+pub fn confirm_keys(edit app: App, help: Str, action: fn(edit Experiment) fails Refusal) {
+  if ui.is_pressed(:char('y'), help: help) {
+    _ = app.change(action)
+    app.question = none
+  }
+
+  if ui.is_pressed(:char('n'), help: "cancel") { app.question = none }
+  if ui.is_pressed(:escape, help: "cancel") { app.question = none }
 }

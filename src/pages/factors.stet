@@ -3,7 +3,7 @@ import extra/term_ui as ui
 import /src/app { App, Field }
 import /src/experiment { Factor }
 import /src/trial { factor_letter }
-import /src/widgets { ask, cell, heading, right_column }
+import /src/widgets { ask, cell, confirm_keys, heading, right_column }
 
 const columns = [
   right_column("", 2),
@@ -26,13 +26,12 @@ pub fn show(edit app: App) {
 
   if ui.is_pressed(:enter, help: "edit") { app.ask(:factor_field, field_text(app, at, app.field)) }
   if ui.is_pressed(:char('n'), help: "new") { app.ask(:new_factor) }
-  if ui.is_pressed(:char('d'), help: "delete") {
-    _ = app.change((edit study) => study.remove_factor(at))
-  }
+  if ui.is_pressed(:char('d'), help: "delete") { delete_factor(edit app) }
 
   if app.question is :new_factor { ask(edit app, "Name of the new factor", add_factor) }
   if app.question is :factor_field { ask(edit app, field_title(app), set_field) }
   if app.question is :correction(words) { correction_dialog(edit app, words) }
+  if app.question is :factor_deletion { deletion_dialog(edit app) }
 }
 
 fn factor_table(edit app: App) {
@@ -83,7 +82,6 @@ fn set_field(edit app: App, answer: Str) -> Bool {
   app.change((edit study) => study.rename_factor(at, factor))
 }
 
-// Enter does nothing here, since it's the key that opened the dialog.
 fn correction_dialog(edit app: App, words: Str) {
   (at, factor) = (app.factor, reworded(app, words))
   count = app.experiment.count_reworded(at, factor)
@@ -93,14 +91,26 @@ fn correction_dialog(edit app: App, words: Str) {
     heading("These words describe {count.with_noun("fired tile")}.", :yellow)
     ui.text("This is only for correcting a slip.")
     ui.text("A new setting needs a new experiment.")
+    confirm_keys(edit app, "correct the slip", (edit study) => study.correct_factor(at, factor))
+  })
+}
 
-    if ui.is_pressed(:char('y'), help: "correct the slip") {
-      _ = app.change((edit study) => study.correct_factor(at, factor))
-      app.question = none
-    }
+fn delete_factor(edit app: App) {
+  at = app.factor
+  if app.experiment.count_fired() > 0 and app.experiment.removal_refusal(at) is none {
+    return app.ask(:factor_deletion)
+  }
 
-    if ui.is_pressed(:char('n'), help: "cancel") { app.question = none }
-    if ui.is_pressed(:escape, help: "cancel") { app.question = none }
+  _ = app.change((edit study) => study.remove_factor(at))
+}
+
+fn deletion_dialog(edit app: App) {
+  at = app.factor
+  count = app.experiment.count_fired()
+  ui.dialog("deletion", "Delete factor {factor_letter(at)}", () => {
+    ui.text("Factor: {app.experiment.factors[at].name}")
+    heading("{count.with_noun("fired tile")} would lose the record of this setting.", :yellow)
+    confirm_keys(edit app, "delete", (edit study) => study.remove_factor(at))
   })
 }
 

@@ -39,14 +39,14 @@ test "a factor that differs among measured tiles stays, or its twin would get so
   _ = lab.press("\r50\r\r60\r")
   _ = lab.open(:factors)
   expect lab.press("d").contains("differ in that factor") and lab.app.experiment.factors.size == 7
-  expect not lab.press("{down}d{up}").contains("coat")
+  expect not lab.press("{down}dy{up}").contains("coat")
 }
 
 test "fired tiles keep their settings and results when a factor comes or goes" {
   var lab = Driver.new(study_of(trials_of("+-+--++ -++-+-+ --+++--")))
   _ = lab.press("\r50\r\r60\rb")
   _ = lab.open(:factors)
-  expect not lab.press("{down}{down}dnflux\r").contains("grinding")
+  expect not lab.press("{down}{down}dynflux\r").contains("grinding")
   expect lab.press("n\r").contains("can't be blank")
 
   levels = trials_of("+---++- -+-+-+- --++---")
@@ -225,4 +225,47 @@ fn expect_rewording(
   is_changed = count == 0 or is_confirmed
   expect lab.app.question is none and lab.app.experiment.tiles == study.tiles
   expect lab.app.experiment.factors == if is_changed { wanted } else { study.factors }
+}
+
+test "deleting a factor after firing asks first, and a refusal comes with no question" {
+  var lab = Driver.new(fired_starter())
+  question = lab.press("5nflux\rd")
+  expect question.contains("Factor: flux") and question.contains("16 fired tiles")
+  expect lab.press(each(escape, "n")).contains("flux") and lab.app.question is none
+  expect not lab.press("dy").contains("flux") and lab.app.experiment == fired_starter()
+
+  expect lab.press("{up.repeat(6)}d").contains("differ in that factor") and lab.app.question is none
+  expect lab.app.experiment == fired_starter()
+}
+
+test "a fired tile loses a factor only by a y, after being told how many would" (
+  tiles: [(u8, Fate); 3],
+  is_forbidden: Bool,
+  stray: Stray,
+) {
+  var study = study_with_factors(2)
+  for row, (bits, fate) in tiles {
+    study.add_tile(trial_from_bits(bits, 2))
+    if fate is :measured | :measured_and_broken { study.set_gloss(row, 50) }
+    if fate is :broken | :measured_and_broken { study.toggle_broken(row) }
+  }
+
+  if is_forbidden { study.add_rule([:high, none]) }
+  heats = study.tiles.filter(tile => tile.gloss is not none).map(tile => tile.levels[0])
+  fired = tiles.count(tile => tile.1 != :unfired)
+
+  var lab = Driver.new(study)
+  screen = lab.press("5d")
+  if is_forbidden or (heats.has(:low) and heats.has(:high)) {
+    expect lab.app.question is none and lab.app.experiment == study
+    return
+  }
+
+  if fired > 0 {
+    expect screen.contains("Factor: kiln heat") and screen.contains(" {fired} fired tile")
+    expect lab.press(stray.keys) == screen and lab.app.experiment == study
+    _ = lab.press("y")
+  }
+
+  expect lab.app.question is none and lab.app.experiment.factors == study.factors[1..]
 }

@@ -49,7 +49,7 @@ test "a sheet that fits is shown whole, and a wider one fills the page and scrol
     screen = lab.press(match step {
       :scroll_left => left
       :scroll_right => right.repeat(3)
-      :delete_factor => "5d4"
+      :delete_factor => "5dy4"
       :break_tile => "1b4"
       :resize(_) => ""
     })
