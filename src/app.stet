@@ -122,6 +122,9 @@ pub fn App.change(edit self, action: fn(edit Experiment) fails Refusal) -> Bool 
   true
 }
 
+// Returns whether this run has made a change, even if it was then taken back.
+pub fn App.has_made_changes(self) -> Bool { not @history.is_empty() or not @undone.is_empty() }
+
 // Names the gloss that a change loses, or is empty if it loses none. A change has at most one.
 fn lost_gloss_notice(was: Experiment, now: Experiment) -> Text {
   glosses = Map.of_pairs(now.tiles.filter_map(tile => (tile.number, try tile.gloss)))

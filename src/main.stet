@@ -39,6 +39,12 @@ fn autosave(path: Path, edit state: State) {
   }
 }
 
+// What this run changed may have been saved long ago, and since been replaced by an older copy.
+fn save_at_end(path: Path, edit state: State) {
+  state.book.save(path, state.app.experiment)
+  if state.app.has_made_changes() { state.book.check_file(path) }
+}
+
 // Takes over the terminal, runs the view until it ends, and then puts the terminal back.
 fn run_on_screen(path: Path, edit state: State) -> ui.Ending {
   (ending, received) = terminal.full_screen(time_to_stop, screen => with ScreenIo = screen.io() {
@@ -65,7 +71,7 @@ fn run(options: Options) -> u8 {
 
   var state = State { app: App.new(book.saved else Experiment.starter(order.new_seed())), book }
   ending = run_on_screen(path, edit state)
-  state.book.save(path, state.app.experiment) catch e {
+  save_at_end(path, edit state) catch e {
     Console.print(json.encode(state.app.experiment))
     fail Failure { message: "can't save the experiment, so it's printed above: {e}" }
   }

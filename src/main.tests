@@ -214,3 +214,45 @@ test "however it ends after the file is lost, the experiment is saved or else pr
     }
   })
 }
+
+test "if an older copy has replaced the file, a run that made a change prints the experiment"
+    with scenarios {
+  ending = each("q", "4p", "\x03", "term")
+  last_change = each(LastChange.all)
+  scenarios.run(main, autostart: false, () => {
+    var study = fired_starter()
+    write_file("glaze.json", json.encode(study))
+    program = start()
+    if last_change != :in_earlier_run { press(program, "\r62.5\r", "62.50") }
+    if last_change == :undone { press(program, "u", "Took back") }
+    if last_change != :not_yet_saved { scenarios.wait(1s) }
+    if last_change is :saved | :not_yet_saved { study.set_gloss(0, 62.5) }
+
+    older = json.encode(Experiment.starter(0))
+    write_file("glaze.json", older)
+    if ending == "term" { program.signal(:term) } else { program.type_text(ending) }
+    code = program.wait_for_exit(10s)
+
+    is_lost = last_change != :in_earlier_run
+    expect read_file("glaze.json") == older
+    expect program.terminal_output().contains(json.encode(study)) == is_lost
+    if is_lost and ending != "term" { expect code == 1 }
+    if not is_lost and ending is "q" | "4p" { expect code == 0 }
+  })
+}
+
+test "adding a factor and deleting it counts as a change, though it leaves no trace"
+    with scenarios {
+  scenarios.run(main, autostart: false, () => {
+    write_file("glaze.json", json.encode(fired_starter()))
+    program = start()
+    press(program, "5nflux\rd", "16 fired tiles")
+    program.type_text("y")
+    scenarios.wait(1s)
+
+    write_file("glaze.json", json.encode(Experiment.starter(0)))
+    program.type_text("q")
+    expect program.wait_for_exit(2s) == 1 and saved_study() == Experiment.starter(0)
+    expect program.terminal_output().contains(json.encode(fired_starter()))
+  })
+}

@@ -38,13 +38,17 @@ pub fn Notebook.save(edit self, path: Path, study: Experiment) {
   @saved = none
   @own_versions.push_unique(contents)
   io.update(path, wait: longest_wait, found => {
-    if found is some(bytes) and not @own_versions.any(own => own == bytes) {
-      fail ChangedElsewhere {}
-    }
-
+    if found is some(bytes) { @check_is_own(bytes) }
     contents
   })
 
   @saved = study
   @own_versions = [contents]
+}
+
+// Fails if someone else has written the file, which a save with nothing to write doesn't notice.
+pub fn Notebook.check_file(self, path: Path) { @check_is_own(io.read(path)) }
+
+fn Notebook.check_is_own(self, contents: [u8]) {
+  if not @own_versions.any(own => own == contents) { fail ChangedElsewhere {} }
 }
