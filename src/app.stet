@@ -4,6 +4,7 @@ import ./estimates { Report }
 import ./experiment { Experiment, Refusal, adds_tiles }
 import ./follow_up { Proposal }
 import ./forbidden { Combination, is_allowed }
+import ./trial { Batch }
 
 pub table Page | title: Str {
   tiles        | "Tiles"
@@ -24,6 +25,8 @@ pub table Field | title: Str {
 // What an open dialog is asking for.
 pub type Question =
   | gloss
+  | batch
+  | move(to: Batch)  // whether to move the selected tile, after firing
   | layout(selected: Size)
   | new_factor
   | factor_field

@@ -4,14 +4,21 @@ import ./design { Design, clears_no_twin }
 import ./effects
 import ./forbidden { Combination }
 import ./layout
-import ./trial { Level, Trial }
+import ./trial { Batch, Level, Trial }
 
 // `low` and `high` say what the two levels are in the lab, such as "1220 °C".
 pub data Factor { name: Text, low: Text, high: Text }
 
 // `number` is written on the tile, so it stays the same when other tiles come and go.
 // A broken tile keeps any gloss that it had, in case it was marked by mistake, but that isn't used.
-pub data Tile { number: TileNumber, levels: Trial, gloss: Gloss? = none, is_broken: Bool = false }
+pub data Tile {
+  number: TileNumber,
+  levels: Trial,
+  gloss: Gloss? = none,
+  is_broken: Bool = false,
+  batch: Batch = 1,
+}
+
 pub type TileNumber = Int where it >= 1
 
 pub type Hundredths = Decimal(2)
@@ -45,9 +52,9 @@ pub type Experiment {
   }
   // Only entering or erasing a tile's own gloss can lose a measurement.
   claim every method except [set_gloss] { keeps_measurements(old @tiles, @tiles) }
-  // A fired tile keeps its number, levels, gloss and broken mark. Each of these four methods says
-  // just what it changes.
-  claim every method except [set_gloss, toggle_broken, add_factor, remove_factor] {
+  // A fired tile keeps its number, levels, gloss, broken mark and batch. Each of these five methods
+  // says just what it changes.
+  claim every method except [set_gloss, toggle_broken, correct_batch, add_factor, remove_factor] {
     every tile in old @tiles {
       (tile.gloss is none and not tile.is_broken) or @tiles.has(tile)
     }
@@ -104,6 +111,7 @@ spec fn has_extra_factor(wide: Experiment, narrow: Experiment, at: Int) -> Bool 
         and kept.number == tile.number
         and kept.gloss == tile.gloss
         and kept.is_broken == tile.is_broken
+        and kept.batch == tile.batch
     })
     and (every row, rule in wide.rules {
       rule[at] is none and narrow.rules[row] == rule.without(at)
@@ -117,6 +125,7 @@ pub table Refusal   | message: Str {
   has_results       | "Some tiles have been fired, so the table can't be replaced."
   blank_label       | "A factor's name and levels can't be blank."
   words_are_fired   | "Those words describe fired tiles, so a change has to be confirmed."
+  batch_is_fired    | "That tile has been fired, so a move has to be confirmed."
   last_factor       | "An experiment needs at least one factor."
   factor_was_varied | "Measured tiles differ in that factor, so its effect can't be left out."
   factor_in_rule    | "A forbidden combination names that factor. Delete the combination first."
@@ -269,19 +278,20 @@ fn Experiment.highest_number(self) -> Int {
   max(@tiles.last()?.number else 0, @highest_deleted else 0)
 }
 
-pub fn Experiment.add_tile(edit self, take levels: Trial) {
+pub fn Experiment.add_tile(edit self, take levels: Trial, batch: Batch = 1) {
   require levels.size == @factors.size
   claim if fails {
     @tiles == old @tiles
   } else {
     @tiles.last() is some(added)
       and added.levels == levels
+      and added.batch == batch
       and not added.is_fired()
       and @tiles == old @tiles + [added]
   }
 
   number = @highest_number().checked_add(1) else fail Refusal.out_of_numbers
-  @tiles.push(Tile { number, levels })
+  @tiles.push(Tile { number, levels, batch })
 }
 
 // Returns whether `now` is `was`, followed by an unfired tile for each of the trials.
@@ -317,6 +327,29 @@ pub fn Experiment.flip(edit self, row: Size, factor: Size) {
   if @tiles[row].is_fired() { fail Refusal.already_fired }
   @tiles[row].levels[factor] = @tiles[row].levels[factor].opposite()
 }
+
+// Puts a tile that hasn't been fired in this batch.
+pub fn Experiment.move_tile(edit self, row: Size, batch: Batch) {
+  require row < @tiles.size
+  spec was = (old @tiles)[row]
+  claim fails == was.is_fired()
+  claim @tiles
+    == if fails { old @tiles } else { (old @tiles).with_item_at(row, Tile { ..was, batch }) }
+
+  if @tiles[row].is_fired() { fail Refusal.batch_is_fired }
+  @correct_batch(row, batch)
+}
+
+// Moves even a fired tile, so she has to have confirmed it.
+pub fn Experiment.correct_batch(edit self, row: Size, batch: Batch) {
+  require row < @tiles.size
+  claim @tiles == (old @tiles).with_item_at(row, Tile { ..(old @tiles)[row], batch })
+
+  @tiles[row].batch = batch
+}
+
+// Returns whether any tile is outside batch 1.
+pub fn Experiment.has_batches(self) -> Bool { @tiles.any(tile => tile.batch != 1) }
 
 // Enters a tile's gloss, or with none erases it.
 pub fn Experiment.set_gloss(edit self, row: Size, gloss: Gloss?) {

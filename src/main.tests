@@ -134,7 +134,8 @@ test "a deleted tile's number isn't given out again, until the table is laid out
   })
 }
 
-test "a file from before deleted numbers were kept goes on from its highest" with scenarios {
+test "a file from before deleted numbers or batches goes on from its highest, in batch 1"
+    with scenarios {
   scenarios.run(main, autostart: false, () => {
     write_file(
       "glaze.json",

@@ -16,6 +16,7 @@ test "everything reads back as it was saved" {
   study.toggle_broken(1)
   study.add_rule([none, :low, none, none, none, none, :high])
   study.reshuffle(77)
+  study.correct_batch(0, 4)
 
   var book = Notebook.open("glaze.json")
   expect book.saved is none
@@ -29,6 +30,8 @@ test "a file that breaks the experiment's rules is refused" {
     (`"levels":["low",`, `"levels":[`),
     (`"number":2`, `"number":1`),
     (`62.50`, `-1`),
+    (`"batch":1`, `"batch":0`),
+    (`"batch":1`, `"batch":1.5`),
     (`"rules":[]`, `"rules":[["high"]]`),
     (`"rules":[]`, `"rules":[[null,null,null,null,null,null,null]]`),
     (`"seed"`, `"speed"`),

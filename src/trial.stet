@@ -12,6 +12,9 @@ pub fn Level.opposite(self) -> Level {
 // A level for each factor, in the factors' order.
 pub type Trial = List<Level>
 
+// Tiles that were made together have the same batch.
+pub type Batch = Int where it >= 1
+
 pub fn flipped(levels: Trial, factors: [Size]) -> Trial {
   var changed = levels
   for factor in factors { changed[factor] = changed[factor].opposite() }

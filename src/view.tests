@@ -27,6 +27,7 @@ table Step      | keys: Str {
   break_tile    | "1b"
   copy_tile     | "1n"
   delete_tile   | "1d"
+  move_tile     | "1m2\ry"
   add_factor    | "5nflux\r"
   delete_factor | "5dy"
   forbid        | "6n \r"
@@ -52,7 +53,7 @@ test "undo and redo walk through the versions, and the screens follow" (steps: S
   var lab = Driver.new(start, (100, 40)), versions: List<Experiment> = [start], current = 0
   for (step, row) in steps {
     lab.app.tile = row % max(lab.app.experiment.tiles.size, 1)
-    if step == :measure and lab.app.experiment.tiles.is_empty() { continue }
+    if step is :measure | :move_tile and lab.app.experiment.tiles.is_empty() { continue }
     _ = lab.press(step.keys)
     match step {
       :undo => current = max(current - 1, 0)
@@ -91,6 +92,27 @@ test "no keys break the screen, and only x, Enter, u and r change a gloss" (
     _ = lab.press("")
     if event is not :key(:char('x' | 'u' | 'r') | :enter, _) {
       expect measurements(lab.app.experiment) == before
+    }
+  }
+}
+
+test "only y, u and r change a fired tile's batch" (choices: List<u8>) {
+  set_time_limit(120s)
+  var lab = Driver.new(study_with_factors(2))
+  _ = lab.press("l\rm3\r\r50\rb")
+  for choice in choices.first_items(40) {
+    // Keys that are drawn at random would seldom spell a batch.
+    if lab.app.question is :batch { _ = lab.press("{choice % 4}") }
+    events = lab.session.active_events()
+    event = events[choice % events.size]
+    before = lab.app.experiment.tiles.filter(tile => tile.is_fired())
+    lab.session.send_event(event)
+    _ = lab.press("")
+    if event is :key(:char('y' | 'u' | 'r'), _) { continue }
+    for was in before {
+      expect lab.app.experiment.tiles.any(
+        now => now.number == was.number and now.batch == was.batch
+      )
     }
   }
 }

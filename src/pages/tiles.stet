@@ -4,8 +4,8 @@ import extra/tui { Style }
 import /src/app { App }
 import /src/experiment { Experiment, Gloss, Hundredths, Tile }
 import /src/layout
-import /src/trial { Level, factor_letter }
-import /src/widgets { ask, cell, hidden_factors, right_column }
+import /src/trial { Batch, Level, factor_letter }
+import /src/widgets { ask, cell, confirm_keys, heading, hidden_factors, right_column }
 import ./check
 
 const number_width = 4
@@ -31,6 +31,9 @@ pub fn show(edit app: App) {
   if app.question is :gloss {
     ask(edit app, "Gloss of tile {app.experiment.tiles[app.tile].number}", enter_gloss)
   }
+
+  if app.question is :batch { ask(edit app, batch_title(app), enter_batch) }
+  if app.question is :move(batch) { move_dialog(edit app, batch) }
 }
 
 fn selected_tile_keys(edit app: App) {
@@ -48,6 +51,7 @@ fn selected_tile_keys(edit app: App) {
     _ = app.change((edit study) => study.toggle_broken(row))
   }
 
+  if ui.is_pressed(:char('m'), help: "batch") { app.ask(:batch) }
   if ui.is_pressed(:char('d'), help: "delete") {
     _ = app.change((edit study) => study.remove_tile(row))
   }
@@ -71,7 +75,7 @@ fn layout_dialog(edit app: App, selected: Size) {
   })
 }
 
-// Moves on to the next tile afterward, so that a batch can be entered without the arrows.
+// Moves on to the next tile afterward, so that many can be entered without the arrows.
 fn enter_gloss(edit app: App, answer: Str) -> Bool {
   gloss = read_gloss(answer) else {
     app.notice = "Gloss is a number from 0 up with at most two decimals, such as 62.5."
@@ -86,11 +90,45 @@ fn enter_gloss(edit app: App, answer: Str) -> Bool {
 
 fn read_gloss(text: Str) -> Gloss? { Gloss.of(try Hundredths.read(text)) }
 
+fn batch_title(app: App) -> Text { "Batch of tile {app.experiment.tiles[app.tile].number}" }
+
+fn enter_batch(edit app: App, answer: Str) -> Bool {
+  batch = read_batch(answer) else {
+    app.notice = "A batch is a whole number from 1 up, such as 2."
+    return false
+  }
+
+  row = app.tile
+  tile = app.experiment.tiles[row]
+  if batch == tile.batch { return true }
+  if tile.is_fired() {
+    app.ask(:move(to: batch))
+    return false
+  }
+
+  app.change((edit study) => study.move_tile(row, batch))
+}
+
+fn read_batch(text: Str) -> Batch? { Batch.of(try text.parse_digits(10)) }
+
+fn move_dialog(edit app: App, batch: Batch) {
+  row = app.tile
+  ui.dialog("move", batch_title(app), () => {
+    ui.text("Old: batch {app.experiment.tiles[row].batch}")
+    ui.text("New: batch {batch}")
+    heading("This tile has been fired.", :yellow)
+    confirm_keys(edit app, "move it", (edit study) => study.correct_batch(row, batch))
+  })
+}
+
 // The new tile starts as a copy of the selected one, so that it's easy to make a tile again.
 fn add_tile(edit app: App) {
   all_low = List.filled(app.experiment.factors.size, Level.low)
-  levels = app.experiment.tiles.get(app.tile)?.levels else all_low
-  if app.change((edit study) => study.add_tile(levels)) { app.tile = app.experiment.tiles.size - 1 }
+  selected: read Tile? = app.experiment.tiles.get(app.tile)
+  (levels, batch) = (selected?.levels else all_low, selected?.batch else 1)
+  if app.change((edit study) => study.add_tile(levels, batch)) {
+    app.tile = app.experiment.tiles.size - 1
+  }
 }
 
 // Shows as many factors as fit in this width, with the selected one among them.

@@ -163,3 +163,52 @@ test "each new tile gets the number after the highest that the table has had" (s
     expect lab.app.experiment == versions[current].study
   }
 }
+
+fn batches(study: Experiment) -> List<Int> { study.tiles.map(tile => tile.batch) }
+
+test "m moves an unfired tile at once, n copies its batch, and a new layout is all batch 1" {
+  var lab = Driver.new(Experiment.glaze_study())
+  _ = lab.press("nnm 12 \rn{up}{up}n")
+  expect batches(lab.app.experiment) == [1, 12, 12, 1]
+  _ = lab.press("l\r")
+  expect batches(lab.app.experiment) == List.filled(16, 1)
+}
+
+test "a batch that isn't a whole number from 1 up is refused" {
+  var lab = Driver.new(fired_starter())
+  typed = each("0", "1.5", "", "-2", "2.0", "1e1", "2 3", "two", "9".repeat(19), "9".repeat(30))
+  screen = lab.press("m{typed}\r")
+  expect screen.contains("A batch is a whole number") and screen.contains("Batch of tile 1")
+  _ = lab.press(escape)
+  expect lab.app.question is none and lab.app.experiment == fired_starter()
+}
+
+test "moving a fired tile shows both batches and waits for y, and u takes it back" {
+  var lab = Driver.new(fired_starter())
+  _ = lab.press("m1\r")
+  expect lab.app.question is none and not lab.app.has_made_changes()
+
+  question = lab.press("m2\r")
+  expect question.contains("Old: batch 1") and question.contains("New: batch 2")
+  (click, wheel) = ("\x1b[<0;8;6M\x1b[<0;8;6m", "\x1b[<65;8;6M")
+  for stray in ["\r", " ", "Y", "\t", down, "d", "u", "2", click, wheel] {
+    expect lab.press(stray) == question
+  }
+
+  _ = lab.press(each(escape, "n"))
+  expect lab.app.question is none and lab.app.experiment == fired_starter()
+
+  _ = lab.press("m2\ry")
+  var moved = fired_starter().tiles
+  moved[0].batch = 2
+  expect lab.app.experiment.tiles == moved
+  _ = lab.press("u")
+  expect lab.app.experiment == fired_starter()
+  _ = lab.press("r")
+  expect lab.app.experiment.tiles == moved
+}
+
+test "a broken tile counts as fired when it's moved" {
+  var lab = Driver.new(Experiment.starter(0))
+  expect lab.press("bm3\r").contains("New: batch 3") and not lab.app.experiment.has_batches()
+}
