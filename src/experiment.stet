@@ -351,6 +351,8 @@ pub fn Experiment.correct_batch(edit self, row: Size, batch: Batch) {
 // Returns whether any tile is outside batch 1.
 pub fn Experiment.has_batches(self) -> Bool { @tiles.any(tile => tile.batch != 1) }
 
+pub fn Experiment.highest_batch(self) -> Batch { @tiles.map(tile => tile.batch).max() else 1 }
+
 // Enters a tile's gloss, or with none erases it.
 pub fn Experiment.set_gloss(edit self, row: Size, gloss: Gloss?) {
   require row < @tiles.size

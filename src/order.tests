@@ -86,6 +86,31 @@ test "firing a tile leaves the others in their order" (seed: u32, choice: u8) {
   expect numbers(study) == before.filter(number => number != row + 1)
 }
 
+test "once any tile is outside batch 1, even a fired one, the sheet gives each tile's batch" {
+  var study = study_of(trials_of("+-+-+-+ -+-+-+-"))
+  study.move_tile(0, 12)
+  expect sheet(study) == [
+    "Step  Tile  Batch  kiln heat  coat   grinding  soak    cooling  silica  clay   Gloss",
+    "   1     2      1  1220 °C    thick  1 h       40 min  slow     35%     buff",
+    "   2     1     12  1260 °C    thin   4 h       10 min  fast     25%     white",
+  ]
+
+  study.toggle_broken(0)
+  expect sheet(study)[1].starts_with("   1     2      1  1220 °C")
+}
+
+test "the order goes batch by batch, and each batch keeps the order that it had" (
+  seed: u32,
+  choices: [u8; 16],
+) {
+  var study = Experiment.starter(seed)
+  before = numbers(study)
+  batches = [1, 2, 10]
+  for row, choice in choices { study.move_tile(row, batches[choice % 3]) }
+  expect numbers(study)
+    == batches.flat_map(batch => before.filter(number => study.tiles[number - 1].batch == batch))
+}
+
 test "every order is about as likely as any other" {
   var study = study_of(sixteen_trials()[..3]), counts = Map<List<Int>, Int>()
   for seed in 0..6000 {

@@ -249,6 +249,7 @@ test "each factor is in sight, or is counted on the side where it's hidden" (
   extra_factors: u8,
   extra_width: u8,
   presses: u8,
+  extra_batches: u8,
 ) {
   set_time_limit(120s)
   count = 1 + extra_factors % 14
@@ -257,7 +258,8 @@ test "each factor is in sight, or is counted on the side where it's hidden" (
     study.rename_factor(at, Factor { name: "x{at}", low: "[cool{at}]", high: "hot" })
   }
 
-  study.add_tile(List.filled(count, Level.low))
+  batch = 1 + extra_batches % 2
+  study.add_tile(List.filled(count, Level.low), batch)
   for page in [Page.tiles, Page.order] {
     var lab = Driver.new(study, (36 + extra_width % 90, 24))
     _ = lab.open(page)

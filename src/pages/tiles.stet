@@ -11,16 +11,10 @@ import ./check
 const number_width = 4
 const level_width = 2
 const gloss_width = 9
+const batch_heading = "Batch"
 
 pub fn show(edit app: App) {
-  ui.row(height: :fill, () => {
-    ui.panel("Tiles", width: :fill, () => {
-      ui.with_size((width, _) => tile_table(edit app, width))
-      ui.text(selected_cell(app), style: Style { color: :cyan })
-    })
-
-    check.show(app)
-  })
+  ui.with_size((width, _) => panels(edit app, width))
 
   if ui.is_pressed(:left) and app.factor > 0 { app.factor -= 1 }
   if ui.is_pressed(:right) and app.factor + 1 < app.experiment.factors.size { app.factor += 1 }
@@ -34,6 +28,26 @@ pub fn show(edit app: App) {
 
   if app.question is :batch { ask(edit app, batch_title(app), enter_batch) }
   if app.question is :move(batch) { move_dialog(edit app, batch) }
+}
+
+// The batches take their room from the check, so that they hide no factor.
+fn panels(edit app: App, whole_width: Size) {
+  extra = batch_room(app.experiment)
+  table_width: ui.Length = if extra == 0 { :fill } else { :fixed(whole_width.ceil_div(2) + extra) }
+  ui.row(height: :fill, () => {
+    ui.panel("Tiles", width: table_width, () => {
+      ui.with_size((width, _) => tile_table(edit app, width))
+      ui.text(selected_cell(app), style: Style { color: :cyan })
+    })
+
+    check.show(app)
+  })
+}
+
+// Returns the width of the column of batches with the gap before it, or 0 if it isn't shown.
+fn batch_room(study: Experiment) -> Size {
+  if not study.has_batches() { return 0 }
+  1 + max(batch_heading.size, "{study.highest_batch()}".size)
 }
 
 fn selected_tile_keys(edit app: App) {
@@ -133,21 +147,24 @@ fn add_tile(edit app: App) {
 
 // Shows as many factors as fit in this width, with the selected one among them.
 fn tile_table(edit app: App, width: Size) {
-  room = max((width - number_width - gloss_width - 2) / (level_width + 1), 1)
+  extra = batch_room(app.experiment)
+  room = max((width - number_width - extra - gloss_width - 2) / (level_width + 1), 1)
   first = max(app.factor + 1 - room, 0)
   shown = List.filled_by(min(room, app.experiment.factors.size), at => first + at)
   letters = shown.map(factor => factor_letter(factor))
 
   var columns: List<ui.TableColumn> = [right_column("Tile", number_width)]
+  if extra > 0 { columns.push(right_column(batch_heading, extra - 1)) }
+  first_level = columns.size
   for letter in letters { columns.push(right_column(letter, level_width)) }
   columns.push(right_column("Gloss", gloss_width))
 
   app.tile = ui.table_list("tiles", columns, app.experiment.tiles.size, app.tile, (row, column) => {
     tile = app.experiment.tiles[row]
     if column == 0 { return ui.label("{tile.number}", align: :right) }
-    if column > shown.size { return gloss_cell(tile, app.experiment) }
+    if column < first_level { return ui.label("{tile.batch}", align: :right) }
 
-    factor = shown[column - 1]
+    factor = shown.get(column - first_level) else return gloss_cell(tile, app.experiment)
     cell(tile.levels[factor].mark, is_selected: row == app.tile and factor == app.factor)
   })
 

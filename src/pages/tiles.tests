@@ -212,3 +212,15 @@ test "a broken tile counts as fired when it's moved" {
   var lab = Driver.new(Experiment.starter(0))
   expect lab.press("bm3\r").contains("New: batch 3") and not lab.app.experiment.has_batches()
 }
+
+test "the starter still fits in 80 by 24 with its batches, which show only once there are any" {
+  var lab = Driver.new(Experiment.starter(0))
+  expect not lab.press("").contains("Batch")
+
+  batch = each("2", "1234567", "{Int.max_value()}")
+  screen = lab.press("m{batch}\r")
+  expect screen.contains("Batch  A  B  C  D  E  F  G     Gloss") and not screen.contains("more to")
+  rows = panel_lines(screen, 0).map(line => line.words().list().join(" "))
+  expect rows[1].starts_with("1 {batch} >-") and rows[16].starts_with("16 1 +")
+  expect not lab.press("u").contains("Batch")
+}
