@@ -1,7 +1,7 @@
 // The state of the interface. Every change to the experiment goes through `App.change`.
 import ./design { Design }
 import ./estimates { Report }
-import ./experiment { Experiment, Refusal, adds_tiles }
+import ./experiment { Experiment, Refusal, adds_tiles, is_fresh }
 import ./follow_up { Proposal }
 import ./forbidden { Combination, is_allowed }
 import ./trial { Batch }
@@ -71,6 +71,8 @@ pub type App {
   claim if @proposal is some(proposal) {
     every trial in proposal.trials { is_allowed(trial, @experiment.rules) }
   }
+  // Suggested tiles are made after all the others, so they share no batch with a gloss.
+  claim if @proposal is some(proposal) { is_fresh(proposal.batch, @experiment.tiles) }
   // Whatever replaces the experiment, one undo or one redo brings it back. `switch_to` is private,
   // and does only a part of that job.
   claim every method except [switch_to] {
@@ -190,13 +192,17 @@ pub fn App.select_goal(edit self, goal: Size) {
   if goal != @goal { (@goal, @proposal) = (goal, none) }
 }
 
-pub fn App.suggest(edit self) { @proposal = proposal_for(@experiment, @design.value, @goal) }
+pub fn App.suggest(edit self) {
+  @proposal = proposal_for(@experiment, @design.value, @goal)
+  if @proposal is none { @notice = "There's no batch number left after the last one." }
+}
 
-fn proposal_for(study: Experiment, design: Design, goal: Size) -> Proposal {
+fn proposal_for(study: Experiment, design: Design, goal: Size) -> Proposal? {
+  batch = try study.follow_up_batch()
   if goal == 0 {
-    follow_up.separate_all(study)
+    follow_up.separate_all(study, batch)
   } else {
-    follow_up.separate(study, design.unclear_groups()[goal - 1].effects)
+    follow_up.separate(study, batch, design.unclear_groups()[goal - 1].effects)
   }
 }
 
@@ -207,11 +213,11 @@ pub fn App.accept_proposal(edit self) {
   claim @experiment == old @experiment
     or (old @proposal is some(proposal)
       and @experiment.rules == (old @experiment).rules
-      and adds_tiles(had, @experiment.tiles, proposal.trials))
+      and adds_tiles(had, @experiment.tiles, proposal.trials, proposal.batch))
 
-  trials = copy (@proposal?.trials else return)
+  Proposal { trials, batch, .. } = copy (@proposal else return)
   first = @experiment.tiles.size
-  if not @change((edit study) => study.add_tiles(trials)) { return }
+  if not @change((edit study) => study.add_tiles(trials, batch)) { return }
 
   numbers = @experiment.tiles[first..].map(tile => tile.number)
   @notice = match numbers {

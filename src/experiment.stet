@@ -294,19 +294,20 @@ pub fn Experiment.add_tile(edit self, take levels: Trial, batch: Batch = 1) {
   @tiles.push(Tile { number, levels, batch })
 }
 
-// Returns whether `now` is `was`, followed by an unfired tile for each of the trials.
-pub spec fn adds_tiles(was: [Tile], now: [Tile], trials: [Trial]) -> Bool {
+// Returns whether `now` is `was`, followed by an unfired tile in this batch for each of the trials.
+pub spec fn adds_tiles(was: [Tile], now: [Tile], trials: [Trial], batch: Int) -> Bool {
   now.size == was.size + trials.size and now[..was.size] == was and every at, levels in trials {
-    now[was.size + at].levels == levels and not now[was.size + at].is_fired()
+    added = now[was.size + at]
+    added.levels == levels and added.batch == batch and not added.is_fired()
   }
 }
 
-pub fn Experiment.add_tiles(edit self, trials: [Trial]) {
+pub fn Experiment.add_tiles(edit self, trials: [Trial], batch: Batch) {
   claim if succeeds {
-    adds_tiles(old @tiles, @tiles, trials) and @rules == old @rules
+    adds_tiles(old @tiles, @tiles, trials, batch) and @rules == old @rules
   }
 
-  for levels in trials { @add_tile(levels) }
+  for levels in trials { @add_tile(levels, batch) }
 }
 
 pub fn Experiment.remove_tile(edit self, row: Size) {
@@ -352,6 +353,22 @@ pub fn Experiment.correct_batch(edit self, row: Size, batch: Batch) {
 pub fn Experiment.has_batches(self) -> Bool { @tiles.any(tile => tile.batch != 1) }
 
 pub fn Experiment.highest_batch(self) -> Batch { @tiles.map(tile => tile.batch).max() else 1 }
+
+// Returns the batch for suggested tiles, or none if it would come after the last number.
+pub fn Experiment.follow_up_batch(self) -> Batch? {
+  claim if result is some(batch) { is_fresh(batch, @tiles) }
+
+  highest = @highest_batch()
+  has_gloss = @tiles.any(tile => tile.batch == highest and tile.gloss is not none)
+  if has_gloss { Batch.of(try highest.checked_add(1)) } else { highest }
+}
+
+// Returns whether no tile is in a later batch, and none that has a gloss is in this one.
+pub spec fn is_fresh(batch: Int, tiles: [Tile]) -> Bool {
+  every tile in tiles {
+    tile.batch < batch or (tile.batch == batch and tile.gloss is none)
+  }
+}
 
 // Enters a tile's gloss, or with none erases it.
 pub fn Experiment.set_gloss(edit self, row: Size, gloss: Gloss?) {

@@ -8,11 +8,16 @@ import ./effects { Effect, Group }
 import ./experiment { Experiment }
 import ./forbidden { Combination, allows, is_allowed }
 import ./span { Span, is_zero }
-import ./trial { Trial, flipped }
+import ./trial { Batch, Trial, flipped }
 
 // Each wanted effect that was mixed before these trials is either `cleared`, or `still_mixed` along
 // with the twins that it has after them.
-pub data Proposal { trials: List<Trial>, cleared: List<Effect>, still_mixed: List<Group> }
+pub data Proposal {
+  trials: List<Trial>,
+  batch: Batch,
+  cleared: List<Effect>,
+  still_mixed: List<Group>,
+}
 
 // Returns whether, once the trials are added, no effect that's said to be cleared has a twin, and
 // each that's still mixed is with all of its twins.
@@ -28,7 +33,7 @@ spec fn names_every_twin(proposal: Proposal, had: [Trial], all: [Effect]) -> Boo
 
 // Proposes the fewest trials that tell as much as all the candidates would. Each adds a new
 // equation, and is the one that differs most from what's known by then.
-pub fn separate_all(study: Experiment) -> Proposal {
+pub fn separate_all(study: Experiment, batch: Batch) -> Proposal {
   claim every trial in result.trials { is_allowed(trial, study.rules) }
   claim names_every_twin(result, study.usable_trials(), effects.all(study.factors.size))
 
@@ -36,12 +41,12 @@ pub fn separate_all(study: Experiment) -> Proposal {
   var known = known_from(study, all)
   pool = candidates.allowed_trials(study.factors.size, study.rules)
   picks = known.add_farthest_first(pool.map(trial => row_of(trial, all)))
-  assess(study, picks.map(at => pool[at]), all)
+  assess(study, picks.map(at => pool[at]), batch, all)
 }
 
 // Proposes a few trials that make just these effects clear, as far as the candidates can. It
 // gathers more than enough, the most promising first, and keeps those that the effects depend on.
-pub fn separate(study: Experiment, wanted: [Effect]) -> Proposal {
+pub fn separate(study: Experiment, batch: Batch, wanted: [Effect]) -> Proposal {
   claim every trial in result.trials { is_allowed(trial, study.rules) }
   claim names_every_twin(result, study.usable_trials(), effects.all(study.factors.size))
 
@@ -73,7 +78,7 @@ pub fn separate(study: Experiment, wanted: [Effect]) -> Proposal {
     if recipes.any(weights => not is_zero(weights[first_new + at])) { needed.push(trial) }
   }
 
-  assess(study, needed, wanted)
+  assess(study, needed, batch, wanted)
 }
 
 // Returns four allowed trials that measure the effect alone, with as many as possible among those
@@ -118,7 +123,7 @@ fn alone(effect: Effect, all: [Effect]) -> List<F64> {
 fn row_of(trial: Trial, all: [Effect]) -> List<F64> { all.map(effect => effect.sign_in(trial)) }
 
 // What a proposal promises comes from the same check that the table gets once it has those trials.
-fn assess(study: Experiment, take trials: List<Trial>, wanted: [Effect]) -> Proposal {
+fn assess(study: Experiment, take trials: List<Trial>, batch: Batch, wanted: [Effect]) -> Proposal {
   claim result.trials == trials
   claim names_every_twin(result, study.usable_trials(), effects.all(study.factors.size))
 
@@ -127,6 +132,7 @@ fn assess(study: Experiment, take trials: List<Trial>, wanted: [Effect]) -> Prop
   mixed = wanted.filter(effect => not before.is_clear(effect))
   Proposal {
     trials,
+    batch,
     cleared: mixed.filter(effect => after.is_clear(effect)),
     still_mixed: after.unclear_groups()
       .filter(group => group.effects.any(effect => mixed.has(effect))),

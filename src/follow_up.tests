@@ -27,6 +27,10 @@ fn small_study(rows: [u8], drawn_rules: [[Level?; 4]]) -> Experiment {
   study
 }
 
+fn batch_for(study: Experiment) -> Batch {
+  study.follow_up_batch() else panic("its batches are low")
+}
+
 // Lists the trials that no rule forbids, without the program's own matching.
 fn permitted(study: Experiment) -> List<Trial> {
   count = study.factors.size
@@ -37,7 +41,7 @@ fn permitted(study: Experiment) -> List<Trial> {
 }
 
 test "fourteen more tiles separate all that the sixteen leave mixed" {
-  proposal = separate_all(study_of(sixteen_trials()))
+  proposal = separate_all(study_of(sixteen_trials()), 1)
   expect proposal.trials.size == 14 and proposal.cleared.size == 21
   expect exact.rank(effects.all(7), sixteen_trials() + proposal.trials) == 29
 }
@@ -45,7 +49,7 @@ test "fourteen more tiles separate all that the sixteen leave mixed" {
 test "it says what a forbidden combination makes impossible" {
   var study = study_of(sixteen_trials())
   study.add_rule([:high, :low, none, none, none, none, none])
-  proposal = separate_all(study)
+  proposal = separate_all(study, batch_for(study))
   expect proposal.trials.all(trial => trial[0] == :low or trial[1] == :high)
   expect wording.group_list(proposal.still_mixed) == "average, A, B, AB"
 }
@@ -57,7 +61,7 @@ test "it proposes the fewest allowed trials that tell all that can be told" (
   set_time_limit(120s)
   study = small_study(rows, rules)
   (all, had, allowed) = (effects.all(4), study.usable_trials(), permitted(study))
-  proposal = separate_all(study)
+  proposal = separate_all(study, batch_for(study))
   expect proposal.trials.all(trial => allowed.has(trial))
 
   most = exact.rank(all, had + allowed)
@@ -71,12 +75,12 @@ test "it proposes the fewest allowed trials that tell all that can be told" (
 test "with too many factors to list every trial, it still separates them" {
   var study = study_with_factors(14)
   study.lay_out(16)
-  expect separate_all(study).still_mixed.is_empty()
+  expect separate_all(study, batch_for(study)).still_mixed.is_empty()
 
   var rule: Combination = List.filled(14, none)
   (rule[2], rule[13]) = (:low, :low)
   study.add_rule(rule)
-  proposal = separate_all(study)
+  proposal = separate_all(study, batch_for(study))
   expect proposal.trials.all(trial => trial[2] == :high or trial[13] == :high)
   expect wording.group_list(proposal.still_mixed) == "average, C, O, CO"
 }
@@ -84,7 +88,7 @@ test "with too many factors to list every trial, it still separates them" {
 test "one chain of twins takes far fewer tiles than all of them" {
   study = study_of(sixteen_trials())
   chain = study.design().groups[each(8..15)].effects
-  proposal = separate(study, chain)
+  proposal = separate(study, batch_for(study), chain)
   expect proposal.trials.size <= 5 and proposal.cleared == chain
   expect exact.clear_effects(effects.all(7), sixteen_trials() + proposal.trials)
       .filter(effect => chain.has(effect))
@@ -94,7 +98,7 @@ test "one chain of twins takes far fewer tiles than all of them" {
 test "a factor is freed from its twins in eight tiles by three more" {
   var study = study_of([])
   study.lay_out(8)
-  proposal = separate(study, [:main(0)])
+  proposal = separate(study, batch_for(study), [:main(0)])
   expect proposal.trials.size == 3 and labels(proposal.cleared) == "A"
 }
 
@@ -107,7 +111,7 @@ test "chosen effects are cleared if any allowed trials can, and no tile is waste
   study = small_study(rows, rules)
   (all, had, allowed) = (effects.all(4), study.usable_trials(), permitted(study))
   wanted = all.filter(effect => choices.any(choice => all[choice % all.size] == effect))
-  proposal = separate(study, wanted)
+  proposal = separate(study, batch_for(study), wanted)
   expect proposal.trials.all(trial => allowed.has(trial))
 
   possible = exact.clear_effects(all, had + allowed).filter(effect => wanted.has(effect))
@@ -142,7 +146,8 @@ test "with seven factors, breakages and rules, the fewest tiles tell all that ca
 ) {
   set_time_limit(120s)
   study = drawn_study(seed, share_measured: each(0.1, 0.9))
-  (all, had, proposal) = (effects.all(7), study.usable_trials(), separate_all(study))
+  (all, had, proposal) =
+    (effects.all(7), study.usable_trials(), separate_all(study, batch_for(study)))
   _ = expect_kept_promises(proposal, study, all)
 
   most = exact.rank(all, had + permitted(study))
@@ -158,7 +163,7 @@ test "with seven factors, breakages and rules, a chosen group is cleared with no
   study = drawn_study(seed, share_measured: each(0.1, 0.9))
   goals = study.design().unclear_groups()
   wanted = goals[choice % goals.size].effects
-  proposal = separate(study, wanted)
+  proposal = separate(study, batch_for(study), wanted)
   cleared = expect_kept_promises(proposal, study, wanted)
   for at in 0..proposal.trials.size {
     var fewer = copy proposal.trials

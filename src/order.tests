@@ -155,7 +155,7 @@ test "whatever the words are, different settings never read the same" (labels: [
     study.rename_factor(at, Factor { name: name.words, low: low.words, high: high.words })
   }
 
-  study.add_tiles(trials_of("-- +- -+ ++"))
+  study.add_tiles(trials_of("-- +- -+ ++"), 1)
   lines = sheet(study).map(line => cells_in(line)[2..].map(cell => cell.1))
   expect all_read_differently(lines[0])
   expect all_read_differently(lines[1..].map(cells => cells.join(" | ")))

@@ -44,11 +44,11 @@ fn describe(proposal: Proposal, factor_count: Size) {
 
   if proposal.trials.is_empty() { return }
 
-  count = proposal.trials.size.with_noun("more tile")
+  offer = "In batch {proposal.batch}, {proposal.trials.size.with_noun("more tile")}"
   if proposal.cleared.is_empty() {
-    heading("{count} would leave less mixed, but clear nothing", :yellow)
+    heading("{offer} would leave less mixed, but clear nothing", :yellow)
   } else {
-    heading("{count} would clear", :green)
+    heading("{offer} would clear", :green)
     ui.text(wording.effect_list(proposal.cleared))
   }
 

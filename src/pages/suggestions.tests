@@ -1,7 +1,7 @@
 import /src/driver { Driver, down, expect_paragraphs, panel_lines }
 import /src/effects
 import /src/exact
-import /src/samples { drawn_study, sixteen_trials, study_of, study_with_factors }
+import /src/samples { drawn_study, fired_starter, sixteen_trials, study_of, study_with_factors }
 import /src/trial { Level }
 
 fn open_lab() -> Driver {
@@ -87,6 +87,11 @@ test "the page names whole sets of twins, and shows just the tiles that a adds" 
 
   _ = lab.press("a")
   added = lab.app.experiment.tiles[study.tiles.size..].map(tile => tile.levels)
+  highest = study.tiles.map(tile => tile.batch).max() else 1
+  has_gloss = study.tiles.any(tile => tile.batch == highest and tile.gloss is not none)
+  batch = if has_gloss { highest + 1 } else { highest }
+  expect lab.app.experiment.tiles[study.tiles.size..].all(tile => tile.batch == batch)
+
   chosen = if goal == 0 { goals.flat_map(chain => chain.members) } else { goals[goal - 1].members }
   now_clear = exact.fitted_alone(all, had + added)
   cleared = now_clear.filter(effect => chosen.has(effect)).map(effect => exact.label_of(effect))
@@ -99,7 +104,7 @@ test "the page names whole sets of twins, and shows just the tiles that a adds" 
   }
 
   if not added.is_empty() {
-    count = added.size.with_noun("more tile")
+    count = "In batch {batch}, {added.size.with_noun("more tile")}"
     if cleared.is_empty() {
       wanted.push("{count} would leave less mixed, but clear nothing")
     } else {
@@ -130,4 +135,20 @@ test "a chain that's taller than the list of goals can be read to its end" {
   study.add_tile(List.filled(14, Level.low))
   var lab = Driver.new(study)
   expect lab.press("3{down}\t{down.repeat(9)}").contains("= NO")
+}
+
+test "suggested tiles go in the highest batch, or in the next if a tile there has a gloss" {
+  (keys, batch) =
+    each(("", 2), ("nm5\r", 5), ("nm5\rb", 5), ("nm5\r\r50\r", 6), ("nm5\r\r50\rb", 6))
+  var lab = Driver.new(fired_starter())
+  expect lab.press("{keys}3\r").contains("In batch {batch}, ")
+
+  had = lab.app.experiment.tiles.size
+  expect lab.press("a").contains("Added tiles")
+  expect lab.app.experiment.tiles[had..].all(tile => tile.batch == batch)
+}
+
+test "it says so if there's no number for the next batch" {
+  var lab = Driver.new(fired_starter())
+  expect lab.press("m{Int.max_value()}\ry3\r").contains("no batch number left")
 }
