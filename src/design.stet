@@ -7,7 +7,7 @@ part proofs/design
 
 import ./effects { Effect, Group }
 import ./span { Span, is_zero, length }
-import ./trial { Trial }
+import ./trial { BatchTrial }
 
 pub data Term { effect: Effect, weight: F64 }
 
@@ -27,7 +27,7 @@ pub type Design {
 pub data Fit { values: List<F64>, misfit: F64 }
 
 // Returns whether the terms have either all of a set of twins or none of them.
-pub spec fn keeps_twins_together(terms: [Term], all: [Effect], trials: [Trial]) -> Bool {
+pub spec fn keeps_twins_together(terms: [Term], all: [Effect], trials: [BatchTrial]) -> Bool {
   every term in terms {
     every other in all {
       if effects.are_twins(term.effect, other, trials) {
@@ -39,14 +39,14 @@ pub spec fn keeps_twins_together(terms: [Term], all: [Effect], trials: [Trial]) 
 
 // Returns whether no term has weight zero, and twins have the same weight, which is negated if
 // their columns are opposite.
-pub spec fn shares_credit(terms: [Term], trials: [Trial]) -> Bool {
+pub spec fn shares_credit(terms: [Term], trials: [BatchTrial]) -> Bool {
   (every term in terms { term.weight != 0.0 }) and every term in terms {
     every twin in terms { weighs_alike(term, twin, trials) }
   }
 }
 
 // The average is in other units than the rest, so its twins have half its weight.
-spec fn weighs_alike(term: Term, twin: Term, trials: [Trial]) -> Bool {
+spec fn weighs_alike(term: Term, twin: Term, trials: [BatchTrial]) -> Bool {
   share = if term.effect is :average { term.weight * 0.5 } else { term.weight }
   if twin.effect is not :average and effects.are_twins(term.effect, twin.effect, trials) {
     every trial in trials {
@@ -59,7 +59,7 @@ spec fn weighs_alike(term: Term, twin: Term, trials: [Trial]) -> Bool {
 }
 
 // Returns whether every effect that the design calls clear is without a twin.
-pub spec fn clears_no_twin(design: Design, all: [Effect], trials: [Trial]) -> Bool {
+pub spec fn clears_no_twin(design: Design, all: [Effect], trials: [BatchTrial]) -> Bool {
   every effect in all {
     every other in all {
       if other != effect and effects.are_twins(effect, other, trials) {
@@ -72,7 +72,7 @@ pub spec fn clears_no_twin(design: Design, all: [Effect], trials: [Trial]) -> Bo
 pub fn Contrast.leader(self) -> Effect { @terms[0].effect }
 
 // `all` lists the effects, with the simplest first.
-pub fn Design.new(all: [Effect], trials: [Trial]) -> Design {
+pub fn Design.new(all: [Effect], trials: [BatchTrial]) -> Design {
   claim every contrast in result.contrasts { keeps_twins_together(contrast.terms, all, trials) }
   claim effects.are_groups_of(result.groups, all, trials)
   claim clears_no_twin(result, all, trials)

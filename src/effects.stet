@@ -1,5 +1,5 @@
 // The effects that an experiment is about, and which of them a set of trials can't tell apart.
-import ./trial { Trial, factor_letter }
+import ./trial { BatchTrial, factor_letter }
 
 // `main` is what one factor does, and `pair` is how much that depends on another factor.
 pub type Effect = average | main(Size) | pair(Size, Size)
@@ -52,17 +52,17 @@ spec fn lists_effects_before(
 }
 
 // Returns whether the effect's column has a plus for this trial.
-pub fn Effect.is_plus(self, trial: Trial) -> Bool {
+pub fn Effect.is_plus(self, trial: BatchTrial) -> Bool {
   claim (if result { 1 } else { -1 }) == entry(self, trial)
 
   match self {
     :average => true
-    :main(factor) => trial[factor] == :high
-    :pair(first, second) => trial[first] == trial[second]
+    :main(factor) => trial.levels[factor] == :high
+    :pair(first, second) => trial.levels[first] == trial.levels[second]
   }
 }
 
-pub fn Effect.sign_in(self, trial: Trial) -> F64 {
+pub fn Effect.sign_in(self, trial: BatchTrial) -> F64 {
   if @is_plus(trial) { 1.0 } else { -1.0 }
 }
 
@@ -81,7 +81,7 @@ pub fn Effect.label(self) -> Text {
 }
 
 // An entry of an effect's column as the textbooks define it: the product of its factors' signs.
-pub spec fn entry(effect: Effect, trial: Trial) -> Int {
+pub spec fn entry(effect: Effect, trial: BatchTrial) -> Int {
   match effect {
     :average => 1
     :main(factor) => sign(trial, factor)
@@ -89,11 +89,11 @@ pub spec fn entry(effect: Effect, trial: Trial) -> Int {
   }
 }
 
-spec fn sign(trial: Trial, factor: Int) -> Int {
-  if trial.get(factor) == :high { 1 } else { -1 }
+spec fn sign(trial: BatchTrial, factor: Int) -> Int {
+  if trial.levels.get(factor) == :high { 1 } else { -1 }
 }
 
-pub spec fn are_twins(a: Effect, b: Effect, trials: [Trial]) -> Bool {
+pub spec fn are_twins(a: Effect, b: Effect, trials: [BatchTrial]) -> Bool {
   (every trial in trials { entry(a, trial) == entry(b, trial) })
     or (every trial in trials { entry(a, trial) == -entry(b, trial) })
 }
@@ -105,7 +105,7 @@ pub spec fn sign_within(group: Group, member: Effect) -> Int {
 
 // Returns whether each effect is in exactly one group, with all of its twins and nothing else, and
 // is marked as opposed just if its column is opposite to the first one's.
-pub spec fn are_groups_of(found: [Group], effects: [Effect], trials: [Trial]) -> Bool {
+pub spec fn are_groups_of(found: [Group], effects: [Effect], trials: [BatchTrial]) -> Bool {
   (every effect in effects {
     any group in found { group.effects.has(effect) }
   })
@@ -113,7 +113,7 @@ pub spec fn are_groups_of(found: [Group], effects: [Effect], trials: [Trial]) ->
     and are_disjoint(found)
 }
 
-pub spec fn is_group_of(group: Group, effects: [Effect], trials: [Trial]) -> Bool {
+pub spec fn is_group_of(group: Group, effects: [Effect], trials: [BatchTrial]) -> Bool {
   group.effects.size > 0
     and not group.opposed.has(group.effects[0])
     and every member in group.effects {
@@ -135,7 +135,7 @@ pub spec fn are_disjoint(found: [Group]) -> Bool {
   }
 }
 
-fn cannot_tell_apart(a: Effect, b: Effect, trials: [Trial]) -> Bool {
+fn cannot_tell_apart(a: Effect, b: Effect, trials: [BatchTrial]) -> Bool {
   claim result == are_twins(a, b, trials)
 
   trials.all(trial => a.is_plus(trial) == b.is_plus(trial))
@@ -143,7 +143,7 @@ fn cannot_tell_apart(a: Effect, b: Effect, trials: [Trial]) -> Bool {
 }
 
 // Sorts the effects into groups, keeping their order both among the groups and within each.
-pub fn groups(effects: [Effect], trials: [Trial]) -> List<Group> {
+pub fn groups(effects: [Effect], trials: [BatchTrial]) -> List<Group> {
   // No effect is left out.
   claim every effect in effects {
     any group in result { group.effects.has(effect) }

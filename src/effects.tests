@@ -1,7 +1,10 @@
 import ./samples { sixteen_trials, trials_of }
+import ./trial { Trial, in_batch }
 
 fn group_labels(factor_count: Size, trials: [Trial]) -> Text {
-  groups(all(factor_count), trials).map(group => group.label().replace(" ", "")).join(" ")
+  groups(all(factor_count), in_batch(trials, 1))
+    .map(group => group.label().replace(" ", ""))
+    .join(" ")
 }
 
 test "the textbook design has the textbook's alias chains" {

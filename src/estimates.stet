@@ -17,12 +17,12 @@ pub fn report(study: Experiment) -> Report {
     keeps_twins_together(
       estimate.contrast.terms,
       effects.all(study.factors.size),
-      study.readings().map(reading => reading.levels),
+      study.readings().map(reading => reading.trial),
     )
   }
 
   claim every estimate in result.estimates {
-    shares_credit(estimate.contrast.terms, study.readings().map(reading => reading.levels))
+    shares_credit(estimate.contrast.terms, study.readings().map(reading => reading.trial))
   }
 
   report_on(study.readings(), study.factors.size)
@@ -30,7 +30,7 @@ pub fn report(study: Experiment) -> Report {
 
 // This isn't given the experiment, so it can't see a tile that's broken or not yet measured.
 fn report_on(readings: [Reading], factor_count: Size) -> Report {
-  measured = Design.new(effects.all(factor_count), readings.map(reading => reading.levels))
+  measured = Design.new(effects.all(factor_count), readings.map(reading => reading.trial))
   fit = measured.fit(readings.map(reading => F64(reading.gloss.units) / 100.0))
 
   spare_tiles = readings.size - measured.contrasts.size

@@ -4,6 +4,7 @@ import ./samples {
   drawn_study, measure, sixteen_trials, study_of, study_with_factors, trial_from_bits, trials_of,
 }
 import ./span { is_zero }
+import ./trial { BatchTrial }
 
 test "a repeated design gives the effects and errors that are worked out by hand" {
   var study = study_of(trials_of("------- ------- +------ +------"))
@@ -38,7 +39,7 @@ fn expect_exact_fit(study: Experiment) {
   measured = study.tiles.filter(tile => tile.gloss is not none and not tile.is_broken)
   wanted = exact.fit(
     effects.all(study.factors.size),
-    measured.map(tile => tile.levels),
+    measured.map(tile => BatchTrial { levels: tile.levels, batch: tile.batch }),
     measured.filter_map(tile => Int((try tile.gloss).units)),
   )
   found = report(study)
@@ -97,8 +98,8 @@ test "an estimate is the true size of just the effects that it names" (rows: Lis
 
   var study = study_of(rows.map(bits => trial_from_bits(bits, 7)))
   for row in 0..rows.size {
-    levels = copy study.tiles[row].levels
-    shift = all[1..].sum(effect => exact.sign_of(effect, levels) * size_in(truth, effect) / 2)
+    trial = BatchTrial { levels: study.tiles[row].levels, batch: 1 }
+    shift = all[1..].sum(effect => exact.sign_of(effect, trial) * size_in(truth, effect) / 2)
     measure(edit study, row, 5000 + shift)
   }
 

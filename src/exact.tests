@@ -2,10 +2,10 @@
 // own algebra.
 import big { Integer }
 import ./effects { Effect }
-import ./trial { Trial }
+import ./trial { BatchTrial }
 
-pub fn sign_of(effect: Effect, trial: Trial) -> Int {
-  signs = trial.map(level => if level == :high { 1 } else { -1 })
+pub fn sign_of(effect: Effect, trial: BatchTrial) -> Int {
+  signs = trial.levels.map(level => if level == :high { 1 } else { -1 })
   match effect {
     :average => 1
     :main(factor) => signs[factor]
@@ -26,7 +26,7 @@ pub fn label_of(effect: Effect) -> Text {
 pub data Chain { first: Effect, members: List<Effect>, labels: List<Text> }
 
 // Two columns of signs are identical or opposite just when their product is as large as it can be.
-pub fn chains(all: [Effect], trials: [Trial]) -> List<Chain> {
+pub fn chains(all: [Effect], trials: [BatchTrial]) -> List<Chain> {
   var found = List<Chain>()
   for effect in all {
     products =
@@ -47,7 +47,7 @@ pub fn in_one_line(listed: [Chain]) -> Text {
 }
 
 // Returns how many of the effects' columns are independent, by Bareiss's elimination.
-pub fn rank(all: [Effect], trials: [Trial]) -> Size {
+pub fn rank(all: [Effect], trials: [BatchTrial]) -> Size {
   var rows = trials.map(trial => all.map(effect => Integer.from_int(sign_of(effect, trial))))
   var found = 0, previous = Integer.from_int(1)
   for column in 0..all.size {
@@ -69,7 +69,7 @@ pub fn rank(all: [Effect], trials: [Trial]) -> Size {
 }
 
 // Returns the effects whose columns aren't combinations of the others.
-pub fn clear_effects(all: [Effect], trials: [Trial]) -> List<Effect> {
+pub fn clear_effects(all: [Effect], trials: [BatchTrial]) -> List<Effect> {
   whole = rank(all, trials)
   all.filter(effect => rank(all.filter(other => other != effect), trials) < whole)
 }
@@ -78,7 +78,7 @@ pub fn clear_effects(all: [Effect], trials: [Trial]) -> List<Effect> {
 pub data Fitted { terms: List<(Effect, F64)>, value: F64, standard_error: F64? }
 
 // Fits glosses, in hundredths, by solving the normal equations. Only the last division rounds.
-pub fn fit(all: [Effect], trials: [Trial], glosses: [Int]) -> List<Fitted> {
+pub fn fit(all: [Effect], trials: [BatchTrial], glosses: [Int]) -> List<Fitted> {
   var columns = all.map(effect => trials.map(trial => sign_of(effect, trial)))
   columns.push(copy glosses)
 
@@ -115,7 +115,7 @@ pub fn fit(all: [Effect], trials: [Trial], glosses: [Int]) -> List<Fitted> {
 }
 
 // Gives the same answer as `clear_effects`, by one elimination in place of one for each effect.
-pub fn fitted_alone(all: [Effect], trials: [Trial]) -> List<Effect> {
+pub fn fitted_alone(all: [Effect], trials: [BatchTrial]) -> List<Effect> {
   fitted = fit(all, trials, List.filled(trials.size, 0))
   fitted.filter(estimate => estimate.terms.size == 1).map(estimate => estimate.terms[0].0)
 }

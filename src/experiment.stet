@@ -4,7 +4,7 @@ import ./design { Design, clears_no_twin }
 import ./effects
 import ./forbidden { Combination }
 import ./layout
-import ./trial { Batch, Level, Trial }
+import ./trial { Batch, BatchTrial, Level, Trial }
 
 // `low` and `high` say what the two levels are in the lab, such as "1220 °C".
 pub data Factor { name: Text, low: Text, high: Text }
@@ -25,7 +25,7 @@ pub type Hundredths = Decimal(2)
 pub type Gloss = Hundredths where it >= 0
 
 // A tile that counts toward the estimates.
-pub data Reading { levels: Trial, gloss: Gloss }
+pub data Reading { trial: BatchTrial, gloss: Gloss }
 
 pub type Experiment {
   pub readonly factors: List<Factor>,
@@ -136,6 +136,8 @@ pub table Refusal   | message: Str {
 pub fn Tile.is_fired(self) -> Bool { @gloss is not none or @is_broken }
 
 pub fn Tile.is_measured(self) -> Bool { @gloss is not none and not @is_broken }
+
+fn Tile.trial(self) -> BatchTrial { BatchTrial { levels: @levels, batch: @batch } }
 
 pub fn Factor.describe(self, level: Level) -> Str {
   if level == :high { @high } else { @low }
@@ -425,16 +427,22 @@ pub spec fn measured_among(tiles: [Tile]) -> [Tile] {
   tiles.filter(tile => tile.gloss is not none and not tile.is_broken)
 }
 
+spec fn is_trial_of(trial: BatchTrial, tile: Tile) -> Bool {
+  trial.levels == tile.levels and trial.batch == tile.batch
+}
+
 // Returns the trials that have given a measurement, or still can.
-pub fn Experiment.usable_trials(self) -> List<Trial> {
-  claim every levels in result {
-    any tile in @tiles { tile.levels == levels and not tile.is_broken }
+pub fn Experiment.usable_trials(self) -> List<BatchTrial> {
+  claim every trial in result {
+    any tile in @tiles { is_trial_of(trial, tile) and not tile.is_broken }
   }
 
   // Each of those tiles gives its own trial, once.
-  claim result == usable_among(@tiles, @rules).map(tile => tile.levels)
+  spec usable = usable_among(@tiles, @rules)
+  claim result.size == usable.size
+  claim every at, tile in usable { is_trial_of(result[at], tile) }
 
-  @tiles.filter(tile => tile.is_measured() or @is_to_make(tile)).map(tile => tile.levels)
+  @tiles.filter(tile => tile.is_measured() or @is_to_make(tile)).map(tile => tile.trial())
 }
 
 pub fn Experiment.design(self) -> Design {
@@ -447,21 +455,21 @@ pub fn Experiment.design(self) -> Design {
 pub fn Experiment.readings(self) -> List<Reading> {
   claim every reading in result {
     any tile in @tiles {
-      tile.levels == reading.levels and tile.gloss == reading.gloss and not tile.is_broken
+      is_trial_of(reading.trial, tile) and tile.gloss == reading.gloss and not tile.is_broken
     }
   }
 
-  // Each measured tile gives its own levels with its own gloss, once.
+  // Each measured tile gives its own levels and batch with its own gloss, once.
   spec measured = measured_among(@tiles)
   claim result.size == measured.size
   claim every at, tile in measured {
-    result[at].levels == tile.levels and tile.gloss == result[at].gloss
+    is_trial_of(result[at].trial, tile) and tile.gloss == result[at].gloss
   }
 
   @tiles.filter_map(tile => if tile.is_broken {
     none
   } else {
-    Reading { levels: tile.levels, gloss: try tile.gloss }
+    Reading { trial: tile.trial(), gloss: try tile.gloss }
   })
 }
 

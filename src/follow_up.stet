@@ -8,7 +8,7 @@ import ./effects { Effect, Group }
 import ./experiment { Experiment }
 import ./forbidden { Combination, allows, is_allowed }
 import ./span { Span, is_zero }
-import ./trial { Batch, Trial, flipped }
+import ./trial { Batch, BatchTrial, Trial, flipped, in_batch }
 
 // Each wanted effect that was mixed before these trials is either `cleared`, or `still_mixed` along
 // with the twins that it has after them.
@@ -21,8 +21,8 @@ pub data Proposal {
 
 // Returns whether, once the trials are added, no effect that's said to be cleared has a twin, and
 // each that's still mixed is with all of its twins.
-spec fn names_every_twin(proposal: Proposal, had: [Trial], all: [Effect]) -> Bool {
-  trials = had + proposal.trials
+spec fn names_every_twin(proposal: Proposal, had: [BatchTrial], all: [Effect]) -> Bool {
+  trials = had + in_batch(proposal.trials, proposal.batch)
   (every group in proposal.still_mixed { effects.is_group_of(group, all, trials) })
     and every effect in proposal.cleared {
       every other in all {
@@ -40,7 +40,7 @@ pub fn separate_all(study: Experiment, batch: Batch) -> Proposal {
   all = effects.all(study.factors.size)
   var known = known_from(study, all)
   pool = candidates.allowed_trials(study.factors.size, study.rules)
-  picks = known.add_farthest_first(pool.map(trial => row_of(trial, all)))
+  picks = known.add_farthest_first(rows_of(pool, batch, all))
   assess(study, picks.map(at => pool[at]), batch, all)
 }
 
@@ -56,14 +56,14 @@ pub fn separate(study: Experiment, batch: Batch, wanted: [Effect]) -> Proposal {
   first_new = known.rank()
   for effect in wanted {
     if known.has(alone(effect, all)) { continue }
-    var had = study.usable_trials()
+    var had = study.usable_trials().map(trial => trial.levels)
     had.extend(gathered)
     for corner in cheapest_square(effect, had, pool, study.rules) {
-      if known.add(row_of(corner, all)) { gathered.push(corner) }
+      if known.add(row_of(BatchTrial { levels: corner, batch }, all)) { gathered.push(corner) }
     }
   }
 
-  for at in known.add_farthest_first(pool.map(trial => row_of(trial, all))) {
+  for at in known.add_farthest_first(rows_of(pool, batch, all)) {
     invariant every trial in gathered { is_allowed(trial, study.rules) }
 
     gathered.push(pool[at])
@@ -120,7 +120,13 @@ fn alone(effect: Effect, all: [Effect]) -> List<F64> {
   all.map(other => if other == effect { 1.0 } else { 0.0 })
 }
 
-fn row_of(trial: Trial, all: [Effect]) -> List<F64> { all.map(effect => effect.sign_in(trial)) }
+fn row_of(trial: BatchTrial, all: [Effect]) -> List<F64> {
+  all.map(effect => effect.sign_in(trial))
+}
+
+fn rows_of(trials: [Trial], batch: Batch, all: [Effect]) -> List<List<F64>> {
+  in_batch(trials, batch).map(trial => row_of(trial, all))
+}
 
 // What a proposal promises comes from the same check that the table gets once it has those trials.
 fn assess(study: Experiment, take trials: List<Trial>, batch: Batch, wanted: [Effect]) -> Proposal {
@@ -128,7 +134,8 @@ fn assess(study: Experiment, take trials: List<Trial>, batch: Batch, wanted: [Ef
   claim names_every_twin(result, study.usable_trials(), effects.all(study.factors.size))
 
   before = study.design()
-  after = Design.new(effects.all(study.factors.size), study.usable_trials() + trials)
+  after =
+    Design.new(effects.all(study.factors.size), study.usable_trials() + in_batch(trials, batch))
   mixed = wanted.filter(effect => not before.is_clear(effect))
   Proposal {
     trials,

@@ -31,19 +31,23 @@ fn batch_for(study: Experiment) -> Batch {
   study.follow_up_batch() else panic("its batches are low")
 }
 
+fn added(proposal: Proposal) -> List<BatchTrial> { in_batch(proposal.trials, proposal.batch) }
+
 // Lists the trials that no rule forbids, without the program's own matching.
-fn permitted(study: Experiment) -> List<Trial> {
+fn permitted(study: Experiment) -> List<BatchTrial> {
   count = study.factors.size
   factors = List.filled_by(count, at => at)
-  List.filled_by(1 << count, bits => trial_from_bits(bits, count)).filter(trial => {
+  allowed = List.filled_by(1 << count, bits => trial_from_bits(bits, count)).filter(trial => {
     study.rules.all(rule => factors.any(at => rule[at] == trial[at].opposite()))
   })
+
+  in_batch(allowed, batch_for(study))
 }
 
 test "fourteen more tiles separate all that the sixteen leave mixed" {
   proposal = separate_all(study_of(sixteen_trials()), 1)
   expect proposal.trials.size == 14 and proposal.cleared.size == 21
-  expect exact.rank(effects.all(7), sixteen_trials() + proposal.trials) == 29
+  expect exact.rank(effects.all(7), in_batch(sixteen_trials() + proposal.trials, 1)) == 29
 }
 
 test "it says what a forbidden combination makes impossible" {
@@ -62,10 +66,10 @@ test "it proposes the fewest allowed trials that tell all that can be told" (
   study = small_study(rows, rules)
   (all, had, allowed) = (effects.all(4), study.usable_trials(), permitted(study))
   proposal = separate_all(study, batch_for(study))
-  expect proposal.trials.all(trial => allowed.has(trial))
+  expect added(proposal).all(trial => allowed.has(trial))
 
   most = exact.rank(all, had + allowed)
-  expect exact.rank(all, had + proposal.trials) == most
+  expect exact.rank(all, had + added(proposal)) == most
   expect proposal.trials.size == most - exact.rank(all, had)
 
   clear = exact.clear_effects(all, had + allowed)
@@ -90,7 +94,7 @@ test "one chain of twins takes far fewer tiles than all of them" {
   chain = study.design().groups[each(8..15)].effects
   proposal = separate(study, batch_for(study), chain)
   expect proposal.trials.size <= 5 and proposal.cleared == chain
-  expect exact.clear_effects(effects.all(7), sixteen_trials() + proposal.trials)
+  expect exact.clear_effects(effects.all(7), in_batch(sixteen_trials() + proposal.trials, 1))
       .filter(effect => chain.has(effect))
     == chain
 }
@@ -112,17 +116,17 @@ test "chosen effects are cleared if any allowed trials can, and no tile is waste
   (all, had, allowed) = (effects.all(4), study.usable_trials(), permitted(study))
   wanted = all.filter(effect => choices.any(choice => all[choice % all.size] == effect))
   proposal = separate(study, batch_for(study), wanted)
-  expect proposal.trials.all(trial => allowed.has(trial))
+  expect added(proposal).all(trial => allowed.has(trial))
 
   possible = exact.clear_effects(all, had + allowed).filter(effect => wanted.has(effect))
   expect left_mixed(proposal, wanted) == wanted.filter(effect => not possible.has(effect))
-  expect are_clear(possible, had + proposal.trials)
-  for spared in proposal.trials {
-    expect not are_clear(possible, had + proposal.trials.filter(trial => trial != spared))
+  expect are_clear(possible, had + added(proposal))
+  for spared in added(proposal) {
+    expect not are_clear(possible, had + added(proposal).filter(trial => trial != spared))
   }
 }
 
-fn are_clear(wanted: [Effect], trials: [Trial]) -> Bool {
+fn are_clear(wanted: [Effect], trials: [BatchTrial]) -> Bool {
   clear = exact.clear_effects(effects.all(4), trials)
   wanted.all(effect => clear.has(effect))
 }
@@ -131,9 +135,9 @@ fn are_clear(wanted: [Effect], trials: [Trial]) -> Bool {
 // tiles could, and that it says just which those are. Returns them.
 fn expect_kept_promises(proposal: Proposal, study: Experiment, wanted: [Effect]) -> List<Effect> {
   (all, had, allowed) = (effects.all(7), study.usable_trials(), permitted(study))
-  expect proposal.trials.all(trial => allowed.has(trial))
+  expect added(proposal).all(trial => allowed.has(trial))
 
-  (before, after) = (exact.fitted_alone(all, had), exact.fitted_alone(all, had + proposal.trials))
+  (before, after) = (exact.fitted_alone(all, had), exact.fitted_alone(all, had + added(proposal)))
   possible = exact.fitted_alone(all, had + allowed)
   expect wanted.all(effect => after.has(effect) == possible.has(effect))
   expect proposal.cleared == wanted.filter(effect => after.has(effect) and not before.has(effect))
@@ -151,7 +155,7 @@ test "with seven factors, breakages and rules, the fewest tiles tell all that ca
   _ = expect_kept_promises(proposal, study, all)
 
   most = exact.rank(all, had + permitted(study))
-  expect exact.rank(all, had + proposal.trials) == most
+  expect exact.rank(all, had + added(proposal)) == most
   expect proposal.trials.size == most - exact.rank(all, had)
 }
 
@@ -166,7 +170,7 @@ test "with seven factors, breakages and rules, a chosen group is cleared with no
   proposal = separate(study, batch_for(study), wanted)
   cleared = expect_kept_promises(proposal, study, wanted)
   for at in 0..proposal.trials.size {
-    var fewer = copy proposal.trials
+    var fewer = added(proposal)
     _ = fewer.remove(at)
     clear = exact.fitted_alone(effects.all(7), study.usable_trials() + fewer)
     expect cleared.any(effect => not clear.has(effect))

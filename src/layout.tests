@@ -1,9 +1,10 @@
 import ./effects
 import ./exact
 import ./samples { trials_of }
+import ./trial { in_batch }
 
 fn group_sizes(factor_count: Size, tile_count: Size) -> List<Int> {
-  found = effects.groups(effects.all(factor_count), trials(factor_count, tile_count))
+  found = effects.groups(effects.all(factor_count), in_batch(trials(factor_count, tile_count), 1))
   found.map(group => group.effects.size)
 }
 
@@ -15,7 +16,7 @@ test "every factor is balanced, and independent of every other" {
   factor_count = each(1..=12)
   rows = trials(factor_count, sizes(factor_count)[each(0..4)])
   for effect in effects.all(factor_count)[1..] {
-    expect rows.sum(trial => exact.sign_of(effect, trial)) == 0
+    expect in_batch(rows, 1).sum(trial => exact.sign_of(effect, trial)) == 0
   }
 }
 

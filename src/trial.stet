@@ -15,6 +15,13 @@ pub type Trial = List<Level>
 // Tiles that were made together have the same batch.
 pub type Batch = Int where it >= 1
 
+// A trial as it's made in one batch, which is all that the check needs to know of a tile.
+pub data BatchTrial { levels: Trial, batch: Batch }
+
+pub fn in_batch(trials: [Trial], batch: Batch) -> List<BatchTrial> {
+  trials.map(levels => BatchTrial { levels, batch })
+}
+
 pub fn flipped(levels: Trial, factors: [Size]) -> Trial {
   var changed = levels
   for factor in factors { changed[factor] = changed[factor].opposite() }

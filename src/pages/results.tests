@@ -126,7 +126,7 @@ test "each estimate is shown with every effect in it, and with their signs and w
   readings = study.readings()
   fitted = exact.fit(
     effects.all(7),
-    readings.map(reading => reading.levels),
+    readings.map(reading => reading.trial),
     readings.map(reading => Int(reading.gloss.units)),
   )
 

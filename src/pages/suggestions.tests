@@ -2,7 +2,7 @@ import /src/driver { Driver, down, expect_paragraphs, panel_lines }
 import /src/effects
 import /src/exact
 import /src/samples { drawn_study, fired_starter, sixteen_trials, study_of, study_with_factors }
-import /src/trial { Level }
+import /src/trial { Batch, Level, in_batch }
 
 fn open_lab() -> Driver {
   var lab = Driver.new(study_of(sixteen_trials()))
@@ -92,10 +92,11 @@ test "the page names whole sets of twins, and shows just the tiles that a adds" 
   batch = if has_gloss { highest + 1 } else { highest }
   expect lab.app.experiment.tiles[study.tiles.size..].all(tile => tile.batch == batch)
 
+  after = had + in_batch(added, Batch(batch))
   chosen = if goal == 0 { goals.flat_map(chain => chain.members) } else { goals[goal - 1].members }
-  now_clear = exact.fitted_alone(all, had + added)
+  now_clear = exact.fitted_alone(all, after)
   cleared = now_clear.filter(effect => chosen.has(effect)).map(effect => exact.label_of(effect))
-  stuck = exact.chains(all, had + added)
+  stuck = exact.chains(all, after)
     .filter(chain => chosen.has(chain.first) and not now_clear.has(chain.first))
 
   var wanted = List<Text>()

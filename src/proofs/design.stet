@@ -19,7 +19,7 @@ spec fn is_built_from(
   groups: [Group],
   done: Int,
   all: [Effect],
-  trials: [Trial],
+  trials: [BatchTrial],
 ) -> Bool {
   keeps_twins_together(terms, all, trials)
     and shares_credit(terms, trials)
@@ -40,7 +40,7 @@ proof fn halving(whole: F64) {
   }
 }
 
-proof fn one_group(terms: [Term], group: Group, whole: F64, all: [Effect], trials: [Trial]) {
+proof fn one_group(terms: [Term], group: Group, whole: F64, all: [Effect], trials: [BatchTrial]) {
   require effects.is_group_of(group, all, trials) and are_terms_of(terms, group, whole)
   require not is_tiny(whole)
   claim shares_credit(terms, trials)
@@ -56,7 +56,7 @@ proof fn adding_a_group(
   groups: [Group],
   done: Size,
   all: [Effect],
-  trials: [Trial],
+  trials: [BatchTrial],
 ) {
   require effects.are_groups_of(groups, all, trials) and done < groups.size
   require is_built_from(had, groups, done, all, trials)
