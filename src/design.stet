@@ -26,12 +26,14 @@ pub type Design {
 // misses.
 pub data Fit { values: List<F64>, misfit: F64 }
 
-// Returns whether the terms have either all of a set of twins or none of them.
+// Returns whether the terms have either all of a set of twins or none of them. The average's
+// leave out the shifts, since the base has none.
 pub spec fn keeps_twins_together(terms: [Term], all: [Effect], trials: [BatchTrial]) -> Bool {
   every term in terms {
     every other in all {
       if effects.are_twins(term.effect, other, trials) {
-        any twin in terms { twin.effect == other }
+        (other is :shift(_) and terms[0].effect is :average)
+          or any twin in terms { twin.effect == other }
       }
     }
   }
@@ -85,11 +87,12 @@ pub fn Design.new(all: [Effect], trials: [BatchTrial]) -> Design {
       is_built_from(contrast.terms, groups, done, all, trials)
     }
 
-    column = trials.map(trial => group.effects[0].sign_in(trial))
+    column = trials.map(trial => group.effects[0].coefficient_in(trial))
     if columns.add(column) {
       terms = terms_of(group, 1.0, group.effects[0])
       proof adding_a_group([], terms, group.effects[0].scale(), groups, done, all, trials)
       contrasts.push(Contrast { terms })
+      if group.effects[0] is :shift(_) { contrasts[0].terms.append(leak_into_average(group)) }
       continue
     }
 
@@ -126,6 +129,12 @@ fn terms_of(group: Group, weight: F64, leader: Effect) -> List<Term> {
     effect,
     weight: weight_of(effect, group, weight * leader.scale()),
   })
+}
+
+// A shift's twins, unlike the shift, also act on the base, where they're all at one level. So they
+// leak into the average, which is the first contrast.
+fn leak_into_average(group: Group) -> List<Term> {
+  terms_of(group, -1.0, :average).filter(term => term.effect is not :shift(_))
 }
 
 fn weight_of(member: Effect, group: Group, whole: F64) -> F64 {

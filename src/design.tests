@@ -1,7 +1,8 @@
 import random
 import ./exact
 import ./samples { drawn_study, sixteen_trials, trial_from_bits, trials_of }
-import ./trial { in_batch }
+import ./trial { Batch, in_batch }
+import ./wording
 
 fn clear_effects(all: [Effect], trials: [BatchTrial]) -> List<Effect> {
   design = Design.new(all, trials)
@@ -48,4 +49,33 @@ test "rounding doesn't change how much a large design measures" {
   drawn = List.filled_by(each(60, 79, 90), _ => trial_from_bits(rng.below(4096), 12))
   trials = in_batch(drawn, 1)
   expect Design.new(all, trials).contrasts.size == exact.rank(all, trials)
+}
+
+fn formulas(trials: [BatchTrial]) -> Text {
+  design = Design.new(effects.of_trials(1, trials), trials)
+  design.contrasts.map(contrast => wording.formula(contrast)).join(", ")
+}
+
+test "a shift's twin is measured with it, and is also in the base's average" {
+  (low, high) = (trials_of("-"), trials_of("+"))
+  expect formulas(in_batch(low, 1) + in_batch(high, 2)) == "average - 0.5 A, batch 2 + A"
+  expect formulas(in_batch(high, 1) + in_batch(low, 2)) == "average + 0.5 A, batch 2 - A"
+  expect formulas(in_batch(low + high, 1) + in_batch(low, 2)) == "average, batch 2, A"
+}
+
+test "with batches, each contrast is what exact arithmetic says" (rows: List<u8>) {
+  trials = rows.map(bits => BatchTrial {
+    levels: trial_from_bits(bits, 3),
+    batch: Batch(1 + Int(bits) / 8 % 4),
+  })
+
+  design = Design.new(effects.of_trials(3, trials), trials)
+  wanted = exact.fit(exact.effects_of(3, trials), trials, List.filled(trials.size, 0))
+  expect design.contrasts.map(contrast => contrast.leader()) == wanted.map(fit => fit.terms[0].0)
+  for at, contrast in design.contrasts {
+    expect contrast.terms.size == wanted[at].terms.size
+    for (effect, weight) in wanted[at].terms {
+      expect contrast.terms.any(term => term.effect == effect and is_zero(term.weight - weight))
+    }
+  }
 }

@@ -1,8 +1,9 @@
 // The effects that an experiment is about, and which of them a set of trials can't tell apart.
-import ./trial { BatchTrial, factor_letter }
+import ./trial { Batch, BatchTrial, factor_letter }
 
-// `main` is what one factor does, and `pair` is how much that depends on another factor.
-pub type Effect = average | main(Size) | pair(Size, Size)
+// `average` is the base batch's, and `shift` is how much glossier another batch is. `main` is what
+// one factor does, and `pair` is how much that depends on another factor.
+pub type Effect = average | shift(Batch) | main(Size) | pair(Size, Size)
 
 // Effects whose columns are identical or exactly opposite. Only `groups` can make one, and the
 // check and the estimates speak only of whole groups, so that no effect gets sole credit.
@@ -33,6 +34,7 @@ pub fn all(factor_count: Size) -> List<Effect> {
 pub spec fn is_effect_of(effect: Effect, factor_count: Int) -> Bool {
   match effect {
     :average => true
+    :shift(_) => false
     :main(factor) => factor < factor_count
     :pair(first, second) => first < second < factor_count
   }
@@ -51,19 +53,54 @@ spec fn lists_effects_before(
   }
 }
 
+// Returns the effects of the factors, and just after the average a shift for each of the trials'
+// batches but the lowest, which is the base.
+pub fn of_trials(factor_count: Size, trials: [BatchTrial]) -> List<Effect> {
+  claim every effect: Effect {
+    result.has(effect) == (is_effect_of(effect, factor_count) or is_shift_of(effect, trials))
+  }
+
+  var effects = all(factor_count)
+  for at, batch in shifted_batches(trials) { effects.insert(1 + at, :shift(batch)) }
+  effects
+}
+
+spec fn is_shift_of(effect: Effect, trials: [BatchTrial]) -> Bool {
+  effect is :shift(batch)
+    and (any trial in trials { trial.batch == batch })
+    and any trial in trials { trial.batch < batch }
+}
+
+// Returns the lowest of the trials' batches, or none if there are no trials.
+pub fn base_batch(trials: [BatchTrial]) -> Batch? { trials.map(trial => trial.batch).min() }
+
+fn shifted_batches(trials: [BatchTrial]) -> List<Batch> {
+  base = base_batch(trials)
+  var batches = List<Batch>()
+  for trial in trials {
+    if trial.batch != base { batches.push_unique(trial.batch) }
+  }
+
+  batches.sorted()
+}
+
 // Returns whether the effect's column has a plus for this trial.
 pub fn Effect.is_plus(self, trial: BatchTrial) -> Bool {
   claim (if result { 1 } else { -1 }) == entry(self, trial)
 
   match self {
     :average => true
+    :shift(batch) => trial.batch == batch
     :main(factor) => trial.levels[factor] == :high
     :pair(first, second) => trial.levels[first] == trial.levels[second]
   }
 }
 
-pub fn Effect.sign_in(self, trial: BatchTrial) -> F64 {
-  if @is_plus(trial) { 1.0 } else { -1.0 }
+// Returns the effect's entry in the equation for this trial's gloss. That's its sign, but a shift
+// adds nothing outside its batch, so its entries are 1 higher. That makes the average the base's.
+pub fn Effect.coefficient_in(self, trial: BatchTrial) -> F64 {
+  sign = if @is_plus(trial) { 1.0 } else { -1.0 }
+  if self is :shift(_) { sign + 1.0 } else { sign }
 }
 
 // Returns the effect's size for each unit of its column's weight in the gloss. An effect is the
@@ -75,6 +112,7 @@ pub fn Effect.scale(self) -> F64 {
 pub fn Effect.label(self) -> Text {
   match self {
     :average => "average"
+    :shift(batch) => "batch {batch}"
     :main(factor) => factor_letter(factor)
     :pair(first, second) => factor_letter(first) + factor_letter(second)
   }
@@ -84,6 +122,7 @@ pub fn Effect.label(self) -> Text {
 pub spec fn entry(effect: Effect, trial: BatchTrial) -> Int {
   match effect {
     :average => 1
+    :shift(batch) => if trial.batch == batch { 1 } else { -1 }
     :main(factor) => sign(trial, factor)
     :pair(first, second) => sign(trial, first) * sign(trial, second)
   }

@@ -23,3 +23,10 @@ test "a factor that never changes can't be told from the average" {
 test "every factor and every pair is an effect, once" {
   expect all(4).map(effect => effect.label()).join(" ") == "average A B C D AB AC AD BC BD CD"
 }
+
+test "each batch but the lowest has a shift, in order and just after the average" {
+  trials = [10, 3, 4, 10].flat_map(batch => in_batch(trials_of("--"), Batch(batch)))
+  expect of_trials(2, trials).map(effect => effect.label()).join(", ")
+    == "average, batch 4, batch 10, A, B, AB"
+  expect of_trials(2, trials[..1]) == all(2) and of_trials(2, []) == all(2)
+}

@@ -8,15 +8,29 @@ pub fn sign_of(effect: Effect, trial: BatchTrial) -> Int {
   signs = trial.levels.map(level => if level == :high { 1 } else { -1 })
   match effect {
     :average => 1
+    :shift(batch) => if trial.batch == batch { 1 } else { -1 }
     :main(factor) => signs[factor]
     :pair(first, second) => signs[first] * signs[second]
   }
+}
+
+// A batch adds one amount to its own tiles, and nothing to the rest.
+pub fn entry_of(effect: Effect, trial: BatchTrial) -> Int {
+  if effect is :shift(_) { max(sign_of(effect, trial), 0) } else { sign_of(effect, trial) }
+}
+
+// Lists the average, a shift for each batch that has a lower one, and then the factors' effects.
+pub fn effects_of(factor_count: Size, trials: [BatchTrial]) -> List<Effect> {
+  batches = Set.of(trials.map(trial => trial.batch)).keys().sorted()
+  shifted = batches.filter(batch => batches.any(other => other < batch))
+  [Effect.average] + shifted.map(batch => Effect.shift(batch)) + effects.all(factor_count)[1..]
 }
 
 pub fn label_of(effect: Effect) -> Text {
   letters = "ABCDEFG".char_list()
   match effect {
     :average => "average"
+    :shift(batch) => "batch {batch}"
     :main(factor) => "{letters[factor]}"
     :pair(first, second) => "{letters[first]}{letters[second]}"
   }
@@ -48,7 +62,7 @@ pub fn in_one_line(listed: [Chain]) -> Text {
 
 // Returns how many of the effects' columns are independent, by Bareiss's elimination.
 pub fn rank(all: [Effect], trials: [BatchTrial]) -> Size {
-  var rows = trials.map(trial => all.map(effect => Integer.from_int(sign_of(effect, trial))))
+  var rows = trials.map(trial => all.map(effect => Integer.from_int(entry_of(effect, trial))))
   var found = 0, previous = Integer.from_int(1)
   for column in 0..all.size {
     at = rows.find_where(row => not row[column].is_zero()) else continue
@@ -79,7 +93,7 @@ pub data Fitted { terms: List<(Effect, F64)>, value: F64, standard_error: F64? }
 
 // Fits glosses, in hundredths, by solving the normal equations. Only the last division rounds.
 pub fn fit(all: [Effect], trials: [BatchTrial], glosses: [Int]) -> List<Fitted> {
-  var columns = all.map(effect => trials.map(trial => sign_of(effect, trial)))
+  var columns = all.map(effect => trials.map(trial => entry_of(effect, trial)))
   columns.push(copy glosses)
 
   // A row has one column's products with all the columns, and then a row of the identity matrix.
@@ -143,9 +157,10 @@ fn eliminate(edit rows: List<List<Integer>>, count: Size) -> (List<Size>, Intege
   (solved, divisor)
 }
 
-// From minus to plus is two steps of a column, but the average has only one value.
+// From minus to plus is two steps of a column, but the average has only one value, and a shift
+// goes from 0 to 1.
 fn units(effect: Effect) -> F64 {
-  if effect is :average { 1.0 } else { 2.0 }
+  if effect is :average | :shift(_) { 1.0 } else { 2.0 }
 }
 
 fn ratio(top: Integer, bottom: Integer) -> F64 {

@@ -100,7 +100,7 @@ fn cheapest_square(
 // is measured by flipping it in a trial and in that trial's mirror image, which cancels its pairs.
 fn square(effect: Effect, start: Trial) -> List<Trial> {
   match effect {
-    :average => []
+    :average | :shift(_) => []
     :main(factor) => {
       mirror = start.map(level => level.opposite())
       [start, flipped(start, [factor]), mirror, flipped(mirror, [factor])]
@@ -121,7 +121,7 @@ fn alone(effect: Effect, all: [Effect]) -> List<F64> {
 }
 
 fn row_of(trial: BatchTrial, all: [Effect]) -> List<F64> {
-  all.map(effect => effect.sign_in(trial))
+  all.map(effect => effect.coefficient_in(trial))
 }
 
 fn rows_of(trials: [Trial], batch: Batch, all: [Effect]) -> List<List<F64>> {

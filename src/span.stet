@@ -1,6 +1,6 @@
 // The linear algebra: which vectors are combinations of others, and least squares.
 
-// A length or a weight below this is rounding error. The vectors here have entries of 1 and -1, so
+// A length or a weight below this is rounding error. The vectors here have entries from -1 to 2, so
 // that error is near 1e-14, and the real values are ratios of small whole numbers.
 const rounding_error = 1e-7
 

@@ -43,7 +43,7 @@ pub fn signed(change: F64) -> Text {
 
 pub fn effect_name(effect: Effect, factors: [Factor]) -> Text {
   match effect {
-    :average => "average"
+    :average | :shift(_) => effect.label()
     :main(factor) => factors[factor].name
     :pair(first, second) => "{factors[first].name} × {factors[second].name}"
   }

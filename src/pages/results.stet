@@ -76,6 +76,7 @@ fn describe(contrast: Contrast, factors: [Factor]) {
 
   ui.text(match contrast.leader() {
     :average => "average gloss"
+    :shift(_) => "{formula} less the base"
     :main(at) => "{formula} {names}, {factors[at].low} → {factors[at].high}"
     :pair(_, _) => "{formula} {names}"
   })

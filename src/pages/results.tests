@@ -86,6 +86,7 @@ fn name_of(effect: Effect) -> Text {
   names = ["kiln heat", "coat", "grinding", "soak", "cooling", "silica", "clay"]
   match effect {
     :average => "average"
+    :shift(batch) => "batch {batch}"
     :main(factor) => names[factor]
     :pair(first, second) => "{names[first]} × {names[second]}"
   }
