@@ -25,6 +25,18 @@ pub fn Driver.press(edit self, keys: Str) -> Text {
 
 pub fn Driver.open(edit self, page: Page) -> Text { @press("{Int(page) + 1}") }
 
+// Presses the keys on the Tiles page, with the tile at this position selected, counting from 1.
+pub fn Driver.press_on(edit self, tile: Int, keys: Str) -> Text {
+  _ = @open(:tiles)
+  @app.tile = tile - 1
+  @press(keys)
+}
+
+// Returns the lines on Estimates, with single spaces between their words.
+pub fn Driver.estimates(edit self) -> List<Text> {
+  panel_lines(@open(:estimates), 0).map(line => line.words().list().join(" "))
+}
+
 // Returns the lines inside one of the panels that are side by side, counting from the left.
 pub fn panel_lines(screen: Str, at: Size) -> List<Text> {
   inside = screen.lines().filter_map(line => copy try line.split_text("│").get(2 * at + 1))

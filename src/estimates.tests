@@ -4,7 +4,7 @@ import ./samples {
   drawn_study, measure, sixteen_trials, study_of, study_with_factors, trial_from_bits, trials_of,
 }
 import ./span { is_zero }
-import ./trial { BatchTrial }
+import ./trial { Batch, BatchTrial }
 
 test "a repeated design gives the effects and errors that are worked out by hand" {
   var study = study_of(trials_of("------- ------- +------ +------"))
@@ -37,9 +37,10 @@ fn is_near(found: F64?, wanted: F64?) -> Bool {
 
 fn expect_exact_fit(study: Experiment) {
   measured = study.tiles.filter(tile => tile.gloss is not none and not tile.is_broken)
+  trials = measured.map(tile => BatchTrial { levels: tile.levels, batch: tile.batch })
   wanted = exact.fit(
-    effects.all(study.factors.size),
-    measured.map(tile => BatchTrial { levels: tile.levels, batch: tile.batch }),
+    exact.effects_of(study.factors.size, trials),
+    trials,
     measured.filter_map(tile => Int((try tile.gloss).units)),
   )
   found = report(study)
@@ -103,6 +104,10 @@ test "an estimate is the true size of just the effects that it names" (rows: Lis
     measure(edit study, row, 5000 + shift)
   }
 
+  expect_true_sizes(study, truth)
+}
+
+fn expect_true_sizes(study: Experiment, truth: Map<effects.Effect, Int>) {
   for estimate in report(study).estimates {
     var named = 0.0
     for term in estimate.contrast.terms {
@@ -111,6 +116,31 @@ test "an estimate is the true size of just the effects that it names" (rows: Lis
 
     expect is_zero(estimate.value - named)
   }
+}
+
+test "with drifts, an estimate is the true size of just the effects that it names" (
+  rows: List<u8>,
+  seed: u32,
+) {
+  var rng = random.new(seed), study = study_with_factors(3)
+  for bits in rows {
+    study.add_tile(trial_from_bits(bits, 3), Batch(1 + Int(bits) / 8 % 4))
+  }
+
+  // Each batch has a gloss of its own, which the factors then move.
+  usual = List.filled_by(5, _ => rng.between(3000, 7000))
+  of_factors = effects.all(3)[1..]
+  var truth = Map.of(of_factors, effect => (effect, 2 * rng.between(-99, 99)))
+  for row, trial in study.usable_trials() {
+    moved = of_factors.sum(effect => exact.sign_of(effect, trial) * size_in(truth, effect) / 2)
+    measure(edit study, row, usual[trial.batch] + moved)
+  }
+
+  base = study.tiles.map(tile => tile.batch).min() else return
+  truth[:average] = usual[base]
+  for batch in 1..=4 { truth[:shift(Batch(batch))] = usual[batch] - usual[base] }
+  expect report(study).base == base
+  expect_true_sizes(study, truth)
 }
 
 test "a broken tile gives the same answers as one that was never there" (

@@ -1,4 +1,4 @@
-// The estimates, with the largest first.
+// The estimates: the average, the shifts, and then the rest with the largest first.
 import extra/term_ui as ui
 import extra/tui { Style }
 import /src/app { App }
@@ -19,9 +19,16 @@ pub fn show(app: App) {
     }
 
     ui.text(summary(app.report.value), style: Style { dim: true })
-    ranked =
-      app.report.estimates.sorted_by(estimate => (not is_average(estimate), -estimate.value.abs()))
-    largest = ranked.first_where(estimate => not is_average(estimate))?.value else 0.0
+    has_batches = app.experiment.tiles.any(tile => tile.batch != 1 and not tile.is_broken)
+    if has_batches and app.report.base is some(base) {
+      ui.text("The base is batch {base}, and the average is its own.", style: Style { dim: true })
+    }
+
+    of_factors = app.report.estimates
+      .filter(estimate => is_of_factors(estimate))
+      .sorted_by(estimate => -estimate.value.abs())
+    ranked = app.report.estimates.filter(estimate => not is_of_factors(estimate)) + of_factors
+    largest = of_factors.first()?.value else 0.0
     ui.scroll_list("estimates", ranked.size, at => {
       estimate_row(ranked[at], largest.abs(), app.experiment.factors)
     })
@@ -29,6 +36,10 @@ pub fn show(app: App) {
 }
 
 fn is_average(estimate: Estimate) -> Bool { estimate.contrast.leader() == :average }
+
+fn is_of_factors(estimate: Estimate) -> Bool {
+  estimate.contrast.leader() is :main(_) | :pair(_, _)
+}
 
 fn summary(report: Report) -> Text {
   errors = if report.spare_tiles == 0 {
@@ -59,7 +70,7 @@ fn estimate_row(estimate: Estimate, largest: F64, factors: [Factor]) {
 }
 
 fn bar(estimate: Estimate, largest: F64) -> Text {
-  if is_average(estimate) or is_zero(largest) { return "" }
+  if not is_of_factors(estimate) or is_zero(largest) { return "" }
   cells = (estimate.value.abs() / largest * F64(bar_width)).round().to_int_clamped(0, bar_width)
   "█".repeat(cells)
 }
@@ -76,7 +87,7 @@ fn describe(contrast: Contrast, factors: [Factor]) {
 
   ui.text(match contrast.leader() {
     :average => "average gloss"
-    :shift(_) => "{formula} less the base"
+    :shift(_) => "{formula} compared with the base"
     :main(at) => "{formula} {names}, {factors[at].low} → {factors[at].high}"
     :pair(_, _) => "{formula} {names}"
   })

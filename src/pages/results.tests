@@ -1,7 +1,7 @@
 import /src/driver { Driver, panel_lines }
 import /src/effects { Effect }
 import /src/exact
-import /src/samples { drawn_study, sixteen_trials, study_of }
+import /src/samples { drawn_study, fired_starter, sixteen_trials, study_of }
 
 // Types in a gloss of 50, which heat raises by 12 and which grinding × cooling moves by 6.
 fn measured_lab() -> Driver {
@@ -143,4 +143,52 @@ test "each estimate is shown with every effect in it, and with their signs and w
 
   expect rows[0].description.starts_with("average")
     and rows[1..].map(row => -row.value.abs()).is_sorted()
+}
+
+test "each batch gets a shift, until its tiles break" {
+  var lab = Driver.new(fired_starter(), (80, 60))
+  without = lab.estimates()
+  expect not without.any(line => line.contains("batch"))
+
+  _ = lab.press_on(1, "n")
+  expect lab.app.experiment.tiles[16].batch == 1
+  _ = lab.press("m2\r\r54\r")
+  var top: List<Text> = [
+    "From 17 tiles. ± is a standard error, judged from 1 spare tile.",
+    "The base is batch 1, and the average is its own.",
+    "55.00 ±0.00 average gloss",
+    "+4.00 ±0.00 batch 2 compared with the base",
+    "+10.00 ±0.00 ██████████ A kiln heat, 1220 °C → 1260 °C",
+  ]
+  expect lab.estimates()[..5] == top
+
+  _ = lab.press_on(2, "nm5\r\r57\r")
+  top[0] = top[0].replace("17", "18")
+  top.insert(4, "-3.00 ±0.00 batch 5 compared with the base")
+  expect lab.estimates()[..6] == top
+
+  _ = lab.press_on(17, "b")
+  expect not panel_lines(lab.press_on(18, "b"), 1).any(line => line.contains("batch"))
+  expect lab.estimates() == without
+}
+
+test "a shift that's a factor's twin shares its estimate, and the factor has none of its own" {
+  (first_moved, average, shift) = each(
+    (1, "50.00 ±0.00 average - 0.5 A together", "+10.00 ±0.00 batch 2 + A together"),
+    (0, "60.00 ±0.00 average + 0.5 A together", "-10.00 ±0.00 batch 2 - A together"),
+  )
+  var study = fired_starter()
+  for row in first_moved..16 by 2 { study.correct_batch(row, 2) }
+
+  var lab = Driver.new(study, (80, 60))
+  lines = lab.estimates()
+  expect lines[2..6] == [average, "average, kiln heat", shift, "batch 2, kiln heat"]
+  expect not lines[6..].any(line => line.words().has("A"))
+}
+
+test "the base is the lowest batch that has a measured tile" {
+  var lab = Driver.new(study_of(sixteen_trials()))
+  _ = lab.press("m3\r\r50\r")
+  expect lab.estimates()[1] == "The base is batch 3, and the average is its own."
+  expect lab.app.report.estimates.size == 1
 }
