@@ -134,6 +134,11 @@ pub fn fitted_alone(all: [Effect], trials: [BatchTrial]) -> List<Effect> {
   fitted.filter(estimate => estimate.terms.size == 1).map(estimate => estimate.terms[0].0)
 }
 
+// Returns the effects that are clear in a table of seven factors.
+pub fn clear_of_seven(trials: [BatchTrial]) -> List<Effect> {
+  fitted_alone(effects_of(7, trials), trials)
+}
+
 // Does Gauss-Jordan elimination on the first `count` columns, skipping each that depends on earlier
 // ones. Returns the columns that it solved for, and what every entry is still to be divided by.
 fn eliminate(edit rows: List<List<Integer>>, count: Size) -> (List<Size>, Integer) {

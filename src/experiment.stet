@@ -446,10 +446,12 @@ pub fn Experiment.usable_trials(self) -> List<BatchTrial> {
 }
 
 pub fn Experiment.design(self) -> Design {
-  claim effects.are_groups_of(result.groups, effects.all(@factors.size), @usable_trials())
-  claim clears_no_twin(result, effects.all(@factors.size), @usable_trials())
+  spec all = effects.of_trials(@factors.size, @usable_trials())
+  claim effects.are_groups_of(result.groups, all, @usable_trials())
+  claim clears_no_twin(result, all, @usable_trials())
 
-  Design.new(effects.all(@factors.size), @usable_trials())
+  trials = @usable_trials()
+  Design.new(effects.of_trials(@factors.size, trials), trials)
 }
 
 pub fn Experiment.readings(self) -> List<Reading> {

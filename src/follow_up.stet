@@ -1,7 +1,8 @@
 // Proposes extra trials, to separate effects that the table leaves mixed.
 //
 // A trial gives an equation in the effects, whose coefficients are its row. An effect is clear once
-// some combination of the rows has that effect alone.
+// some combination of the rows has that effect alone. The new trials' batch is in their equations
+// too, so what they clear is clear however much it drifts.
 import ./candidates
 import ./design { Design }
 import ./effects { Effect, Group }
@@ -19,10 +20,9 @@ pub data Proposal {
   still_mixed: List<Group>,
 }
 
-// Returns whether, once the trials are added, no effect that's said to be cleared has a twin, and
+// Returns whether, among these trials, no effect that's said to be cleared has a twin, and
 // each that's still mixed is with all of its twins.
-spec fn names_every_twin(proposal: Proposal, had: [BatchTrial], all: [Effect]) -> Bool {
-  trials = had + in_batch(proposal.trials, proposal.batch)
+spec fn names_every_twin(proposal: Proposal, trials: [BatchTrial], all: [Effect]) -> Bool {
   (every group in proposal.still_mixed { effects.is_group_of(group, all, trials) })
     and every effect in proposal.cleared {
       every other in all {
@@ -35,23 +35,29 @@ spec fn names_every_twin(proposal: Proposal, had: [BatchTrial], all: [Effect]) -
 // equation, and is the one that differs most from what's known by then.
 pub fn separate_all(study: Experiment, batch: Batch) -> Proposal {
   claim every trial in result.trials { is_allowed(trial, study.rules) }
-  claim names_every_twin(result, study.usable_trials(), effects.all(study.factors.size))
+  spec extended = trials_with(study, result.trials, result.batch)
+  claim names_every_twin(result, extended, effects.of_trials(study.factors.size, extended))
 
-  all = effects.all(study.factors.size)
-  var known = known_from(study, all)
   pool = candidates.allowed_trials(study.factors.size, study.rules)
-  picks = known.add_farthest_first(rows_of(pool, batch, all))
-  assess(study, picks.map(at => pool[at]), batch, all)
+  all = effects.of_trials(study.factors.size, trials_with(study, pool, batch))
+  var known = known_from(study, all)
+  var picks = known.add_farthest_first(rows_of(pool, batch, all))
+
+  // A trial that's alone in a new batch would measure nothing but that batch's shift.
+  wanted = effects.of_trials(study.factors.size, study.usable_trials())
+  if picks.size == 1 and all != wanted { picks.clear() }
+  assess(study, picks.map(at => pool[at]), batch, wanted)
 }
 
 // Proposes a few trials that make just these effects clear, as far as the candidates can. It
 // gathers more than enough, the most promising first, and keeps those that the effects depend on.
 pub fn separate(study: Experiment, batch: Batch, wanted: [Effect]) -> Proposal {
   claim every trial in result.trials { is_allowed(trial, study.rules) }
-  claim names_every_twin(result, study.usable_trials(), effects.all(study.factors.size))
+  spec extended = trials_with(study, result.trials, result.batch)
+  claim names_every_twin(result, extended, effects.of_trials(study.factors.size, extended))
 
-  all = effects.all(study.factors.size)
   pool = candidates.allowed_trials(study.factors.size, study.rules)
+  all = effects.of_trials(study.factors.size, trials_with(study, pool, batch))
   var known = known_from(study, all), gathered = List<Trial>()
   first_new = known.rank()
   for effect in wanted {
@@ -109,6 +115,11 @@ fn square(effect: Effect, start: Trial) -> List<Trial> {
   }
 }
 
+// Returns the trials that the check would count, if these were added in this batch.
+fn trials_with(study: Experiment, added: [Trial], batch: Batch) -> List<BatchTrial> {
+  study.usable_trials() + in_batch(added, batch)
+}
+
 fn known_from(study: Experiment, all: [Effect]) -> Span {
   var known = Span.new()
   for trial in study.usable_trials() { _ = known.add(row_of(trial, all)) }
@@ -131,11 +142,12 @@ fn rows_of(trials: [Trial], batch: Batch, all: [Effect]) -> List<List<F64>> {
 // What a proposal promises comes from the same check that the table gets once it has those trials.
 fn assess(study: Experiment, take trials: List<Trial>, batch: Batch, wanted: [Effect]) -> Proposal {
   claim result.trials == trials
-  claim names_every_twin(result, study.usable_trials(), effects.all(study.factors.size))
+  spec extended = trials_with(study, result.trials, result.batch)
+  claim names_every_twin(result, extended, effects.of_trials(study.factors.size, extended))
 
   before = study.design()
-  after =
-    Design.new(effects.all(study.factors.size), study.usable_trials() + in_batch(trials, batch))
+  all_trials = trials_with(study, trials, batch)
+  after = Design.new(effects.of_trials(study.factors.size, all_trials), all_trials)
   mixed = wanted.filter(effect => not before.is_clear(effect))
   Proposal {
     trials,

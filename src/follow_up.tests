@@ -1,6 +1,8 @@
 import ./exact
 import ./forbidden { Combination }
-import ./samples { drawn_study, sixteen_trials, study_of, study_with_factors, trial_from_bits }
+import ./samples {
+  drawn_study, fired_starter, sixteen_trials, study_of, study_with_factors, trial_from_bits,
+}
 import ./trial { Level }
 import ./wording
 
@@ -12,10 +14,17 @@ fn left_mixed(proposal: Proposal, wanted: [Effect]) -> List<Effect> {
   wanted.filter(effect => proposal.still_mixed.any(group => group.effects.has(effect)))
 }
 
-// Returns a study of four factors. A row's low bits are its levels, and its high bits its result.
-fn small_study(rows: [u8], drawn_rules: [[Level?; 4]]) -> Experiment {
+const one_batch: List<Batch> = [1]
+const three_batches: List<Batch> = [1, 2, 4]
+
+// Returns a study of four factors. A row's low bits are its levels, its high bits its result, and
+// those between its batch.
+fn small_study(rows: [u8], drawn_rules: [[Level?; 4]], batches: [Batch]) -> Experiment {
   var study = study_with_factors(4)
-  for bits in rows { study.add_tile(trial_from_bits(bits, 4)) }
+  for bits in rows {
+    study.add_tile(trial_from_bits(bits, 4), batches[bits / 16 % batches.size])
+  }
+
   for row, bits in rows {
     if bits >= 224 { study.toggle_broken(row) } else if bits >= 128 { study.set_gloss(row, 50) }
   }
@@ -29,6 +38,10 @@ fn small_study(rows: [u8], drawn_rules: [[Level?; 4]]) -> Experiment {
 
 fn batch_for(study: Experiment) -> Batch {
   study.follow_up_batch() else panic("its batches are low")
+}
+
+fn effects_in(study: Experiment) -> List<Effect> {
+  exact.effects_of(study.factors.size, study.usable_trials())
 }
 
 fn added(proposal: Proposal) -> List<BatchTrial> { in_batch(proposal.trials, proposal.batch) }
@@ -63,17 +76,33 @@ test "it proposes the fewest allowed trials that tell all that can be told" (
   rules: List<[Level?; 4]>,
 ) {
   set_time_limit(120s)
-  study = small_study(rows, rules)
-  (all, had, allowed) = (effects.all(4), study.usable_trials(), permitted(study))
+  study = small_study(rows, rules, batches: each(one_batch, three_batches))
+  (all, had, allowed) = (effects_in(study), study.usable_trials(), permitted(study))
   proposal = separate_all(study, batch_for(study))
   expect added(proposal).all(trial => allowed.has(trial))
+  expect_fewest(proposal, study)
 
-  most = exact.rank(all, had + allowed)
-  expect exact.rank(all, had + added(proposal)) == most
-  expect proposal.trials.size == most - exact.rank(all, had)
-
-  clear = exact.clear_effects(all, had + allowed)
+  clear = exact.clear_effects(exact.effects_of(4, had + allowed), had + allowed)
   expect left_mixed(proposal, all) == all.filter(effect => not clear.has(effect))
+}
+
+// Checks that the proposal tells as much about the table's effects as all the allowed trials would,
+// with one tile for each new equation, and one more if those begin a batch.
+fn expect_fewest(proposal: Proposal, study: Experiment) {
+  had = study.usable_trials()
+  new_equations = equations(study, permitted(study)) - equations(study, [])
+  expect equations(study, added(proposal)) == equations(study, permitted(study))
+
+  begins_batch = not had.is_empty() and had.all(trial => trial.batch != proposal.batch)
+  expect proposal.trials.size
+    == new_equations + if begins_batch and new_equations > 0 { 1 } else { 0 }
+}
+
+// Returns how many independent equations there would be in the effects that the table has now.
+fn equations(study: Experiment, extra: [BatchTrial]) -> Int {
+  trials = study.usable_trials() + extra
+  all = exact.effects_of(study.factors.size, trials)
+  exact.rank(all, trials) - (all.size - effects_in(study).size)
 }
 
 test "with too many factors to list every trial, it still separates them" {
@@ -99,6 +128,13 @@ test "one chain of twins takes far fewer tiles than all of them" {
     == chain
 }
 
+test "once the tiles are fired, a chain takes one more, for the new batch" {
+  study = fired_starter()
+  chain = study.design().groups[each(8..15)].effects
+  proposal = separate(study, 2, chain)
+  expect proposal.trials.size <= 6 and expect_kept_promises(proposal, study, chain) == chain
+}
+
 test "a factor is freed from its twins in eight tiles by three more" {
   var study = study_of([])
   study.lay_out(8)
@@ -112,13 +148,13 @@ test "chosen effects are cleared if any allowed trials can, and no tile is waste
   choices: [u8; 2],
 ) {
   set_time_limit(120s)
-  study = small_study(rows, rules)
-  (all, had, allowed) = (effects.all(4), study.usable_trials(), permitted(study))
+  study = small_study(rows, rules, batches: each(one_batch, three_batches))
+  (all, had, allowed) = (effects_in(study), study.usable_trials(), permitted(study))
   wanted = all.filter(effect => choices.any(choice => all[choice % all.size] == effect))
   proposal = separate(study, batch_for(study), wanted)
   expect added(proposal).all(trial => allowed.has(trial))
 
-  possible = exact.clear_effects(all, had + allowed).filter(effect => wanted.has(effect))
+  possible = clear_in(had + allowed).filter(effect => wanted.has(effect))
   expect left_mixed(proposal, wanted) == wanted.filter(effect => not possible.has(effect))
   expect are_clear(possible, had + added(proposal))
   for spared in added(proposal) {
@@ -126,19 +162,23 @@ test "chosen effects are cleared if any allowed trials can, and no tile is waste
   }
 }
 
+fn clear_in(trials: [BatchTrial]) -> List<Effect> {
+  exact.clear_effects(exact.effects_of(4, trials), trials)
+}
+
 fn are_clear(wanted: [Effect], trials: [BatchTrial]) -> Bool {
-  clear = exact.clear_effects(effects.all(4), trials)
+  clear = clear_in(trials)
   wanted.all(effect => clear.has(effect))
 }
 
 // Checks that the proposal's tiles are allowed, that they clear each wanted effect that any allowed
 // tiles could, and that it says just which those are. Returns them.
 fn expect_kept_promises(proposal: Proposal, study: Experiment, wanted: [Effect]) -> List<Effect> {
-  (all, had, allowed) = (effects.all(7), study.usable_trials(), permitted(study))
+  (had, allowed) = (study.usable_trials(), permitted(study))
   expect added(proposal).all(trial => allowed.has(trial))
 
-  (before, after) = (exact.fitted_alone(all, had), exact.fitted_alone(all, had + added(proposal)))
-  possible = exact.fitted_alone(all, had + allowed)
+  (before, after) = (exact.clear_of_seven(had), exact.clear_of_seven(had + added(proposal)))
+  possible = exact.clear_of_seven(had + allowed)
   expect wanted.all(effect => after.has(effect) == possible.has(effect))
   expect proposal.cleared == wanted.filter(effect => after.has(effect) and not before.has(effect))
   expect left_mixed(proposal, wanted) == wanted.filter(effect => not after.has(effect))
@@ -150,13 +190,9 @@ test "with seven factors, breakages and rules, the fewest tiles tell all that ca
 ) {
   set_time_limit(120s)
   study = drawn_study(seed, share_measured: each(0.1, 0.9))
-  (all, had, proposal) =
-    (effects.all(7), study.usable_trials(), separate_all(study, batch_for(study)))
-  _ = expect_kept_promises(proposal, study, all)
-
-  most = exact.rank(all, had + permitted(study))
-  expect exact.rank(all, had + added(proposal)) == most
-  expect proposal.trials.size == most - exact.rank(all, had)
+  proposal = separate_all(study, batch_for(study))
+  _ = expect_kept_promises(proposal, study, effects_in(study))
+  expect_fewest(proposal, study)
 }
 
 test "with seven factors, breakages and rules, a chosen group is cleared with no tile wasted" (
@@ -172,7 +208,7 @@ test "with seven factors, breakages and rules, a chosen group is cleared with no
   for at in 0..proposal.trials.size {
     var fewer = added(proposal)
     _ = fewer.remove(at)
-    clear = exact.fitted_alone(effects.all(7), study.usable_trials() + fewer)
+    clear = exact.clear_of_seven(study.usable_trials() + fewer)
     expect cleared.any(effect => not clear.has(effect))
   }
 }

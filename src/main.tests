@@ -257,3 +257,30 @@ test "adding a factor and deleting it counts as a change, though it leaves no tr
     expect program.terminal_output().contains(json.encode(fired_starter()))
   })
 }
+
+test "a design that's split in two batches loses nothing but its spare tile, and is saved"
+    with scenarios {
+  scenarios.run(main, autostart: false, () => {
+    write_file("glaze.json", json.encode(Experiment.starter(7)))
+    moved = [3, 4, 5, 6, 9, 10, 15, 16]
+    first = start()
+    for tile in 1..=16 {
+      first.type_text(if moved.has(tile) { "m2\r{down}" } else { down })
+    }
+
+    quit(first)
+    expect saved_study().tiles.filter(tile => tile.batch == 2).map(tile => tile.number) == moved
+
+    had = order.shuffled(Experiment.starter(7)).map(tile => tile.number)
+    printed = run_command("glaze.json --order").stdout
+      .lines()[1..]
+      .filter_map(line => line.words().get(1)?.to_int())
+    expect printed == had.filter(tile => not moved.has(tile)) + had.filter(tile => moved.has(tile))
+
+    second = start()
+    press(second, "", "│ average batch 2 A B C D E F G")
+    chains = Experiment.starter(7).design().unclear_groups().map(group => "│ {group.label()} ")
+    expect chains.size == 7 and chains.all(chain => screen(second).contains(chain))
+    press(second, "\r50\r\r60\r".repeat(8) + "2", "From 16 tiles. None is spare")
+  })
+}

@@ -1,6 +1,7 @@
 import /src/driver { Driver, down, expect_paragraphs, panel_lines }
 import /src/effects
 import /src/exact
+import /src/experiment { Experiment }
 import /src/samples { drawn_study, sixteen_trials, study_of, trial_of }
 
 test "the check follows each change to the table" {
@@ -63,4 +64,14 @@ test "the check names each effect with all of its twins and their signs" (seed: 
   var lab = Driver.new(study, (80, 100))
   lines = panel_lines(lab.press(""), 1)
   expect_paragraphs(lines.filter(line => not line.contains("Factor error")), wanted)
+}
+
+test "a batch that follows a factor is its twin, and leaves the average partly mixed" {
+  (first_moved, twins) = each((2, "batch 2 = A"), (1, "batch 2 = -A"))
+  var lab = Driver.new(Experiment.starter(0), (80, 40))
+  for tile in first_moved..=16 by 2 { _ = lab.press_on(tile, "m2\r") }
+
+  lines = panel_lines(lab.press(""), 1).map(line => copy line.trim())
+  expect lines[..2] == ["Clear of all the others", "B C D E F G"] and lines.has(twins)
+  expect lines.find("Partly mixed with others") is some(at) and lines[at + 1] == "average"
 }

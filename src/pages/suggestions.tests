@@ -1,6 +1,6 @@
 import /src/driver { Driver, down, expect_paragraphs, panel_lines }
-import /src/effects
 import /src/exact
+import /src/experiment { Experiment }
 import /src/samples { drawn_study, fired_starter, sixteen_trials, study_of, study_with_factors }
 import /src/trial { Batch, Level, in_batch }
 
@@ -73,9 +73,10 @@ test "the page names whole sets of twins, and shows just the tiles that a adds" 
 ) {
   set_time_limit(120s)
   study = drawn_study(seed, share_measured: each(0.1, 0.9))
-  (all, had) = (effects.all(7), study.usable_trials())
-  was_clear = exact.fitted_alone(all, had)
-  goals = exact.chains(all, had).filter(chain => not was_clear.has(chain.first))
+  had = study.usable_trials()
+  was_clear = exact.clear_of_seven(had)
+  goals =
+    exact.chains(exact.effects_of(7, had), had).filter(chain => not was_clear.has(chain.first))
   goal = choice % (goals.size + 1)
 
   var lab = Driver.new(study, (50 + extra_width % 50, 100))
@@ -94,10 +95,11 @@ test "the page names whole sets of twins, and shows just the tiles that a adds" 
 
   after = had + in_batch(added, Batch(batch))
   chosen = if goal == 0 { goals.flat_map(chain => chain.members) } else { goals[goal - 1].members }
-  now_clear = exact.fitted_alone(all, after)
+  now_clear = exact.clear_of_seven(after)
   cleared = now_clear.filter(effect => chosen.has(effect)).map(effect => exact.label_of(effect))
-  stuck = exact.chains(all, after)
-    .filter(chain => chosen.has(chain.first) and not now_clear.has(chain.first))
+  stuck = exact.chains(exact.effects_of(7, after), after).filter(
+    chain => chain.members.any(effect => chosen.has(effect)) and not now_clear.has(chain.first)
+  )
 
   var wanted = List<Text>()
   if not stuck.is_empty() {
@@ -152,4 +154,44 @@ test "suggested tiles go in the highest batch, or in the next if a tile there ha
 test "it says so if there's no number for the next batch" {
   var lab = Driver.new(fired_starter())
   expect lab.press("m{Int.max_value()}\ry3\r").contains("no batch number left")
+}
+
+test "everything takes one more tile once the first ones are fired" {
+  var unfired = Driver.new(Experiment.starter(0)), fired = Driver.new(fired_starter())
+  expect unfired.press("3\r").contains("In batch 1, 14 more tiles would clear")
+  expect fired.press("3\r").contains("In batch 2, 15 more tiles would clear")
+}
+
+test "a drift in the follow-up tiles isn't taken for the effects that they separate" {
+  var lab = Driver.new(fired_starter(), (80, 60))
+  screen = lab.press("3{down}\r")
+  expect screen.contains("In batch 2, 6 more tiles would clear") and screen.contains("│ AB CE DF  ")
+
+  _ = lab.press("a")
+  for tile in copy lab.app.experiment.tiles[16..] {
+    _ = lab.press(if tile.levels[0] == :high { "\r65\r" } else { "\r55\r" })
+  }
+
+  lines = lab.estimates()
+  expect lines[2] == "55.00 ±0.00 average gloss" and lines[3].starts_with("+5.00 ±0.00 batch 2 ")
+  expect lines[4] == "+10.00 ±0.00 ██████████ A kiln heat, 1220 °C → 1260 °C"
+  for pair in ["AB kiln heat × coat", "CE grinding × cooling", "DF soak × silica"] {
+    expect lines.has("0.00 ±0.00 {pair}")
+  }
+}
+
+test "no tile is suggested only to measure a batch that it would begin" {
+  var lab = Driver.new(fired_starter())
+  screen = lab.press("6n \rn{down} \r3\r")
+  expect screen.contains("In batch 2, 13 more tiles would clear")
+  expect_paragraphs(panel_lines(screen, 1)[..2], [
+    "No allowed tiles can clear",
+    "AC, AD, AE, AF, BC, BD, BE, BF",
+  ])
+
+  _ = lab.press("a" + "\r50\r".repeat(13))
+  added = lab.app.experiment.tiles[16..]
+  expect added.size == 13
+    and added.all(tile => tile.levels[..2] == [:low, :low] and tile.gloss == 50)
+  expect not lab.press("3\r").contains("more tile") and lab.app.proposal?.trials == []
 }
