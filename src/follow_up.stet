@@ -64,8 +64,14 @@ pub fn separate(study: Experiment, batch: Batch, wanted: [Effect]) -> Proposal {
     if known.has(alone(effect, all)) { continue }
     var had = study.usable_trials().map(trial => trial.levels)
     had.extend(gathered)
-    for corner in cheapest_square(effect, had, pool, study.rules) {
-      if known.add(row_of(BatchTrial { levels: corner, batch }, all)) { gathered.push(corner) }
+    promising = if effect is :shift(shifted) {
+      repeats_for(shifted, study)
+    } else {
+      cheapest_square(effect, had, pool, study.rules)
+    }
+
+    for levels in promising {
+      if known.add(row_of(BatchTrial { levels, batch }, all)) { gathered.push(levels) }
     }
   }
 
@@ -85,6 +91,21 @@ pub fn separate(study: Experiment, batch: Batch, wanted: [Effect]) -> Proposal {
   }
 
   assess(study, needed, batch, wanted)
+}
+
+// A shift is measured by making one of its batch's trials and one of the base's again, side by
+// side. Either is left out if all of its batch's are forbidden.
+fn repeats_for(shifted: Batch, study: Experiment) -> List<Trial> {
+  claim every levels in result { is_allowed(levels, study.rules) }
+
+  had = study.usable_trials()
+  var repeats = List<Trial>()
+  for batch in [effects.base_batch(had), shifted] {
+    repeat = had.first_where(trial => trial.batch == batch and allows(study.rules, trial.levels))
+    if repeat is some(trial) { repeats.push(trial.levels) }
+  }
+
+  repeats
 }
 
 // Returns four allowed trials that measure the effect alone, with as many as possible among those

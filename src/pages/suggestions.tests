@@ -195,3 +195,23 @@ test "no tile is suggested only to measure a batch that it would begin" {
     and added.all(tile => tile.levels[..2] == [:low, :low] and tile.gloss == 50)
   expect not lab.press("3\r").contains("more tile") and lab.app.proposal?.trials == []
 }
+
+test "a mixed shift can be chosen, and takes a repeat from its batch and one from the base" {
+  (measuring, offer) = each(("", "In batch 2, 1 more tile"), ("\r54\r", "In batch 3, 2 more tiles"))
+  var lab = Driver.new(fired_starter())
+  _ = lab.press("n m2\r{measuring}3")
+  at = lab.app.design.unclear_groups().find_where(group => group.label() == "batch 2")
+    else panic("it's mixed")
+  screen = lab.press("{down.repeat(1 + at)}\r")
+  expect screen.contains("{offer} would clear") and screen.contains("│ batch 2   ")
+  expect lab.press("a").contains("│ average batch 2 ")
+}
+
+test "a shift and the factor that's its twin are cleared together" {
+  var study = fired_starter()
+  for row in 1..16 by 2 { study.correct_batch(row, 2) }
+  var lab = Driver.new(study)
+  screen = lab.press("3{down}{down}\r")
+  expect screen.contains("In batch 3, 2 more tiles would clear")
+    and screen.contains("│ batch 2 A  ")
+}
