@@ -34,9 +34,9 @@ test "a group is partly mixed just when other groups' columns add up to its own"
   set_time_limit(120s)
   study = drawn_study(seed)
   design = study.design()
-  apart = exact.clear_effects(design.groups.map(group => group.effects[0]), study.usable_trials())
+  trials = study.usable_trials()
   for group in design.groups {
-    is_apart = apart.has(group.effects[0])
+    is_apart = exact.stand_apart(group.effects, exact.effects_of(7, trials), trials)
     expect design.is_partly_mixed(group) == not is_apart
     expect design.unclear_groups().has(group) == (not is_apart or group.effects.size > 1)
   }

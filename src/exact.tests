@@ -88,6 +88,11 @@ pub fn clear_effects(all: [Effect], trials: [BatchTrial]) -> List<Effect> {
   all.filter(effect => rank(all.filter(other => other != effect), trials) < whole)
 }
 
+// Returns whether the twins' columns hold something that no other effects' columns add up to.
+pub fn stand_apart(twins: [Effect], all: [Effect], trials: [BatchTrial]) -> Bool {
+  rank(all.filter(other => not twins.has(other)), trials) < rank(all, trials)
+}
+
 // One estimate: the effects in it with their weights, its value, and its standard error.
 pub data Fitted { terms: List<(Effect, F64)>, value: F64, standard_error: F64? }
 

@@ -51,17 +51,22 @@ test "each tile to be made has one row, with its own levels under their factors'
 
   expect lines.size == 1 + waiting.size
   headings = cells_in(lines[0])
+  first_factor = if study.tiles.any(tile => tile.batch > 1) { 3 } else { 2 }
   for step in 1..lines.size {
     cells = cells_in(lines[step])
-    expect cells.size == 2 + study.factors.size and cells[0].1 == "{step}"
+    expect cells.size == first_factor + study.factors.size and cells[0].1 == "{step}"
     tile = waiting.remove(
       waiting.find_where(each => "{each.number}" == cells[1].1)
         else panic("that tile isn't waiting")
     )
+    if first_factor == 3 {
+      expect headings[2].1 == "Batch" and cells[2].1 == "{tile.batch}"
+    }
+
     for at, factor in study.factors {
-      (column, heading) = headings[2 + at]
+      (column, heading) = headings[first_factor + at]
       expect heading == factor.name
-      expect cells[2 + at]
+      expect cells[first_factor + at]
         == (column, if tile.levels[at] == :high { factor.high } else { factor.low })
     }
   }

@@ -2,7 +2,7 @@
 import random
 import ./experiment { Experiment, Factor, Gloss, Hundredths }
 import ./forbidden { Combination }
-import ./trial { Level, Trial }
+import ./trial { Batch, Level, Trial }
 
 // Reads a trial such as "+-+".
 pub fn trial_of(marks: Str) -> Trial {
@@ -54,6 +54,7 @@ pub fn fired_starter() -> Experiment {
 // Returns a study of seven factors, as it might be partway through. It's the textbook design or
 // half of it, with some columns reversed. Up to eight tiles are added, a few are broken, and up to
 // three combinations are forbidden, which takes out the tiles that have one and aren't measured.
+// It comes once in a single batch, and once in several.
 pub fn drawn_study(seed: u32, share_measured: F64 = 0.9) -> Experiment {
   var rng = random.new(seed)
   reversed: List<Size> = List.filled_by(rng.below(4), _ => rng.below(7))
@@ -81,5 +82,25 @@ pub fn drawn_study(seed: u32, share_measured: F64 = 0.9) -> Experiment {
     study.add_rule(rule)
   }
 
+  if each(false, true) { draw_batches(edit study, edit rng) }
   study
+}
+
+// Moves the last few tiles, scattered ones, or those that agree in a factor or a pair, which makes
+// the shift its twin. That's done up to three times, and batch 1 may be left empty.
+fn draw_batches(edit study: Experiment, edit rng: random.Rng) {
+  for _ in 0..1 + rng.below(3) {
+    batch = Batch(2 + rng.below(11))
+    (pattern, start, a, b) = (rng.below(4), rng.below(study.tiles.size), rng.below(7), rng.below(7))
+    for row, tile in copy study.tiles {
+      is_moved = match pattern {
+        0 => row >= start
+        1 => rng.chance(0.3)
+        2 => tile.levels[a] == :low
+        else => tile.levels[a] == tile.levels[b]
+      }
+
+      if is_moved { study.correct_batch(row, batch) }
+    }
+  }
 }

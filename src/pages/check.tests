@@ -1,5 +1,4 @@
 import /src/driver { Driver, down, expect_paragraphs, panel_lines }
-import /src/effects
 import /src/exact
 import /src/experiment { Experiment }
 import /src/samples { drawn_study, sixteen_trials, study_of, trial_of }
@@ -42,9 +41,12 @@ test "one broken tile makes the factors less sure" {
 test "the check names each effect with all of its twins and their signs" (seed: u32) {
   set_time_limit(120s)
   study = drawn_study(seed)
-  (all, trials) = (effects.all(7), study.usable_trials())
+  trials = study.usable_trials()
+  all = exact.effects_of(7, trials)
   chains = exact.chains(all, trials)
-  apart = exact.fitted_alone(chains.map(chain => chain.first), trials)
+  fitted = exact.fit(all, trials, List.filled(trials.size, 0))
+    .map(estimate => estimate.terms.map(term => term.0))
+  apart = chains.filter(chain => fitted.has(chain.members)).map(chain => chain.first)
   clear = chains.filter(chain => chain.labels.size == 1 and apart.has(chain.first))
   shared = chains.filter(chain => chain.labels.size > 1).map(chain => chain.labels.join(" = "))
   mixed = chains.filter(chain => not apart.has(chain.first))
@@ -63,7 +65,12 @@ test "the check names each effect with all of its twins and their signs" (seed: 
 
   var lab = Driver.new(study, (80, 100))
   lines = panel_lines(lab.press(""), 1)
-  expect_paragraphs(lines.filter(line => not line.contains("Factor error")), wanted)
+
+  // Beside a table with batches, the note on the factors' error wraps.
+  expect_paragraphs(
+    lines.filter(line => not line.contains("Factor error") and line.trim() != "scatter"),
+    wanted,
+  )
 }
 
 test "a batch that follows a factor is its twin, and leaves the average partly mixed" {

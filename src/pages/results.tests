@@ -38,7 +38,7 @@ test "it says so if nothing has been measured" {
 }
 
 // An estimate as it's read off the screen, with its description unwrapped.
-data Row { value: F64, error: F64?, description: Text }
+data Row { value: F64, error: F64?, has_bar: Bool, description: Text }
 
 const description_column = 31
 
@@ -49,7 +49,12 @@ fn read_rows(lines: [Text]) -> List<Row> {
     figures = cells[..description_column].join("")
     if figures.words().first() is some(value) {
       error = figures.words().get(1)?.strip_prefix("±")?.to_float()
-      rows.push(Row { value: value.to_float() else panic("it's a number"), error, description: "" })
+      rows.push(Row {
+        value: value.to_float() else panic("it's a number"),
+        error,
+        has_bar: figures.contains("█"),
+        description: "",
+      })
     }
 
     rows[rows.size - 1].description.add(cells[description_column..].join("").trim() + " ")
@@ -61,7 +66,7 @@ fn read_rows(lines: [Text]) -> List<Row> {
 // Reads a formula such as "A - BC + 0.5 DE".
 fn read_terms(formula: Str) -> Map<Text, F64> {
   var terms = Map<Text, F64>(), weight = 1.0
-  for word in formula.words() {
+  for word in formula.replace("batch ", "batch_").words() {
     if word == "+" { continue }
     if word == "-" {
       weight = -weight
@@ -101,6 +106,8 @@ fn expect_row(row: Row, wanted: exact.Fitted) {
     expect formula.starts_with(
       if effect is :average {
         "average gloss"
+      } else if effect is :shift(batch) {
+        "batch {batch} compared with the base"
       } else {
         "{exact.label_of(effect)} {name_of(effect)}"
       }
@@ -111,7 +118,7 @@ fn expect_row(row: Row, wanted: exact.Fitted) {
   terms = read_terms(formula)
   expect terms.size == wanted.terms.size
   for (effect, weight) in wanted.terms {
-    shown = terms.get(exact.label_of(effect)) else 0.0
+    shown = terms.get(exact.label_of(effect).replace(" ", "_")) else 0.0
     expect rounds_to(shown, weight) and shown * weight > 0.0
   }
 
@@ -125,14 +132,21 @@ test "each estimate is shown with every effect in it, and with their signs and w
   set_time_limit(120s)
   study = drawn_study(seed)
   readings = study.readings()
+  trials = readings.map(reading => reading.trial)
   fitted = exact.fit(
-    effects.all(7),
-    readings.map(reading => reading.trial),
+    exact.effects_of(7, trials),
+    trials,
     readings.map(reading => Int(reading.gloss.units)),
   )
 
   var lab = Driver.new(study, (80, 600))
-  rows = read_rows(panel_lines(lab.open(:estimates), 0)[1..])
+  var lines = panel_lines(lab.open(:estimates), 0)
+  if study.tiles.any(tile => tile.batch > 1 and not tile.is_broken) {
+    base = trials.map(trial => trial.batch).min() else panic("some tile is measured")
+    expect lines.remove(1).contains("The base is batch {base},")
+  }
+
+  rows = read_rows(lines[1..])
   expect rows.size == fitted.size
   for wanted in fitted {
     leader = exact.label_of(wanted.terms[0].0)
@@ -141,8 +155,13 @@ test "each estimate is shown with every effect in it, and with their signs and w
     expect_row(row, wanted)
   }
 
-  expect rows[0].description.starts_with("average")
-    and rows[1..].map(row => -row.value.abs()).is_sorted()
+  // The average and the shifts come first, in order.
+  leading = exact.effects_of(0, trials)
+  for at, effect in leading {
+    expect rows[at].description.starts_with("{exact.label_of(effect)} ") and not rows[at].has_bar
+  }
+
+  expect rows[leading.size..].map(row => -row.value.abs()).is_sorted()
 }
 
 test "each batch gets a shift, until its tiles break" {

@@ -96,6 +96,7 @@ test "each row of the table has its own tile's levels and result" (seed: u32) {
   lines = panel_lines(lab.press(""), 0)
   for at, tile in study.tiles {
     var wanted: List<Text> = ["{tile.number}"]
+    if study.tiles.any(other => other.batch > 1) { wanted.push("{tile.batch}") }
     for level in tile.levels {
       wanted.push(if level == :high { "+" } else { "-" })
     }
