@@ -2,6 +2,7 @@
 
 ## Open questions about the spec
 - **May the average's estimate name a shift's twin without the shift?** With `batch 2 = A`, the ticket asks for `average - 0.5 A together`, since the base has no shift in it. A gets no estimate of its own, so I take rule 1 to allow that. Every other estimate names both or neither.
+- **With every measured tile in batch 1, may a tie round differently after a drift?** Rules 9 and 11 clash there. An estimate of exactly 0.125 can show as 0.12 or 0.13, and equal estimates can swap places, as they always could. I kept the old digits. Once a measured tile is outside batch 1, rule 9 is exact.
 
 ## Rules that must always hold
 1. Two effects whose columns are identical or exactly opposite are always reported together, and neither gets sole credit.

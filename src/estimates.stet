@@ -1,6 +1,6 @@
 // What the measurements say that each factor did.
 import ./design { Contrast, Design, keeps_twins_together, shares_credit }
-import ./effects
+import ./effects { Effect }
 import ./experiment { Experiment, Reading }
 import ./trial { Batch }
 
@@ -32,18 +32,42 @@ pub fn report(study: Experiment) -> Report {
 // This isn't given the experiment, so it can't see a tile that's broken or not yet measured.
 fn report_on(readings: [Reading], factor_count: Size) -> Report {
   trials = readings.map(reading => reading.trial)
+  base = effects.base_batch(trials)
   measured = Design.new(effects.of_trials(factor_count, trials), trials)
-  fit = measured.fit(readings.map(reading => F64(reading.gloss.units) / 100.0))
+  fit = measured.fit(readings.map(reading => {
+    as_gloss(reading.gloss.units - origin(reading.trial.batch, readings))
+  }))
 
   spare_tiles = readings.size - measured.contrasts.size
   scatter = if spare_tiles > 0 { fit.misfit / F64(spare_tiles).sqrt() } else { none }
   estimates = List.filled_by(measured.contrasts.size, at => Estimate {
     contrast: measured.contrasts[at],
-    value: fit.values[at],
+    value: fit.values[at] + as_gloss(origin_of(measured.contrasts[at].leader(), base, readings)),
     standard_error: scatter.map(deviation => deviation * measured.noise(at)),
   })
 
-  Report { estimates, measured_tiles: readings.size, spare_tiles, base: effects.base_batch(trials) }
+  Report { estimates, measured_tiles: readings.size, spare_tiles, base }
+}
+
+fn as_gloss(hundredths: Int) -> F64 { F64(hundredths) / 100.0 }
+
+// Returns the gloss that a batch's are measured from for the fit, in hundredths. That's its first,
+// so that a drift is gone before any rounding, and can't tip a last digit or the order of a tie.
+// Batch 1 alone is measured from 0, which keeps the digits that it had before there were batches.
+fn origin(batch: Batch?, readings: [Reading]) -> Int {
+  if readings.all(reading => reading.trial.batch == 1) { return 0 }
+  first = readings.first_where(reading => reading.trial.batch == batch)
+    else panic("the batch has a reading")
+  first.gloss.units
+}
+
+// Returns what those origins take out of the estimate that this effect leads.
+fn origin_of(leader: Effect, base: Batch?, readings: [Reading]) -> Int {
+  match leader {
+    :average => origin(base, readings)
+    :shift(batch) => origin(batch, readings) - origin(base, readings)
+    :main(_) | :pair(_, _) => 0
+  }
 }
 
 // Breaking a tile leaves the check and the estimates as they'd be if it had never been there.

@@ -169,3 +169,46 @@ test "a tile that hasn't been measured separates nothing" {
   study.add_tile(trial_from_bits(1, 7))
   expect report(study) == before
 }
+
+test "a drift changes no standard error, and no estimate but the average's and the shifts'" (
+  seed: u32,
+  choice: u8,
+  drift: u32,
+) {
+  set_time_limit(120s)
+  study = drawn_study(seed)
+  batch = study.tiles[choice % study.tiles.size].batch
+  var drifted = copy study
+  for row, tile in study.tiles {
+    if tile.batch == batch and tile.is_measured() and tile.gloss is some(gloss) {
+      measure(edit drifted, row, Int(gloss.units) + drift)
+    }
+  }
+
+  (before, after) = (report(study), report(drifted))
+  expect after.estimates.map(estimate => estimate.contrast)
+    == before.estimates.map(estimate => estimate.contrast)
+
+  // Batch 1 alone is fitted just as it was before there were batches, with the same rounding.
+  is_exact = study.readings().any(reading => reading.trial.batch != 1)
+  for at, was in before.estimates {
+    now = after.estimates[at]
+    sign = match was.contrast.leader() {
+      :average => if batch == before.base { 1.0 } else { 0.0 }
+      :shift(shifted) => if batch == before.base {
+        -1.0
+      } else if batch == shifted {
+        1.0
+      } else {
+        0.0
+      }
+      else => 0.0
+    }
+
+    expect is_zero(now.value - was.value - sign * F64(drift) / 100.0)
+    expect is_zero((now.standard_error else -1.0) - (was.standard_error else -1.0))
+    if is_exact {
+      expect now.standard_error == was.standard_error and (sign != 0.0 or now.value == was.value)
+    }
+  }
+}

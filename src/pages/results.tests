@@ -211,3 +211,17 @@ test "the base is the lowest batch that has a measured tile" {
   expect lab.estimates()[1] == "The base is batch 3, and the average is its own."
   expect lab.app.report.estimates.size == 1
 }
+
+test "a larger drift changes its shift, and nothing else on the page" {
+  var lab = Driver.new(fired_starter(), (80, 60))
+  _ = lab.press_on(1, "nm2\r\r54\r")
+  _ = lab.press_on(2, "nm2\r\r66\r")
+  var lines = lab.estimates()
+  expect lines[0].contains("2 spare tiles") and lines[2] == "55.00 ±0.18 average gloss"
+  expect lines[3] == "+5.00 ±0.68 batch 2 compared with the base"
+  expect lines.any(line => line.starts_with("0.00 ") and line.contains(" B coat, "))
+
+  _ = lab.press_on(17, "\r74\r\r86\r")
+  lines[3] = "+25.00 ±0.68 batch 2 compared with the base"
+  expect lab.estimates() == lines
+}
