@@ -5,9 +5,21 @@ import ./app { App }
 import ./experiment { Experiment, Refusal }
 
 pub const scroll_bar_width = 1
+const no_break_space = "\u{a0}"
 
 pub fn heading(title: Str, color: tui.Color = :usual) {
   ui.text(title, style: Style { color, bold: true })
+}
+
+// A paragraph that names effects. A shift's name has a space in it, where it mustn't wrap.
+pub fn effect_names(names: Str) {
+  unbroken = names.replace("batch ", "batch{no_break_space}")
+  if unbroken == names { return ui.text(names) }
+  ui.with_size(height: :fit, (width, _) => {
+    for row in tui.wrap([tui.Run { text: unbroken }], max(width, 1)) {
+      ui.text(row.map(run => run.text).join("").replace(no_break_space, " ").trim_end())
+    }
+  })
 }
 
 pub fn right_column(title: Str, width: Size) -> ui.TableColumn {

@@ -4,7 +4,7 @@ import extra/tui { Style }
 import /src/app { App }
 import /src/design { Design }
 import /src/trial { factor_letter }
-import /src/widgets { heading }
+import /src/widgets { effect_names, heading }
 import /src/wording
 
 pub fn show(app: App) {
@@ -31,7 +31,7 @@ fn findings(design: Design) {
   clear = alone.filter(effect => design.is_clear(effect))
   if not clear.is_empty() {
     heading("Clear of all the others", :green)
-    ui.text(wording.effect_list(clear))
+    effect_names(wording.effect_list(clear))
     if worst_factor_noise(design) is some(noise) {
       ui.text("Factor error ≤ {noise.to_fixed(2)} × tile scatter", style: Style { dim: true })
     }
@@ -46,7 +46,7 @@ fn findings(design: Design) {
   mixed = design.groups.filter(group => design.is_partly_mixed(group))
   if not mixed.is_empty() {
     heading("Partly mixed with others", :yellow)
-    ui.text(wording.group_list(mixed))
+    effect_names(wording.group_list(mixed))
   }
 }
 

@@ -5,7 +5,7 @@ import /src/app { App }
 import /src/candidates
 import /src/follow_up { Proposal }
 import /src/trial { factor_letter }
-import /src/widgets { heading, paragraph_list }
+import /src/widgets { effect_names, heading, paragraph_list }
 import /src/wording
 
 pub fn show(edit app: App) {
@@ -39,7 +39,7 @@ fn describe(proposal: Proposal, factor_count: Size) {
   if not proposal.still_mixed.is_empty() {
     among = if candidates.lists_every_trial(factor_count) { "" } else { " that were tried" }
     heading("No allowed tiles{among} can clear", :red)
-    ui.text(wording.group_list(proposal.still_mixed))
+    effect_names(wording.group_list(proposal.still_mixed))
   }
 
   if proposal.trials.is_empty() { return }
@@ -49,7 +49,7 @@ fn describe(proposal: Proposal, factor_count: Size) {
     heading("{offer} would leave less mixed, but clear nothing", :yellow)
   } else {
     heading("{offer} would clear", :green)
-    ui.text(wording.effect_list(proposal.cleared))
+    effect_names(wording.effect_list(proposal.cleared))
   }
 
   letters = List.filled_by(factor_count, factor => factor_letter(factor))

@@ -1,7 +1,9 @@
 import /src/driver { Driver, down, expect_paragraphs, panel_lines }
 import /src/exact
 import /src/experiment { Experiment }
-import /src/samples { drawn_study, fired_starter, sixteen_trials, study_of, study_with_factors }
+import /src/samples {
+  drawn_study, fired_starter, sixteen_trials, study_of, study_with_factors, trial_from_bits,
+}
 import /src/trial { Batch, Level, in_batch }
 
 fn open_lab() -> Driver {
@@ -214,4 +216,24 @@ test "a shift and the factor that's its twin are cleared together" {
   screen = lab.press("3{down}{down}\r")
   expect screen.contains("In batch 3, 2 more tiles would clear")
     and screen.contains("│ batch 2 A  ")
+}
+
+test "a shift's name isn't wrapped between its two words, in the check or in a suggestion" {
+  var study = fired_starter()
+  for batch in 2..9 { study.add_tile(List.filled(7, Level.low), Batch(batch)) }
+  for batch in 9..16 {
+    study.add_tile(trial_from_bits(1 << (batch - 9), 7), Batch(batch))
+  }
+
+  if each(false, true) {
+    for row in 16..study.tiles.size { study.set_gloss(row, 50) }
+    for level in Level.all { study.add_rule([level, none, none, none, none, none, none]) }
+  }
+
+  var lab = Driver.new(study, (each(60, 67, 74, 80), 100))
+  for keys in ["", "3\r"] {
+    lines = panel_lines(lab.press(keys), 1)
+    expect lines.any(line => line.contains("batch 15"))
+    expect lines.filter(line => line.trim().ends_with("batch")) == []
+  }
 }
