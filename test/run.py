@@ -49,12 +49,12 @@ def session(path, *steps):
         return json.load(file)
 
 
-def measurements(tiles):
+def measurements(tiles, drift=0):
     """Heat adds 12, and grinding × cooling adds 6."""
     keys = ""
     for tile in tiles:
         a, _, c, _, e, _, _ = (1 if level == "high" else -1 for level in tile["levels"])
-        keys += f"\r{50 + 6 * a + 3 * c * e}\r"
+        keys += f"\r{50 + drift + 6 * a + 3 * c * e}\r"
     return keys
 
 
@@ -70,12 +70,12 @@ def whole_study(path):
     tiles = session(
         path,
         (measurements(tiles) + "2", "AB + CE + DF together"),
-        (f"3{DOWN}\r", "5 more tiles would clear"),
-        ("a", "Added tiles 17 to 21."),
+        (f"3{DOWN}\r", "In batch 2, 6 more tiles would clear"),
+        ("a", "Added tiles 17 to 22."),
     )["tiles"]
-    assert sorted(making_order(path)) == list(range(17, 22))
+    assert sorted(making_order(path)) == list(range(17, 23))
 
-    keys = DOWN * 16 + measurements(tiles[16:]) + "2"
+    keys = DOWN * 16 + measurements(tiles[16:], drift=5) + "2"
     session(path, (keys, "+6.00 ±0.00 █████ CE grinding × cooling"))
 
 
@@ -89,6 +89,28 @@ def large_study(path):
     assert sorted(making_order(path)) == list(range(1, 64 + 404 + 1))
 
 
+def many_batches(path):
+    """Fires the large study's first 64 tiles in 8 batches, and drops the others."""
+    with open(path, encoding="utf-8") as file:
+        study = json.load(file)
+    study["tiles"] = study["tiles"][:64]
+    for at, tile in enumerate(study["tiles"]):
+        tile.update(batch=1 + at // 8, gloss=50 + at // 8)
+    with open(path, "w", encoding="utf-8") as file:
+        json.dump(study, file)
+
+    tiles = session(
+        path,
+        ("2", "+1.00 ±0.00 batch 2"),
+        ("3\r", "In batch 9, "),
+        ("a", "Added"),
+        ("3", "already clear"),
+    )["tiles"]
+    assert all(tile["batch"] == 9 for tile in tiles[64:])
+    assert sorted(making_order(path)) == [tile["number"] for tile in tiles[64:]]
+
+
 with tempfile.TemporaryDirectory() as folder:
     whole_study(os.path.join(folder, "glaze.json"))
     large_study(os.path.join(folder, "large.json"))
+    many_batches(os.path.join(folder, "large.json"))
