@@ -26,13 +26,13 @@ pub type Design {
 // misses.
 pub data Fit { values: List<F64>, misfit: F64 }
 
-// Returns whether the terms have either all of a set of twins or none of them. The average's
-// leave out the shifts, since the base has none.
+// Returns whether the terms have either all of a set of twins or none of them. The one
+// exception is that the average's name a shift's twins without the shift, since the base has none.
 pub spec fn keeps_twins_together(terms: [Term], all: [Effect], trials: [BatchTrial]) -> Bool {
   every term in terms {
     every other in all {
       if effects.are_twins(term.effect, other, trials) {
-        (other is :shift(_) and terms[0].effect is :average)
+        (other is :shift(_) and terms[0].effect is :average and term.effect is not :average)
           or any twin in terms { twin.effect == other }
       }
     }
@@ -89,10 +89,29 @@ pub fn Design.new(all: [Effect], trials: [BatchTrial]) -> Design {
 
     column = trials.map(trial => group.effects[0].coefficient_in(trial))
     if columns.add(column) {
+      // A shift's twins, unlike the shift, also act on the base, where each is at one level. So
+      // they leak into the average.
+      if group.effects[0] is :shift(_) {
+        edit average = contrasts.first_where(contrast => contrast.leader() == :average)
+          else panic("the average is simpler than a shift")
+        whole_group = terms_of(group, -1.0, :average)
+        twins = whole_group.filter(term => term.effect is not :shift(_))
+        proof adding_twins_of_a_shift(
+          average.terms,
+          whole_group,
+          twins,
+          -1.0,
+          groups,
+          done,
+          all,
+          trials,
+        )
+        average.terms.append(twins)
+      }
+
       terms = terms_of(group, 1.0, group.effects[0])
-      proof adding_a_group([], terms, group.effects[0].scale(), groups, done, all, trials)
+      proof adding_a_group([], terms, 1.0 * group.effects[0].scale(), groups, done, all, trials)
       contrasts.push(Contrast { terms })
-      if group.effects[0] is :shift(_) { contrasts[0].terms.append(leak_into_average(group)) }
       continue
     }
 
@@ -129,12 +148,6 @@ fn terms_of(group: Group, weight: F64, leader: Effect) -> List<Term> {
     effect,
     weight: weight_of(effect, group, weight * leader.scale()),
   })
-}
-
-// A shift's twins, unlike the shift, also act on the base, where they're all at one level. So they
-// leak into the average, which is the first contrast.
-fn leak_into_average(group: Group) -> List<Term> {
-  terms_of(group, -1.0, :average).filter(term => term.effect is not :shift(_))
 }
 
 fn weight_of(member: Effect, group: Group, whole: F64) -> F64 {

@@ -60,9 +60,8 @@ pub fn of_trials(factor_count: Size, trials: [BatchTrial]) -> List<Effect> {
     result.has(effect) == (is_effect_of(effect, factor_count) or is_shift_of(effect, trials))
   }
 
-  var effects = all(factor_count)
-  for at, batch in shifted_batches(trials) { effects.insert(1 + at, :shift(batch)) }
-  effects
+  of_factors = all(factor_count)
+  of_factors[..1] + shifts(trials) + of_factors[1..]
 }
 
 spec fn is_shift_of(effect: Effect, trials: [BatchTrial]) -> Bool {
@@ -72,16 +71,29 @@ spec fn is_shift_of(effect: Effect, trials: [BatchTrial]) -> Bool {
 }
 
 // Returns the lowest of the trials' batches, or none if there are no trials.
-pub fn base_batch(trials: [BatchTrial]) -> Batch? { trials.map(trial => trial.batch).min() }
+pub fn base_batch(trials: [BatchTrial]) -> Batch? {
+  claim (result is none) == trials.is_empty()
+  claim if result is some(base) {
+    (any trial in trials { trial.batch == base }) and every trial in trials { base <= trial.batch }
+  }
 
-fn shifted_batches(trials: [BatchTrial]) -> List<Batch> {
+  trials.map(trial => trial.batch).min()
+}
+
+fn shifts(trials: [BatchTrial]) -> List<Effect> {
+  claim every effect: Effect { result.has(effect) == is_shift_of(effect, trials) }
+
   base = base_batch(trials)
   var batches = List<Batch>()
-  for trial in trials {
+  for at, trial in trials {
+    invariant every batch: Batch {
+      batches.has(batch) == (batch != base and any done in trials[..at] { done.batch == batch })
+    }
+
     if trial.batch != base { batches.push_unique(trial.batch) }
   }
 
-  batches.sorted()
+  batches.sorted().map(batch => Effect.shift(batch))
 }
 
 // Returns whether the effect's column has a plus for this trial.

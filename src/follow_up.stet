@@ -35,6 +35,7 @@ spec fn names_every_twin(proposal: Proposal, trials: [BatchTrial], all: [Effect]
 // equation, and is the one that differs most from what's known by then.
 pub fn separate_all(study: Experiment, batch: Batch) -> Proposal {
   claim every trial in result.trials { is_allowed(trial, study.rules) }
+  claim result.batch == batch
   spec extended = trials_with(study, result.trials, result.batch)
   claim names_every_twin(result, extended, effects.of_trials(study.factors.size, extended))
 
@@ -53,6 +54,7 @@ pub fn separate_all(study: Experiment, batch: Batch) -> Proposal {
 // gathers more than enough, the most promising first, and keeps those that the effects depend on.
 pub fn separate(study: Experiment, batch: Batch, wanted: [Effect]) -> Proposal {
   claim every trial in result.trials { is_allowed(trial, study.rules) }
+  claim result.batch == batch
   spec extended = trials_with(study, result.trials, result.batch)
   claim names_every_twin(result, extended, effects.of_trials(study.factors.size, extended))
 
@@ -162,7 +164,7 @@ fn rows_of(trials: [Trial], batch: Batch, all: [Effect]) -> List<List<F64>> {
 
 // What a proposal promises comes from the same check that the table gets once it has those trials.
 fn assess(study: Experiment, take trials: List<Trial>, batch: Batch, wanted: [Effect]) -> Proposal {
-  claim result.trials == trials
+  claim result.trials == trials and result.batch == batch
   spec extended = trials_with(study, result.trials, result.batch)
   claim names_every_twin(result, extended, effects.of_trials(study.factors.size, extended))
 

@@ -71,3 +71,23 @@ proof fn adding_a_group(
     }
   }
 }
+
+proof fn adding_twins_of_a_shift(
+  had: [Term],
+  whole_group: [Term],
+  added: [Term],
+  whole: F64,
+  groups: [Group],
+  done: Size,
+  all: [Effect],
+  trials: [BatchTrial],
+) {
+  require effects.are_groups_of(groups, all, trials) and done < groups.size
+  require is_built_from(had, groups, done, all, trials)
+  require had.size > 0 and had[0].effect is :average
+  require are_terms_of(whole_group, groups[done], whole) and not is_tiny(whole)
+  require identical(added, whole_group.filter(term => term.effect is not :shift(_)))
+  claim is_built_from(had + added, groups, done + 1, all, trials)
+
+  adding_a_group(had, whole_group, whole, groups, done, all, trials)
+}
