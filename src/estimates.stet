@@ -34,9 +34,7 @@ fn report_on(readings: [Reading], factor_count: Size) -> Report {
   trials = readings.map(reading => reading.trial)
   base = effects.base_batch(trials)
   measured = Design.new(effects.of_trials(factor_count, trials), trials)
-  fit = measured.fit(readings.map(reading => {
-    as_gloss(reading.gloss.units - origin(reading.trial.batch, readings))
-  }))
+  fit = measured.fit(without_drift(readings).map(hundredths => as_gloss(hundredths)))
 
   spare_tiles = readings.size - measured.contrasts.size
   scatter = if spare_tiles > 0 { fit.misfit / F64(spare_tiles).sqrt() } else { none }
@@ -50,6 +48,11 @@ fn report_on(readings: [Reading], factor_count: Size) -> Report {
 }
 
 fn as_gloss(hundredths: Int) -> F64 { F64(hundredths) / 100.0 }
+
+// Returns each gloss less its batch's origin, in hundredths.
+fn without_drift(readings: [Reading]) -> List<Int> {
+  readings.map(reading => reading.gloss.units - origin(reading.trial.batch, readings))
+}
 
 // Returns the gloss that a batch's are measured from for the fit, in hundredths. That's its first,
 // so that a drift is gone before any rounding, and can't tip a last digit or the order of a tie.
@@ -85,4 +88,40 @@ pub proof fn broken_tiles_are_missing(study: Experiment, without: Experiment) {
 
   experiment.broken_tiles_add_nothing(study.tiles, study.rules)
   prove study.readings() == without.readings()
+}
+
+// Adding the same amount to every gloss in one batch changes no standard error, and no estimate but
+// the average's and the shifts', not even by rounding.
+pub proof fn a_drift_changes_no_effect(
+  study: Experiment,
+  drifted: Experiment,
+  batch: Batch,
+  drift: Int,
+) {
+  spec (was, now) = (study.readings(), drifted.readings())
+
+  require drifted.factors.size == study.factors.size and now.size == was.size
+  require every at, reading in was {
+    now[at].trial == reading.trial
+      and now[at].gloss.units
+        == reading.gloss.units + if reading.trial.batch == batch { drift } else { 0 }
+  }
+
+  require any reading in was { reading.trial.batch != 1 }
+
+  claim if report(study) returns before {
+    if report(drifted) returns after { differ_only_in_shifts(before, after) }
+  }
+
+  prove was.map(reading => reading.trial) == now.map(reading => reading.trial)
+  prove without_drift(was) == without_drift(now)
+}
+
+spec fn differ_only_in_shifts(before: Report, after: Report) -> Bool {
+  after.estimates.size == before.estimates.size and every at, was in before.estimates {
+    now = after.estimates[at]
+    identical(now.contrast, was.contrast)
+      and identical(now.standard_error, was.standard_error)
+      and (was.contrast.terms[0].effect is :average | :shift(_) or identical(now.value, was.value))
+  }
 }
