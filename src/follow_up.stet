@@ -140,6 +140,12 @@ fn square(effect: Effect, start: Trial) -> List<Trial> {
 
 // Returns the trials that the check would count, if these were added in this batch.
 fn trials_with(study: Experiment, added: [Trial], batch: Batch) -> List<BatchTrial> {
+  spec had = study.usable_trials()
+  claim result.size == had.size + added.size and result[..had.size] == had
+  claim every at, levels in added {
+    result[had.size + at].levels == levels and result[had.size + at].batch == batch
+  }
+
   study.usable_trials() + in_batch(added, batch)
 }
 
