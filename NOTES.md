@@ -1,11 +1,10 @@
 # Notes
 
 ## Open questions about the spec
-- **May the average's estimate name a shift's twin without the shift?** With `batch 2 = A`, the ticket asks for `average - 0.5 A together`, since the base has no shift in it. A gets no estimate of its own, so I take rule 1 to allow that. Every other estimate names both or neither.
-- **With every measured tile in batch 1, may a tie round differently after a drift?** Rules 9 and 11 clash there. An estimate of exactly 0.125 can show as 0.12 or 0.13, and equal estimates can swap places, as they always could. I kept the old digits. Once a measured tile is outside batch 1, rule 9 is exact.
+- **What should `g` show when the glossiest settings are forbidden?** The ticket doesn't say, and rule 3 rules out showing them. I show the glossiest allowed settings, and mark each factor that gave way. The other choice is to show no recipe.
 
 ## Rules that must always hold
-1. Two effects whose columns are identical or exactly opposite are always reported together, and neither gets sole credit.
+1. Two effects whose columns are identical or exactly opposite are always reported together, and neither gets sole credit. The one exception is that the average's estimate may name a shift's twins without the shift.
 2. A broken tile is missing, not zero. The check and the estimates are what they'd be if it had never been in the table.
 3. I'm never told to make a tile with a combination that I've forbidden.
 4. The follow-up tiles do separate the effects that they're said to separate, however much their batch drifts.
@@ -13,9 +12,11 @@
 6. The making order has each tile that's still to be made exactly once.
 7. A result that I've entered isn't lost, and stays with the settings that its tile was made at. Their words change only when I confirm a correction, or undo or redo one.
 8. A deleted tile's number never goes to another tile, until I lay the table out afresh.
-9. Adding the same amount to every gloss in one batch changes no standard error, and no estimate but the average's and the shifts'.
+9. Adding the same amount to every gloss in one batch changes no standard error, and no estimate but the average's and the shifts'. The one exception is that with every measured tile in batch 1, it may tip a tie's last digit, or the order of equal estimates.
 10. A fired tile's batch changes only when I confirm it, or undo or redo that.
 11. With every tile in batch 1, the check, the estimates and the sheet are as they were before there were batches.
+12. The recipe comes from the estimates as they are now, and the tile that's added is the one that was shown.
+13. Looking at the recipe changes nothing.
 
 ## Other rules
 - The effects, simplest first, are the average, each shift, each factor, and each pair of factors acting together. Three or more factors acting together are taken to do nothing.
@@ -49,8 +50,13 @@
 - Choosing twins that can be parted but not cleared suggests nothing, as when A = B and high A with low B is forbidden. Only Everything suggests the tile that parts them.
 - A suggestion describes the table as it would be with the suggested tiles. Effects that would still be twins then are named together, with their signs, as in `B = -AB`.
 - With up to 12 factors, follow-up tiles are chosen from every allowed trial. With more they're chosen from a sample, and the screen says only that none that were tried can clear an effect.
+- The recipe is the allowed tile that should give the most gloss, going by the factors that count. A factor counts if its estimate stands alone and doesn't show as 0.00. Any other is marked as undecided, and adds nothing at either level. Pairs and standard errors play no part.
+- Recipes are compared by the estimates before they're rounded for the screen. Of two that tie, the one that's low in the first factor where they differ wins.
+- A factor that's set against its estimate, or is undecided and high, is marked as avoiding a forbidden combination.
+- If no factor counts, or else if every tile is forbidden, `g` says which, and shows no recipe.
+- `a` adds the recipe as one tile, in the batch where suggested tiles go, even if the table has those settings already. That closes the recipe, and so do Escape, choosing a page, and an undo or redo that changes anything.
 - The making order goes batch by batch, lowest first, and is shuffled within each. It stays the same until it's shuffled again. Firing, adding, moving or deleting a tile doesn't reorder the others.
-- On the sheet and in the list of forbidden combinations, two levels whose words look alike get their signs, as in `thick (+)`, and if two factors' names look alike, every factor gets its letter.
+- On the sheet, in the recipe and in the list of forbidden combinations, two levels whose words look alike get their signs, as in `thick (+)`, and if two factors' names look alike, every factor gets its letter.
 - When factors are out of sight in the table or on the Order page, it says how many, and on which side. One that's partly cut off counts as out of sight. The starter's seven factors and sixteen tiles fit in 80 by 24, with their batches too.
 - Undo goes back as far as the start of this run.
 - A failed save is shown and tried again. A file that something else has changed is never overwritten. A file that's missing when the program ends is written again, as the last save. If this run made any change, even one that it undid, and at the end something else has changed the file, that's a failed last save. If the last save fails, the experiment is printed as JSON, and the exit code is 1.
