@@ -4,6 +4,7 @@ import ./estimates { Report }
 import ./experiment { Experiment, Refusal, adds_tiles, is_fresh }
 import ./follow_up { Proposal }
 import ./forbidden { Combination, is_allowed }
+import ./recipe { Recipe }
 import ./trial { Batch }
 
 pub table Page | title: Str {
@@ -47,6 +48,8 @@ pub type App {
   // What to separate: 0 for everything, or else which of the unclear groups, counting from 1.
   pub readonly goal: Size = 0,
   pub readonly proposal: Proposal? = none,
+  // The recipe, while it's shown on Estimates.
+  pub readonly recipe: Recipe? = none,
   // How far the making order is scrolled sideways, and whether to print it on the way out.
   pub sheet_column: Size = 0,
   pub wants_sheet: Bool = false,
@@ -229,8 +232,18 @@ pub fn App.accept_proposal(edit self) {
   (@page, @tile) = (:tiles, first)
 }
 
+pub fn App.show_recipe(edit self) {
+  @recipe = recipe.best(@experiment, @report.value) catch reason {
+    @notice = reason.message
+    return
+  }
+}
+
+pub fn App.close_recipe(edit self) { @recipe = none }
+
 fn App.switch_to(edit self, take next: Experiment) {
   @proposal = none
+  @recipe = none
   @goal = 0
   @experiment = next
   @design = Frozen.of(@experiment.design())

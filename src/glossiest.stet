@@ -4,15 +4,19 @@
 // the combination's factors has to give way, so it tries each in turn.
 import ./forbidden { Combination, matches }
 import ./span { is_zero }
-import ./trial { Trial, flipped }
+import ./trial { Level, Trial, flipped }
 
 // `cheapest_first` orders the factors by how much is lost when each gives way.
 data Search { gains: [F64], rules: [Combination], cheapest_first: [Size] }
 
+pub fn better_level(gain: F64) -> Level {
+  if gain > 0.0 { :high } else { :low }
+}
+
 // `gains` has how much glossier each factor is when it's high. Ties go to low, in the factors'
 // order. Returns none if every trial is forbidden.
 pub fn allowed_trial(gains: [F64], rules: [Combination]) -> Trial? {
-  wish: Trial = gains.map(gain => if gain > 0.0 { :high } else { :low })
+  wish: Trial = gains.map(gain => better_level(gain))
   var factors: List<Size> = List.filled_by(gains.size, at => at)
   factors.sort_with((a, b) => is_better(flipped(wish, [a]), flipped(wish, [b]), gains))
   Search { gains, rules, cheapest_first: factors }.improve(none, wish, [])

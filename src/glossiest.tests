@@ -1,6 +1,5 @@
 import random
 import ./samples { trial_from_bits, trial_of }
-import ./trial { Level }
 
 // Reads combinations such as "++. .-+", where a dot is a factor that doesn't matter.
 fn rules_of(rows: Str) -> List<Combination> {

@@ -19,7 +19,7 @@ pub fn show(edit app: App) {
   page_bar(edit app)
   match app.page {
     :tiles => tiles.show(edit app)
-    :estimates => results.show(app)
+    :estimates => results.show(edit app)
     :follow_up => suggestions.show(edit app)
     :order => making.show(edit app)
     :factors => factors.show(edit app)
@@ -46,7 +46,10 @@ fn page_bar(edit app: App) {
       is_open = page == app.page
       title = if is_open { "[{at + 1} {page.title}]" } else { " {at + 1} {page.title} " }
       ui.label(title, style: Style { bold: is_open, color: if is_open { :cyan } else { :usual } })
-      if ui.is_pressed(:char(Char("123456789"[at]))) { app.page = page }
+      if ui.is_pressed(:char(Char("123456789"[at]))) {
+        app.page = page
+        app.close_recipe()
+      }
     }
   })
 }

@@ -35,10 +35,12 @@ fn weight_text(weight: F64) -> Text {
   text.trim_suffix(".")
 }
 
+pub fn shows_as_zero(change: F64) -> Bool { change.abs().to_fixed(2) == "0.00" }
+
 // Writes a change in gloss with its sign, which one that rounds to nothing doesn't have.
 pub fn signed(change: F64) -> Text {
   size = change.abs().to_fixed(2)
-  if size == "0.00" { size } else if change < 0.0 { "-{size}" } else { "+{size}" }
+  if shows_as_zero(change) { size } else if change < 0.0 { "-{size}" } else { "+{size}" }
 }
 
 pub fn effect_name(effect: Effect, factors: [Factor]) -> Text {

@@ -7,12 +7,20 @@ import /src/estimates { Estimate, Report }
 import /src/experiment { Factor }
 import /src/span { is_zero }
 import /src/wording
+import ./best_tile
 
 const value_width = 9
 const error_width = 8
 const bar_width = 10
 
-pub fn show(app: App) {
+pub fn show(edit app: App) {
+  if app.recipe is some(shown) { return best_tile.show(edit app, shown) }
+
+  estimates_panel(app)
+  if ui.is_pressed(:char('g'), help: "glossiest recipe") { app.show_recipe() }
+}
+
+fn estimates_panel(app: App) {
   ui.panel("Change in gloss from low to high", height: :fill, padding: (1, 0), () => {
     if app.report.measured_tiles == 0 {
       return ui.text("No tile has been measured yet. On the Tiles page, press Enter on a tile.")

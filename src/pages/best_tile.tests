@@ -1,0 +1,172 @@
+import /src/driver { Driver, down, escape, panel_lines }
+import /src/experiment { Experiment }
+import /src/samples { measure, study_with_factors }
+
+// Returns the starter with a gloss of 50, plus 10 for high kiln heat, 4 for a thin coat and 2 for
+// white clay.
+fn fired() -> Experiment {
+  var study = Experiment.starter(0)
+  for row, tile in copy study.tiles {
+    heat = if tile.levels[0] == :high { 10 } else { 0 }
+    coat = if tile.levels[1] == :low { 4 } else { 0 }
+    clay = if tile.levels[6] == :high { 2 } else { 0 }
+    measure(edit study, row, 100 * (50 + heat + coat + clay))
+  }
+
+  study
+}
+
+const all_low: List<Text> = [
+  "kiln heat: 1220 °C",
+  "coat: thin",
+  "grinding: 1 h",
+  "soak: 10 min",
+  "cooling: slow",
+  "silica: 25%",
+  "clay: buff",
+]
+
+const all_high: List<Text> = [
+  "kiln heat: 1260 °C",
+  "coat: thick",
+  "grinding: 4 h",
+  "soak: 40 min",
+  "cooling: fast",
+  "silica: 35%",
+  "clay: white",
+]
+
+// Returns the lines of a recipe such as "+-?????", where a question mark is low and undecided.
+fn lines_of(marks: Str) -> List<Text> {
+  List.filled_by(7, at => match marks[at] {
+    '+' => all_high[at]
+    '-' => all_low[at]
+    else => "{all_low[at]} (undecided)"
+  })
+}
+
+// Presses g on Estimates, and returns the factors' lines.
+fn Driver.recipe(edit self) -> List<Text> {
+  lines = panel_lines(@press("2g"), 0).map(line => copy line.trim())
+  expect lines[0].ends_with("Pairs are left out.")
+  lines[1..]
+}
+
+fn is_recipe(screen: Str) -> Bool { screen.contains("The best tile to make next") }
+
+test "g shows the recipe in her own words, and looking changes nothing" {
+  var lab = Driver.new(fired())
+  estimates = lab.open(:estimates)
+  expect estimates.lines().last()?.contains("g glossiest recipe") == true
+  expect lab.recipe() == lines_of("+-????+")
+
+  expect lab.press(escape) == estimates
+  expect lab.press("u").contains("There's nothing to undo.")
+  expect lab.app.experiment == fired() and not lab.app.has_made_changes()
+}
+
+test "looking at the recipe loses neither a redo nor a suggestion" {
+  var lab = Driver.new(fired())
+  suggestion = lab.press("bu3\r")
+  expect is_recipe(lab.press("2g")) and not is_recipe(lab.press(escape))
+  expect lab.open(:follow_up) == suggestion
+  _ = lab.press("r")
+  expect lab.app.experiment.tiles[0].is_broken
+}
+
+test "factors that broken tiles leave mixed are undecided, until the marks are removed" {
+  var lab = Driver.new(fired())
+  for tile in [7, 13] { _ = lab.press_on(tile, "b") }
+  expect lab.recipe() == lines_of("+??????")
+
+  for tile in [7, 13] { _ = lab.press_on(tile, "b") }
+  expect lab.recipe() == lines_of("+-????+")
+}
+
+test "a factor that's a shift's twin is undecided" {
+  var study = fired()
+  for row in 1..16 by 2 { study.correct_batch(row, 2) }
+
+  var lab = Driver.new(study)
+  expect lab.recipe() == lines_of("?-????+")
+}
+
+test "an estimate counts unless it shows as 0.00" {
+  var lab = Driver.new(Experiment.starter(0))
+  _ = lab.press("\r50\r".repeat(15) + "\r50.08\r")
+  expect lab.recipe() == all_high
+
+  _ = lab.press_on(16, "\r49.92\r")
+  expect lab.recipe() == all_low
+
+  _ = lab.press_on(16, "\r50.01\r")
+  screen = lab.press("2g")
+  expect screen.contains("No factor counts") and not is_recipe(screen)
+}
+
+test "with no gloss, or only a pair's effect, there's no recipe" {
+  var study = Experiment.starter(0)
+  if each(false, true) {
+    for row, tile in copy study.tiles {
+      study.set_gloss(row, if tile.levels[0] == tile.levels[1] { 60 } else { 50 })
+    }
+  }
+
+  var lab = Driver.new(study)
+  screen = lab.press("2g")
+  expect screen.contains("No factor counts") and not is_recipe(screen)
+}
+
+test "the recipe goes around a forbidden combination, and says where" {
+  var study = fired()
+  study.add_rule([:high, :low, none, none, none, none, none])
+  study.add_rule([none, none, :low, none, none, none, :high])
+  var wanted = lines_of("++????+")
+  wanted[1] = "coat: thick (less gloss, but avoids a forbidden combination)"
+  wanted[2] = "grinding: 4 h (undecided, but avoids a forbidden combination)"
+
+  var lab = Driver.new(study)
+  expect lab.recipe() == wanted
+}
+
+test "with every tile forbidden, there's no recipe" {
+  var lab = Driver.new(fired())
+  screen = lab.press("6n \rn  \r2g")
+  expect screen.contains("Every possible tile has a forbidden") and not is_recipe(screen)
+}
+
+test "an undo, a redo or another page closes the recipe" {
+  var lab = Driver.new(fired())
+  _ = lab.press("bbu")
+  expect is_recipe(lab.press("2g"))
+  expect not is_recipe(lab.press(each("u", "r", "12")))
+}
+
+test "names and levels that look alike are told apart" {
+  var study = fired()
+  study.correct_factor(1, Factor { name: "Clay", low: "thick", high: "Thick" })
+  var lab = Driver.new(study)
+  lines = lab.recipe()
+  expect lines[1] == "B Clay: thick (-)" and lines[6] == "G clay: white"
+}
+
+test "a recipe that doesn't fit scrolls, and none of its words is cut" {
+  var study = study_with_factors(10)
+  for at in 0..10 {
+    name = "{"long ".repeat(4 * at)}name{at}"
+    study.rename_factor(at, Factor { name, low: "low{at}", high: "high{at}" })
+  }
+
+  study.lay_out(32)
+  for row, tile in copy study.tiles {
+    study.set_gloss(row, if tile.levels[9] == :high { 60 } else { 50 })
+  }
+
+  var lab = Driver.new(study, (40, 7))
+  var seen = lab.press("2g")
+  expect not seen.contains("high9")
+  for _ in 0..50 { seen.add(lab.press(down)) }
+  for at in 0..10 {
+    expect seen.contains("name{at}:") and seen.contains(if at == 9 { "high9" } else { "low{at}" })
+  }
+}
