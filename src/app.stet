@@ -5,7 +5,9 @@ import ./experiment { Experiment, Refusal, adds_tiles, is_fresh }
 import ./follow_up { Proposal }
 import ./forbidden { Combination, is_allowed }
 import ./recipe { Recipe }
-import ./trial { Batch }
+import ./trial { Batch, Trial }
+
+const out_of_batches = "There's no batch number left after the last one."
 
 pub table Page | title: Str {
   tiles        | "Tiles"
@@ -197,7 +199,7 @@ pub fn App.select_goal(edit self, goal: Size) {
 
 pub fn App.suggest(edit self) {
   @proposal = proposal_for(@experiment, @design.value, @goal)
-  if @proposal is none { @notice = "There's no batch number left after the last one." }
+  if @proposal is none { @notice = out_of_batches }
 }
 
 fn proposal_for(study: Experiment, design: Design, goal: Size) -> Proposal? {
@@ -219,6 +221,10 @@ pub fn App.accept_proposal(edit self) {
       and adds_tiles(had, @experiment.tiles, proposal.trials, proposal.batch))
 
   Proposal { trials, batch, .. } = copy (@proposal else return)
+  @add_and_show(trials, batch)
+}
+
+fn App.add_and_show(edit self, trials: [Trial], batch: Batch) {
   first = @experiment.tiles.size
   if not @change((edit study) => study.add_tiles(trials, batch)) { return }
 
@@ -240,6 +246,17 @@ pub fn App.show_recipe(edit self) {
 }
 
 pub fn App.close_recipe(edit self) { @recipe = none }
+
+// Adds the recipe to the table as one tile, and shows it there.
+pub fn App.accept_recipe(edit self) {
+  levels = copy (@recipe else return).levels
+  batch = @experiment.follow_up_batch() else {
+    @notice = out_of_batches
+    return
+  }
+
+  @add_and_show([levels], batch)
+}
 
 fn App.switch_to(edit self, take next: Experiment) {
   @proposal = none

@@ -12,6 +12,7 @@ pub fn show(edit app: App, shown: Recipe) {
     ui.scroll("recipe", () => describe(shown, app.experiment.factors))
   })
 
+  if ui.is_pressed(:char('a'), help: "add to the table") { app.accept_recipe() }
   if ui.is_pressed(:escape, help: "close") { app.close_recipe() }
 }
 

@@ -1,6 +1,7 @@
 import /src/driver { Driver, down, escape, panel_lines }
-import /src/experiment { Experiment }
-import /src/samples { measure, study_with_factors }
+import /src/experiment { Experiment, Tile }
+import /src/order
+import /src/samples { measure, study_with_factors, trial_of }
 
 // Returns the starter with a gloss of 50, plus 10 for high kiln heat, 4 for a thin coat and 2 for
 // white clay.
@@ -74,6 +75,34 @@ test "looking at the recipe loses neither a redo nor a suggestion" {
   expect lab.app.experiment.tiles[0].is_broken
 }
 
+test "a adds the recipe as one tile each time, and one u takes it back" {
+  var lab = Driver.new(fired())
+  keys = copy lab.press("2g").lines().last() else ""
+  expect keys.contains("a add to the table") and keys.contains("close") and keys.contains("u undo")
+
+  screen = lab.press("a")
+  first = Tile { number: 17, levels: trial_of("+-----+"), batch: 2 }
+  expect screen.contains("[1 Tiles]") and screen.contains("Added tile 17.") and lab.app.tile == 16
+  expect lab.app.experiment.tiles == fired().tiles + [first]
+  expect order.shuffled(lab.app.experiment) == [first]
+
+  _ = lab.press("2ga")
+  expect lab.app.experiment.tiles[16..] == [first, Tile { ..first, number: 18 }]
+  expect lab.app.tile == 17
+  _ = lab.press("u")
+  expect lab.app.experiment.tiles == fired().tiles + [first]
+}
+
+test "with no batch number left, a says so and adds nothing" {
+  var study = fired()
+  for row in 0..16 { study.correct_batch(row, Int.max_value()) }
+
+  var lab = Driver.new(study)
+  screen = lab.press("2ga")
+  expect screen.contains("There's no batch number left") and is_recipe(screen)
+  expect lab.app.experiment == study
+}
+
 test "factors that broken tiles leave mixed are undecided, until the marks are removed" {
   var lab = Driver.new(fired())
   for tile in [7, 13] { _ = lab.press_on(tile, "b") }
@@ -89,6 +118,9 @@ test "a factor that's a shift's twin is undecided" {
 
   var lab = Driver.new(study)
   expect lab.recipe() == lines_of("?-????+")
+  _ = lab.press("a")
+  expect lab.app.experiment.tiles[16..]
+    == [Tile { number: 17, levels: trial_of("------+"), batch: 3 }]
 }
 
 test "an estimate counts unless it shows as 0.00" {
@@ -115,6 +147,8 @@ test "with no gloss, or only a pair's effect, there's no recipe" {
   var lab = Driver.new(study)
   screen = lab.press("2g")
   expect screen.contains("No factor counts") and not is_recipe(screen)
+  _ = lab.press("a")
+  expect lab.app.experiment == study
 }
 
 test "the recipe goes around a forbidden combination, and says where" {
@@ -127,6 +161,8 @@ test "the recipe goes around a forbidden combination, and says where" {
 
   var lab = Driver.new(study)
   expect lab.recipe() == wanted
+  _ = lab.press("a")
+  expect order.shuffled(lab.app.experiment).map(tile => tile.levels) == [trial_of("+++---+")]
 }
 
 test "with every tile forbidden, there's no recipe" {
@@ -135,11 +171,13 @@ test "with every tile forbidden, there's no recipe" {
   expect screen.contains("Every possible tile has a forbidden") and not is_recipe(screen)
 }
 
-test "an undo, a redo or another page closes the recipe" {
+test "an undo, a redo, a page or Escape closes the recipe, and a then adds nothing" {
   var lab = Driver.new(fired())
   _ = lab.press("bbu")
   expect is_recipe(lab.press("2g"))
-  expect not is_recipe(lab.press(each("u", "r", "12")))
+  expect not is_recipe(lab.press(each("u", "r", "12", escape)))
+  _ = lab.press("a")
+  expect lab.app.experiment.tiles.size == 16
 }
 
 test "names and levels that look alike are told apart" {
