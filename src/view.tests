@@ -33,6 +33,7 @@ table Step      | keys: Str {
   forbid        | "6n \r"
   allow         | "6d"
   follow_up     | "3\ra"
+  add_recipe    | "2ga"
   undo          | "u"
   redo          | "r"
 }

@@ -79,6 +79,13 @@ def whole_study(path):
     session(path, (keys, "+6.00 ±0.00 █████ CE grinding × cooling"))
 
 
+def looking_at_recipe(path):
+    """Only heat counts in the whole study, and looking at its recipe doesn't touch the file."""
+    before = os.stat(path).st_mtime_ns
+    session(path, ("2g", "kiln heat: 1260 °C"), ("\x1b", "average gloss"), ("u", "nothing to undo"))
+    assert os.stat(path).st_mtime_ns == before
+
+
 def large_study(path):
     """Thirty factors have 466 effects, and 64 tiles measure 62 sums of them, which leaves 404."""
     factors = [{"name": f"factor {at}", "low": "less", "high": "more"} for at in range(30)]
@@ -110,7 +117,25 @@ def many_batches(path):
     assert sorted(making_order(path)) == [tile["number"] for tile in tiles[64:]]
 
 
+def large_recipe(path):
+    """Each of thirty factors adds gloss, the later ones more, but no two neighbors may be high."""
+    with open(path, encoding="utf-8") as file:
+        study = json.load(file)
+    for tile in study["tiles"]:
+        gloss = sum(1 + at for at, level in enumerate(tile["levels"]) if level == "high")
+        tile.update(gloss=gloss)
+    study["rules"] = [[None] * at + ["high"] * 2 + [None] * (28 - at) for at in range(29)]
+    with open(path, "w", encoding="utf-8") as file:
+        json.dump(study, file)
+
+    added = session(path, ("2g", "factor 29: more"), ("a", "Added tile"))["tiles"][-1]
+    assert added["levels"] == ["low", "high"] * 15 and added["batch"] == 10
+    assert making_order(path) == [added["number"]]
+
+
 with tempfile.TemporaryDirectory() as folder:
     whole_study(os.path.join(folder, "glaze.json"))
+    looking_at_recipe(os.path.join(folder, "glaze.json"))
     large_study(os.path.join(folder, "large.json"))
     many_batches(os.path.join(folder, "large.json"))
+    large_recipe(os.path.join(folder, "large.json"))

@@ -1,7 +1,10 @@
 import /src/driver { Driver, down, escape, panel_lines }
+import /src/exact
 import /src/experiment { Experiment, Tile }
+import /src/forbidden
 import /src/order
-import /src/samples { measure, study_with_factors, trial_of }
+import /src/samples { drawn_study, measure, study_with_factors, trial_from_bits, trial_of }
+import /src/trial { Trial }
 
 // Returns the starter with a gloss of 50, plus 10 for high kiln heat, 4 for a thin coat and 2 for
 // white clay.
@@ -207,4 +210,65 @@ test "a recipe that doesn't fit scrolls, and none of its words is cut" {
   for at in 0..10 {
     expect seen.contains("name{at}:") and seen.contains(if at == 9 { "high9" } else { "low{at}" })
   }
+}
+
+// Returns each factor's estimate in the exact model, or 0 if it's mixed or the page shows 0.00.
+fn exact_gains(study: Experiment, page: [Text]) -> List<F64> {
+  readings = study.readings()
+  trials = readings.map(reading => reading.trial)
+  glosses = readings.map(reading => Int(reading.gloss.units))
+  var gains = List.filled(7, 0.0)
+  for fitted in exact.fit(exact.effects_of(7, trials), trials, glosses) {
+    [(:main(at), _)] = fitted.terms else continue
+    name = study.factors[at].name
+    is_zero = page.any(
+      line => line.starts_with("0.00 ") and line.contains(" {name}, ") and line.contains("→")
+    )
+    if not is_zero { gains[at] = fitted.value }
+  }
+
+  gains
+}
+
+fn gloss_of(levels: Trial, gains: [F64]) -> F64 {
+  List.filled_by(7, at => if levels[at] == :high { gains[at] } else { 0.0 }).sum()
+}
+
+test "the recipe is the best allowed tile in the exact model, and a adds just that tile" (
+  seed: u32,
+) {
+  set_time_limit(120s)
+  study = drawn_study(seed, share_measured: each(0.9, 1.0))
+  var lab = Driver.new(study, (80, 600))
+  gains = exact_gains(study, lab.estimates())
+
+  // These are in the order in which they win a tie.
+  allowed = List
+    .filled_by(128, bits => trial_from_bits(bits, 7).reversed())
+    .filter(levels => forbidden.allows(study.rules, levels))
+  if gains.all(gain => gain == 0.0) or allowed.is_empty() {
+    expect not is_recipe(lab.press("g"))
+    _ = lab.press("a")
+    expect lab.app.experiment == study
+    return
+  }
+
+  most = allowed.map(levels => gloss_of(levels, gains)).max_by(gloss => gloss)
+    else panic("one is allowed")
+  wanted = allowed.first_where(levels => gloss_of(levels, gains) > most - 1e-9)
+    else panic("one has the most")
+  lines = lab.recipe()
+  expect lines.size == 7
+  for at, line in lines {
+    is_high = wanted[at] == :high
+    expect line.cut_text(" (").0 == if is_high { all_high[at] } else { all_low[at] }
+    expect line.contains("undecided") == (gains[at] == 0.0)
+    expect line.contains("forbidden") == (is_high != (gains[at] > 0.0))
+  }
+
+  _ = lab.press("a")
+  batch = study.follow_up_batch() else panic("the batches are small")
+  added = Tile { number: study.tiles.size + 1, levels: wanted, batch }
+  expect lab.app.experiment.tiles == study.tiles + [added]
+  expect order.shuffled(lab.app.experiment).has(added)
 }
