@@ -78,6 +78,9 @@ pub type App {
   }
   // Suggested tiles are made after all the others, so they share no batch with a gloss.
   claim if @proposal is some(proposal) { is_fresh(proposal.batch, @experiment.tiles) }
+  // The recipe is always that of the estimates and the rules as they are now.
+  claim if @recipe is some(shown) { shown == recipe.best(@experiment, @report.value) }
+  claim if @recipe is some(shown) { is_allowed(shown.levels, @experiment.rules) }
   // Whatever replaces the experiment, one undo or one redo brings it back. `switch_to` is private,
   // and does only a part of that job.
   claim every method except [switch_to] {
@@ -239,16 +242,32 @@ fn App.add_and_show(edit self, trials: [Trial], batch: Batch) {
 }
 
 pub fn App.show_recipe(edit self) {
+  // Looking changes nothing else, not even what can be undone or redone.
+  claim identical(self, App { ..old self, recipe: @recipe, notice: @notice })
+
   @recipe = recipe.best(@experiment, @report.value) catch reason {
     @notice = reason.message
     return
   }
 }
 
-pub fn App.close_recipe(edit self) { @recipe = none }
+pub fn App.close_recipe(edit self) {
+  claim identical(self, App { ..old self, recipe: none })
+
+  @recipe = none
+}
 
 // Adds the recipe to the table as one tile, and shows it there.
 pub fn App.accept_recipe(edit self) {
+  // It adds just the tile that was shown, where suggested tiles go, or else none.
+  spec was = old @experiment
+  claim @experiment == was
+    or (old @recipe is some(shown)
+      and was.follow_up_batch() is some(batch)
+      and @experiment.rules == was.rules
+      and adds_tiles(was.tiles, @experiment.tiles, [shown.levels], batch)
+      and is_pushed(was, old @history, @history))
+
   levels = copy (@recipe else return).levels
   batch = @experiment.follow_up_batch() else {
     @notice = out_of_batches

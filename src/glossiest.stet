@@ -2,7 +2,7 @@
 //
 // It starts with each factor at its better level. While that has a forbidden combination, one of
 // the combination's factors has to give way, so it tries each in turn.
-import ./forbidden { Combination, matches }
+import ./forbidden { Combination, is_allowed, matches }
 import ./span { is_zero }
 import ./trial { Level, Trial, flipped }
 
@@ -16,6 +16,12 @@ pub fn better_level(gain: F64) -> Level {
 // `gains` has how much glossier each factor is when it's high. Ties go to low, in the factors'
 // order. Returns none if every trial is forbidden.
 pub fn allowed_trial(gains: [F64], rules: [Combination]) -> Trial? {
+  claim if result is some(best) { best.size == gains.size and is_allowed(best, rules) }
+
+  // Nothing gives way unless it has to.
+  spec ideal = gains.map(gain => better_level(gain))
+  claim if is_allowed(ideal, rules) { result == ideal }
+
   wish: Trial = gains.map(gain => better_level(gain))
   var factors: List<Size> = List.filled_by(gains.size, at => at)
   factors.sort_with((a, b) => is_better(flipped(wish, [a]), flipped(wish, [b]), gains))
@@ -25,6 +31,10 @@ pub fn allowed_trial(gains: [F64], rules: [Combination]) -> Trial? {
 // Returns the best allowed trial that has the wish's levels for the `fixed` factors, or else
 // `rival` if none of them beats it. The wish has every other factor at its better level.
 fn Search.improve(self, take rival: Trial?, wish: Trial, fixed: [Size]) -> Trial? {
+  claim result == rival
+    or (result is some(best) and best.size == wish.size and is_allowed(best, @rules))
+  claim if rival is none and is_allowed(wish, @rules) { result == wish }
+
   // Each combination that the wish has gives a choice of factors. The narrowest goes first, so that
   // dead ends show early.
   free = @cheapest_first.filter(factor => not fixed.has(factor))

@@ -1,6 +1,8 @@
 // The best tile to make next, going by the factors' own estimates.
-import ./estimates { Report }
+import ./effects { Effect }
+import ./estimates { Estimate, Report }
 import ./experiment { Experiment }
+import ./forbidden { is_allowed }
 import ./glossiest
 import ./trial { Level, Trial }
 import ./wording { shows_as_zero }
@@ -16,6 +18,34 @@ pub table NoRecipe | message: Str {
 
 // `report` has the study's estimates.
 pub fn best(study: Experiment, report: Report) -> Recipe {
+  // She's never told to make a forbidden tile.
+  claim if succeeds {
+    result.levels.size == study.factors.size and is_allowed(result.levels, study.rules)
+  }
+
+  // A factor favors the level that its own estimate points to, and is undecided without one.
+  claim if succeeds {
+    result.favored.size == study.factors.size and every factor, favored in result.favored {
+      if favored is some(level) {
+        any own in report.estimates {
+          counts_for(own, factor) and (level == :high) == (own.value > 0.0)
+        }
+      } else {
+        every other in report.estimates { not counts_for(other, factor) }
+      }
+    }
+  }
+
+  // Unless that's forbidden, each factor is at the level that it favors, or else low.
+  claim if succeeds {
+    ideal = result.favored.map(favored => favored else Level.low)
+    if is_allowed(ideal, study.rules) { result.levels == ideal }
+  }
+
+  claim if succeeds {
+    any favored in result.favored { favored is not none }
+  }
+
   gains = List.filled_by(study.factors.size, factor => gain_of(factor, report))
   if gains.all(gain => gain is none) { fail NoRecipe.nothing_counts }
 
@@ -27,8 +57,30 @@ pub fn best(study: Experiment, report: Report) -> Recipe {
 // Returns the factor's estimate, if it counts.
 fn gain_of(factor: Size, report: Report) -> F64? {
   own = try report.estimates.first_where(estimate => {
-    estimate.contrast.terms.size == 1 and estimate.contrast.leader() == :main(factor)
+    estimate.contrast.terms.size == 1
+      and estimate.contrast.leader() == :main(factor)
+      and not shows_as_zero(estimate.value)
   })
 
-  if shows_as_zero(own.value) { none } else { own.value }
+  own.value
+}
+
+spec fn counts_for(estimate: Estimate, factor: Int) -> Bool {
+  estimate.contrast.terms is [only]
+    and only.effect is :main(named)
+    and named == factor
+    and not shows_as_zero(estimate.value)
+}
+
+// A factor that has a twin among the measured tiles gets no credit in the recipe.
+pub proof fn a_twin_is_undecided(study: Experiment, factor: Size, twin: Effect) {
+  spec trials = study.readings().map(reading => reading.trial)
+
+  require factor < study.factors.size and twin != :main(factor)
+  require effects.of_trials(study.factors.size, trials).has(twin)
+  require effects.are_twins(:main(factor), twin, trials)
+
+  claim if estimates.report(study) returns report {
+    if best(study, report) returns found { found.favored[factor] is none }
+  }
 }
