@@ -51,6 +51,21 @@ pub fn fired_starter() -> Experiment {
   study
 }
 
+// Returns 50, plus 10 for high kiln heat, 4 for a thin coat and 2 for white clay.
+pub fn usual_gloss(levels: Trial) -> Int {
+  heat = if levels[0] == :high { 10 } else { 0 }
+  coat = if levels[1] == :low { 4 } else { 0 }
+  clay = if levels[6] == :high { 2 } else { 0 }
+  50 + heat + coat + clay
+}
+
+// Returns the starter with each tile's usual gloss.
+pub fn usually_fired() -> Experiment {
+  var study = Experiment.starter(0)
+  for row, tile in copy study.tiles { measure(edit study, row, 100 * usual_gloss(tile.levels)) }
+  study
+}
+
 // Returns a study of seven factors, as it might be partway through. It's the textbook design or
 // half of it, with some columns reversed. Up to eight tiles are added, a few are broken, and up to
 // three combinations are forbidden, which takes out the tiles that have one and aren't measured.

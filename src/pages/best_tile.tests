@@ -3,22 +3,10 @@ import /src/exact
 import /src/experiment { Experiment, Tile }
 import /src/forbidden
 import /src/order
-import /src/samples { drawn_study, measure, study_with_factors, trial_from_bits, trial_of }
-import /src/trial { Trial }
-
-// Returns the starter with a gloss of 50, plus 10 for high kiln heat, 4 for a thin coat and 2 for
-// white clay.
-fn fired() -> Experiment {
-  var study = Experiment.starter(0)
-  for row, tile in copy study.tiles {
-    heat = if tile.levels[0] == :high { 10 } else { 0 }
-    coat = if tile.levels[1] == :low { 4 } else { 0 }
-    clay = if tile.levels[6] == :high { 2 } else { 0 }
-    measure(edit study, row, 100 * (50 + heat + coat + clay))
-  }
-
-  study
+import /src/samples {
+  drawn_study, study_with_factors, trial_from_bits, trial_of, usual_gloss, usually_fired,
 }
+import /src/trial { Trial }
 
 const all_low: List<Text> = [
   "kiln heat: 1220 °C",
@@ -59,18 +47,18 @@ fn Driver.recipe(edit self) -> List<Text> {
 fn is_recipe(screen: Str) -> Bool { screen.contains("The best tile to make next") }
 
 test "g shows the recipe in her own words, and looking changes nothing" {
-  var lab = Driver.new(fired())
+  var lab = Driver.new(usually_fired())
   estimates = lab.open(:estimates)
   expect estimates.lines().last()?.contains("g glossiest recipe") == true
   expect lab.recipe() == lines_of("+-????+")
 
   expect lab.press(escape) == estimates
   expect lab.press("u").contains("There's nothing to undo.")
-  expect lab.app.experiment == fired() and not lab.app.has_made_changes()
+  expect lab.app.experiment == usually_fired() and not lab.app.has_made_changes()
 }
 
 test "looking at the recipe loses neither a redo nor a suggestion" {
-  var lab = Driver.new(fired())
+  var lab = Driver.new(usually_fired())
   suggestion = lab.press("bu3\r")
   expect is_recipe(lab.press("2g")) and not is_recipe(lab.press(escape))
   expect lab.open(:follow_up) == suggestion
@@ -79,25 +67,25 @@ test "looking at the recipe loses neither a redo nor a suggestion" {
 }
 
 test "a adds the recipe as one tile each time, and one u takes it back" {
-  var lab = Driver.new(fired())
+  var lab = Driver.new(usually_fired())
   keys = copy lab.press("2g").lines().last() else ""
   expect keys.contains("a add to the table") and keys.contains("close") and keys.contains("u undo")
 
   screen = lab.press("a")
   first = Tile { number: 17, levels: trial_of("+-----+"), batch: 2 }
   expect screen.contains("[1 Tiles]") and screen.contains("Added tile 17.") and lab.app.tile == 16
-  expect lab.app.experiment.tiles == fired().tiles + [first]
+  expect lab.app.experiment.tiles == usually_fired().tiles + [first]
   expect order.shuffled(lab.app.experiment) == [first]
 
   _ = lab.press("2ga")
   expect lab.app.experiment.tiles[16..] == [first, Tile { ..first, number: 18 }]
   expect lab.app.tile == 17
   _ = lab.press("u")
-  expect lab.app.experiment.tiles == fired().tiles + [first]
+  expect lab.app.experiment.tiles == usually_fired().tiles + [first]
 }
 
 test "with no batch number left, a says so and adds nothing" {
-  var study = fired()
+  var study = usually_fired()
   for row in 0..16 { study.correct_batch(row, Int.max_value()) }
 
   var lab = Driver.new(study)
@@ -107,7 +95,7 @@ test "with no batch number left, a says so and adds nothing" {
 }
 
 test "factors that broken tiles leave mixed are undecided, until the marks are removed" {
-  var lab = Driver.new(fired())
+  var lab = Driver.new(usually_fired())
   for tile in [7, 13] { _ = lab.press_on(tile, "b") }
   expect lab.recipe() == lines_of("+??????")
 
@@ -115,8 +103,44 @@ test "factors that broken tiles leave mixed are undecided, until the marks are r
   expect lab.recipe() == lines_of("+-????+")
 }
 
+test "follow-up tiles that are asked for between the breaks and the glosses get their own batch" {
+  var lab = Driver.new(Experiment.starter(0), (80, 60))
+  for tile in [7, 13] { _ = lab.press_on(tile, "b") }
+  expect lab.press("3\r").contains("In batch 2, 16 more tiles")
+
+  _ = lab.press("a")
+  for tile in copy lab.app.experiment.tiles {
+    drift = if tile.number > 16 { 10 } else { 0 }
+    if not tile.is_broken {
+      _ = lab.press_on(tile.number, "\r{usual_gloss(tile.levels) + drift}\r")
+    }
+  }
+
+  lines = lab.estimates()[2..].map(line => line.replace("█", "").words().list().join(" "))
+  expect lines[..5] == [
+    "58.00 average gloss",
+    "+10.00 batch 2 compared with the base",
+    "+10.00 A kiln heat, 1220 °C → 1260 °C",
+    "-4.00 B coat, thin → thick",
+    "+2.00 G clay, buff → white",
+  ]
+  expect lines[5..].size == 25
+  expect lines[5..].all(line => line.starts_with("0.00 ") and not line.contains("together"))
+  expect lab.recipe() == lines_of("+-????+")
+}
+
+test "a break closes its batch to the recipe, and n says when its copy joins a fired batch" {
+  var lab = Driver.new(usually_fired())
+  _ = lab.press("2gab2ga")
+  expect not lab.press("n").contains("already fired")
+  expect lab.press_on(13, "bn")
+    .contains("Batch 1 is already fired. If tile 20 will be fired later, use m to move it.")
+  expect lab.app.experiment.tiles[16..].map(tile => (tile.number, tile.batch))
+    == [(17, 2), (18, 3), (19, 3), (20, 1)]
+}
+
 test "a factor that's a shift's twin is undecided" {
-  var study = fired()
+  var study = usually_fired()
   for row in 1..16 by 2 { study.correct_batch(row, 2) }
 
   var lab = Driver.new(study)
@@ -155,7 +179,7 @@ test "with no gloss, or only a pair's effect, there's no recipe" {
 }
 
 test "the recipe goes around a forbidden combination, and says where" {
-  var study = fired()
+  var study = usually_fired()
   study.add_rule([:high, :low, none, none, none, none, none])
   study.add_rule([none, none, :low, none, none, none, :high])
   var wanted = lines_of("++????+")
@@ -169,13 +193,13 @@ test "the recipe goes around a forbidden combination, and says where" {
 }
 
 test "with every tile forbidden, there's no recipe" {
-  var lab = Driver.new(fired())
+  var lab = Driver.new(usually_fired())
   screen = lab.press("6n \rn  \r2g")
   expect screen.contains("Every possible tile has a forbidden") and not is_recipe(screen)
 }
 
 test "an undo, a redo, a page or Escape closes the recipe, and a then adds nothing" {
-  var lab = Driver.new(fired())
+  var lab = Driver.new(usually_fired())
   _ = lab.press("bbu")
   expect is_recipe(lab.press("2g"))
   expect not is_recipe(lab.press(each("u", "r", "12", escape)))
@@ -184,7 +208,7 @@ test "an undo, a redo, a page or Escape closes the recipe, and a then adds nothi
 }
 
 test "names and levels that look alike are told apart" {
-  var study = fired()
+  var study = usually_fired()
   study.correct_factor(1, Factor { name: "Clay", low: "thick", high: "Thick" })
   var lab = Driver.new(study)
   lines = lab.recipe()
