@@ -76,7 +76,7 @@ pub type App {
   claim if @proposal is some(proposal) {
     every trial in proposal.trials { is_allowed(trial, @experiment.rules) }
   }
-  // Suggested tiles are made after all the others, so they share no batch with a gloss.
+  // Suggested tiles are made after all the others, so they share no batch with a fired tile.
   claim if @proposal is some(proposal) { is_fresh(proposal.batch, @experiment.tiles) }
   // The recipe is always that of the estimates and the rules as they are now.
   claim if @recipe is some(shown) { shown == recipe.best(@experiment, @report.value) }
@@ -264,6 +264,7 @@ pub fn App.accept_recipe(edit self) {
   claim @experiment == was
     or (old @recipe is some(shown)
       and was.follow_up_batch() is some(batch)
+      and is_fresh(batch, was.tiles)
       and @experiment.rules == was.rules
       and adds_tiles(was.tiles, @experiment.tiles, [shown.levels], batch)
       and is_pushed(was, old @history, @history))

@@ -365,10 +365,10 @@ pub fn Experiment.follow_up_batch(self) -> Batch? {
   if has_gloss { Batch.of(try highest.checked_add(1)) } else { highest }
 }
 
-// Returns whether no tile is in a later batch, and none that has a gloss is in this one.
+// Returns whether no tile is in a later batch, and none in this one has been in the kiln.
 pub spec fn is_fresh(batch: Int, tiles: [Tile]) -> Bool {
   every tile in tiles {
-    tile.batch < batch or (tile.batch == batch and tile.gloss is none)
+    tile.batch < batch or (tile.batch == batch and tile.gloss is none and not tile.is_broken)
   }
 }
 

@@ -1,3 +1,4 @@
+import extra/term_ui as ui
 import ./app { Page }
 import ./driver { Driver, down, panel_lines, right }
 import ./experiment { Experiment, Factor }
@@ -69,6 +70,39 @@ test "undo and redo walk through the versions, and the screens follow" (steps: S
     expect lab.app.experiment == versions[current]
     var reopened = Driver.new(versions[current], (100, 40))
     expect findings(edit lab) == findings(edit reopened)
+  }
+}
+
+test "only a copy joins a batch that has been in the kiln, and just then it says so" (
+  steps: Steps,
+) {
+  set_time_limit(120s)
+  var start = study_with_factors(2)
+  start.lay_out(4)
+  if each(false, true) {
+    for row in 0..4 { measure(edit start, row, 5000 + 100 * row) }
+  }
+
+  var lab = Driver.new(start)
+  for (step, row) in steps {
+    if lab.app.experiment.tiles.is_empty() { break }
+    lab.app.tile = row % lab.app.experiment.tiles.size
+    _ = lab.press(step.keys)
+
+    // Whatever the step has left, each way to add tiles is tried on it.
+    had = copy lab.app.experiment.tiles
+    fired = had.filter(tile => tile.gloss is not none or tile.is_broken).map(tile => tile.batch)
+    for addition in [Step.follow_up, Step.add_recipe, Step.copy_tile] {
+      var trying = Driver { app: lab.app, session: ui.Session.new((80, 24)) }
+      screen = trying.press(addition.keys)
+      added = trying.app.experiment.tiles[had.size..]
+      if added.first_where(tile => fired.has(tile.batch)) is some(tile) {
+        expect addition == :copy_tile
+        expect screen.contains("Batch {tile.batch} is already fired") and screen.contains("use m")
+      } else {
+        expect not screen.contains("already fired")
+      }
+    }
   }
 }
 
