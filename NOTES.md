@@ -17,6 +17,7 @@
 11. With every tile in batch 1, the check, the estimates and the sheet are as they were before there were batches.
 12. The recipe comes from the estimates as they are now, and the tile that's added is the one that was shown.
 13. Looking at the recipe changes nothing.
+14. No suggested tile or recipe goes in a batch that has a fired tile.
 
 ## Other rules
 - The effects, simplest first, are the average, each shift, each factor, and each pair of factors acting together. Three or more factors acting together are taken to do nothing.
@@ -35,7 +36,7 @@
 - A fired tile's levels can't be changed, it can't be deleted, and a table that has one can't be laid out again.
 - A measured tile that's marked as broken keeps its gloss unused, and gets it back if the mark is removed, unless `x` has erased it.
 - Erasing a gloss or entering a different one over it, or redoing either, shows a message with the tile, the gloss that went, any that replaced it, and that `u` brings it back. Where no gloss is lost, there's no such message.
-- A new tile is a copy of the selected one, in the same batch. Deleting a tile doesn't renumber the others.
+- A new tile is a copy of the selected one, in the same batch. If that batch has a fired tile, a message names it, and says to use `m` if the copy will be fired later. Deleting a tile doesn't renumber the others.
 - A new or suggested tile gets the number after the highest that the table has had, also in a later run. Laying out a standard design starts afresh from 1, and undoing an addition gives its numbers back. A file that has no record of deleted numbers goes on from its highest.
 - A new factor is low in every tile that's already there.
 - While a forbidden combination names a factor, that factor's name and levels can't be reworded. That refusal, and the one of blank words, comes without any question.
@@ -44,7 +45,7 @@
 - Deleting a factor while any tile is fired first names the factor and how many fired tiles lose that record, counting broken ones. Only `y` deletes it.
 - Factors are lettered by position, without I, and after Z come A2, B2 and so on.
 - A standard design takes no notice of forbidden combinations. Its forbidden tiles are flagged, and Follow-up suggests what to make in their place.
-- Suggested tiles go in the table's highest batch, or in the next one if any tile there has a gloss, even a broken one. The suggestion says which.
+- Suggested tiles go in the table's highest batch, or in the next one if any tile there is fired, which a broken one is. The suggestion says which.
 - Everything takes the fewest tiles that can do it in that batch. No tile is suggested only to measure a batch that it would itself begin, and a suggestion names that batch's shift only as the twin of an effect that stays mixed.
 - The tiles that are suggested for chosen effects are all needed, but some other set might be smaller.
 - Choosing twins that can be parted but not cleared suggests nothing, as when A = B and high A with low B is forbidden. Only Everything suggests the tile that parts them.

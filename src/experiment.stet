@@ -356,13 +356,16 @@ pub fn Experiment.has_batches(self) -> Bool { @tiles.any(tile => tile.batch != 1
 
 pub fn Experiment.highest_batch(self) -> Batch { @tiles.map(tile => tile.batch).max() else 1 }
 
+pub fn Experiment.is_batch_fired(self, batch: Batch) -> Bool {
+  @tiles.any(tile => tile.batch == batch and tile.is_fired())
+}
+
 // Returns the batch for suggested tiles, or none if it would come after the last number.
 pub fn Experiment.follow_up_batch(self) -> Batch? {
   claim if result is some(batch) { is_fresh(batch, @tiles) }
 
   highest = @highest_batch()
-  has_gloss = @tiles.any(tile => tile.batch == highest and tile.gloss is not none)
-  if has_gloss { Batch.of(try highest.checked_add(1)) } else { highest }
+  if @is_batch_fired(highest) { Batch.of(try highest.checked_add(1)) } else { highest }
 }
 
 // Returns whether no tile is in a later batch, and none in this one has been in the kiln.

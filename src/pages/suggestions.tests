@@ -91,8 +91,9 @@ test "the page names whole sets of twins, and shows just the tiles that a adds" 
   _ = lab.press("a")
   added = lab.app.experiment.tiles[study.tiles.size..].map(tile => tile.levels)
   highest = study.tiles.map(tile => tile.batch).max() else 1
-  has_gloss = study.tiles.any(tile => tile.batch == highest and tile.gloss is not none)
-  batch = if has_gloss { highest + 1 } else { highest }
+  is_fired =
+    study.tiles.any(tile => tile.batch == highest and (tile.gloss is not none or tile.is_broken))
+  batch = if is_fired { highest + 1 } else { highest }
   expect lab.app.experiment.tiles[study.tiles.size..].all(tile => tile.batch == batch)
 
   after = had + in_batch(added, Batch(batch))
@@ -142,9 +143,15 @@ test "a chain that's taller than the list of goals can be read to its end" {
   expect lab.press("3{down}\t{down.repeat(9)}").contains("= NO")
 }
 
-test "suggested tiles go in the highest batch, or in the next if a tile there has a gloss" {
-  (keys, batch) =
-    each(("", 2), ("nm5\r", 5), ("nm5\rb", 5), ("nm5\r\r50\r", 6), ("nm5\r\r50\rb", 6))
+test "suggested tiles go in the highest batch, or in the next if a tile there is fired" {
+  (keys, batch) = each(
+    ("", 2),
+    ("nm5\r", 5),
+    ("nm5\rb", 6),
+    ("nm5\rbb", 5),
+    ("nm5\r\r50\r", 6),
+    ("nm5\r\r50\rb", 6),
+  )
   var lab = Driver.new(fired_starter())
   expect lab.press("{keys}3\r").contains("In batch {batch}, ")
 
