@@ -48,6 +48,59 @@ test "each gloss that's entered moves on to the next tile" {
   expect not panel_lines(lab.press("{up}x"), 0).any(line => line.contains(" 0.00"))
 }
 
+// High heat with a thick coat is forbidden, which flags tiles 4, 8, 12 and 16.
+fn lab_with_flags() -> Driver {
+  var lab = Driver.new(Experiment.starter(0))
+  _ = lab.press("6n {down} \r1")
+  lab
+}
+
+// Returns what the table has in this tile's last column.
+fn Driver.last_cell(edit self, tile: Int) -> Text {
+  panel_lines(@press(""), 0)[tile].words().last() else ""
+}
+
+test "glosses that are entered in a row pass over the forbidden tiles" {
+  var lab = lab_with_flags()
+  _ = lab.press("\r54\r\r66\r\r50\r\r56\r")
+  expect [1, 2, 3, 4, 5].map(tile => lab.last_cell(tile))
+    == ["54.00", "66.00", "50.00", "forbidden", "56.00"]
+
+  _ = lab.press_on(15, "\r50\r")
+  expect lab.app.tile == 14 and lab.last_cell(15) == "50.00"
+  _ = lab.press(down)
+  expect lab.app.tile == 15
+}
+
+test "a forbidden tile takes a gloss only once she says that she made it" {
+  var lab = lab_with_flags()
+  flagged = copy lab.app.experiment
+  question = lab.press("{down.repeat(3)}\r62\r")
+  expect question.contains("Tile 4 is forbidden.") and question.contains("Did you make it?")
+  (click, wheel) = ("\x1b[<0;8;6M\x1b[<0;8;6m", "\x1b[<65;8;6M")
+  for stray in ["\r", "56\r", " ", "Y", "\t", down, "d", "u", click, wheel] {
+    expect lab.press(stray) == question
+  }
+
+  _ = lab.press(each("n", escape))
+  expect lab.app.question is none and lab.app.experiment == flagged
+  expect lab.last_cell(4) == "forbidden"
+
+  _ = lab.press("\r62\ry")
+  expect lab.last_cell(4) == "62.00" and lab.app.report.measured_tiles == 1 and lab.app.tile == 4
+
+  for (keys, shown) in [
+    ("{up}\r63\r", "63.00"),
+    ("uu", "forbidden"),
+    ("r", "62.00"),
+    ("{up}x", "forbidden"),
+    ("u", "62.00"),
+  ] {
+    _ = lab.press(keys)
+    expect lab.app.question is none and lab.last_cell(4) == shown
+  }
+}
+
 test "a gloss that can't be read is refused, and can be corrected or canceled" {
   var lab = Driver.new(study_of(sixteen_trials()))
   typed = each("", "-1", "1.234", "62,5", "nan", "1e400", "9".repeat(30))
