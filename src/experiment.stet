@@ -52,6 +52,8 @@ pub type Experiment {
   }
   // Only entering or erasing a tile's own gloss can lose a measurement.
   claim every method except [set_gloss] { keeps_measurements(old @tiles, @tiles) }
+  // A forbidden tile is left off the sheet, so a gloss for it may be meant for another.
+  claim every method { measures_no_forbidden(old @tiles, @tiles, old @rules) }
   // A fired tile keeps its number, levels, gloss, broken mark and batch. Each of these five methods
   // says just what it changes.
   claim every method except [set_gloss, toggle_broken, correct_batch, add_factor, remove_factor] {
@@ -87,6 +89,16 @@ spec fn keeps_measurements(was: [Tile], now: [Tile]) -> Bool {
   every tile in was {
     tile.gloss is none
       or any kept in now { kept.number == tile.number and kept.gloss == tile.gloss }
+  }
+}
+
+// Returns whether each tile that has a gloss now either had one already, or was allowed.
+spec fn measures_no_forbidden(was: [Tile], now: [Tile], rules: [Combination]) -> Bool {
+  every tile in now {
+    tile.gloss is none or any had in was {
+      had.number == tile.number
+        and (had.gloss is not none or forbidden.is_allowed(had.levels, rules))
+    }
   }
 }
 

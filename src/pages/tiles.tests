@@ -101,6 +101,33 @@ test "a forbidden tile takes a gloss only once she says that she made it" {
   }
 }
 
+test "on any row, just a flagged tile asks first, and the selection goes on to the next unflagged" (
+  seed: u32,
+  choice: u8,
+) {
+  set_time_limit(120s)
+  study = drawn_study(seed, share_measured: 0.3)
+  var lab = Driver.new(study, (80, 40))
+  flagged = study.tiles.map(tile => lab.last_cell(tile.number) == "forbidden")
+  row = choice % study.tiles.size
+  screen = lab.press_on(row + 1, "\r200\r")
+  expect screen.contains("Tile {row + 1} is forbidden.") == flagged[row]
+  if flagged[row] {
+    expect lab.app.experiment == study
+    _ = lab.press("y")
+  }
+
+  var wanted = study.tiles, selected = row
+  if not wanted[row].is_broken {
+    wanted[row].gloss = 200
+    for later in reverse row + 1..wanted.size {
+      if not flagged[later] { selected = later }
+    }
+  }
+
+  expect lab.app.experiment.tiles == wanted and lab.app.tile == selected
+}
+
 test "a gloss that can't be read is refused, and can be corrected or canceled" {
   var lab = Driver.new(study_of(sixteen_trials()))
   typed = each("", "-1", "1.234", "62,5", "nan", "1e400", "9".repeat(30))
