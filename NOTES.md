@@ -23,6 +23,8 @@
 - The effects, simplest first, are the average, each shift, each factor, and each pair of factors acting together. Three or more factors acting together are taken to do nothing.
 - Effects that are mixed without having identical columns, as after two tiles break, are reported as partly mixed, and an estimate names everything that's in it.
 - When a tile's combination becomes forbidden, its result stands if it has been fired. If not, it's flagged, and left out of the check and the making order until it's changed.
+- After a gloss, the selection goes to the next tile that isn't flagged, or stays put if there's none. The arrows still reach flagged tiles.
+- A gloss for a flagged tile first names the tile, says that it's forbidden, and asks whether I made it. Only `y` records the gloss. `n` or Escape cancels, and Enter does nothing. Correcting a fired tile's gloss, undo and redo ask nothing.
 - A tile counts as fired once a gloss or a break is entered. Until then it can be changed or deleted, even if it's on a printed order.
 - The check counts the tiles that are measured or still to be made. The estimates count only the measured ones, and are grouped by what those can tell apart.
 - The check and the estimates each take as their base the lowest batch among the tiles that they count. The average is the base's, and each other batch with such a tile has a shift. A shift's column is plus for its own tiles and minus for the rest.

@@ -1,7 +1,7 @@
 // The state of the interface. Every change to the experiment goes through `App.change`.
 import ./design { Design }
 import ./estimates { Report }
-import ./experiment { Experiment, Refusal, adds_tiles, is_fresh }
+import ./experiment { Experiment, Gloss, Refusal, adds_tiles, is_fresh }
 import ./follow_up { Proposal }
 import ./forbidden { Combination, is_allowed }
 import ./recipe { Recipe }
@@ -28,6 +28,7 @@ pub table Field | title: Str {
 // What an open dialog is asking for.
 pub type Question =
   | gloss
+  | made(gloss: Gloss)  // whether she made the selected tile, which is flagged as forbidden
   | batch
   | move(to: Batch)  // whether to move the selected tile, after firing
   | layout(selected: Size)

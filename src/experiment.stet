@@ -52,8 +52,11 @@ pub type Experiment {
   }
   // Only entering or erasing a tile's own gloss can lose a measurement.
   claim every method except [set_gloss] { keeps_measurements(old @tiles, @tiles) }
-  // A forbidden tile is left off the sheet, so a gloss for it may be meant for another.
-  claim every method { measures_no_forbidden(old @tiles, @tiles, old @rules) }
+  // A forbidden tile is left off the sheet, so a gloss for it may be meant for another. It takes
+  // one only when she confirms that.
+  claim every method except [confirm_gloss] {
+    measures_no_forbidden(old @tiles, @tiles, old @rules)
+  }
   // A fired tile keeps its number, levels, gloss, broken mark and batch. Each of these five methods
   // says just what it changes.
   claim every method except [set_gloss, toggle_broken, correct_batch, add_factor, remove_factor] {
@@ -134,6 +137,7 @@ spec fn has_extra_factor(wide: Experiment, narrow: Experiment, at: Int) -> Bool 
 pub table Refusal   | message: Str {
   already_fired     | "That tile has been fired. Erase its result first if it's wrong."
   tile_is_broken    | "That tile is marked as broken, so it can't be measured."
+  tile_is_forbidden | "That tile is forbidden, so a gloss for it has to be confirmed."
   has_results       | "Some tiles have been fired, so the table can't be replaced."
   blank_label       | "A factor's name and levels can't be blank."
   words_are_fired   | "Those words describe fired tiles, so a change has to be confirmed."
@@ -393,9 +397,20 @@ pub fn Experiment.set_gloss(edit self, row: Size, gloss: Gloss?) {
   claim @tiles.size == (old @tiles).size
   claim every other in 0..@tiles.size { other == row or @tiles[other] == (old @tiles)[other] }
   claim if succeeds { @tiles[row] == Tile { ..(old @tiles)[row], gloss } }
-  claim if fails { @tiles == old @tiles and @tiles[row].is_broken }
+  claim if fails { @tiles == old @tiles }
+  spec was = (old @tiles)[row]
+  claim fails == (gloss is not none and (was.is_broken or (old self).is_flagged(was)))
 
   if @tiles[row].is_broken and gloss is not none { fail Refusal.tile_is_broken }
+  if @is_flagged(@tiles[row]) and gloss is not none { fail Refusal.tile_is_forbidden }
+  @tiles[row].gloss = gloss
+}
+
+// Gives a flagged tile its gloss, so she has to have confirmed that she made it.
+pub fn Experiment.confirm_gloss(edit self, row: Size, gloss: Gloss) {
+  require row < @tiles.size and @is_flagged(@tiles[row])
+  claim @tiles == (old @tiles).with_item_at(row, Tile { ..(old @tiles)[row], gloss })
+
   @tiles[row].gloss = gloss
 }
 
@@ -430,6 +445,14 @@ pub fn Experiment.is_to_make(self, tile: Tile) -> Bool {
     == (tile.gloss is none and not tile.is_broken and forbidden.is_allowed(tile.levels, @rules))
 
   not tile.is_fired() and forbidden.allows(@rules, tile.levels)
+}
+
+// Returns whether the tile is flagged as forbidden, which one that's been fired isn't.
+pub fn Experiment.is_flagged(self, tile: Tile) -> Bool {
+  claim result
+    == (tile.gloss is none and not tile.is_broken and not forbidden.is_allowed(tile.levels, @rules))
+
+  not tile.is_fired() and not @is_to_make(tile)
 }
 
 pub spec fn usable_among(tiles: [Tile], rules: [Combination]) -> [Tile] {

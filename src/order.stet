@@ -37,7 +37,7 @@ pub fn sheet(study: Experiment) -> List<Text> {
     aligned(cells(tiles, study), study)
   }
 
-  left_out = study.tiles.filter(tile => not tile.is_fired() and not study.is_to_make(tile))
+  left_out = study.tiles.filter(tile => study.is_flagged(tile))
   if not left_out.is_empty() {
     lines.push("Left out as forbidden: tile {left_out.map(tile => "{tile.number}").join(", ")}")
   }

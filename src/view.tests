@@ -111,7 +111,7 @@ fn measurements(study: Experiment) -> List<Text> {
   study.tiles.filter_map(tile => "{tile.number}: {try tile.gloss}")
 }
 
-test "no keys break the screen, and only x, Enter, u and r change a gloss" (
+test "no keys break the screen, and only x, Enter, u, r and the y for one change a gloss" (
   choices: List<u8>,
   width: u8,
   height: u8,
@@ -123,9 +123,10 @@ test "no keys break the screen, and only x, Enter, u and r change a gloss" (
     events = lab.session.active_events()
     event = events[choice % events.size]
     before = measurements(lab.app.experiment)
+    is_confirmed = lab.app.question is :made(_) and event is :key(:char('y'), _)
     lab.session.send_event(event)
     _ = lab.press("")
-    if event is not :key(:char('x' | 'u' | 'r') | :enter, _) {
+    if event is not :key(:char('x' | 'u' | 'r') | :enter, _) and not is_confirmed {
       expect measurements(lab.app.experiment) == before
     }
   }

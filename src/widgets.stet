@@ -74,13 +74,15 @@ pub fn ask(edit app: App, title: Str, accept: fn(edit App, Str) -> Bool) {
 }
 
 // The keys of a dialog that asks before it changes the record of fired tiles. Only `y` does that.
-// Enter does nothing, since it may be the key that opened the dialog.
-pub fn confirm_keys(edit app: App, help: Str, action: fn(edit Experiment) fails Refusal) {
+// Enter does nothing, since it may be the key that opened the dialog. Returns true at the change.
+pub fn confirm_keys(edit app: App, help: Str, action: fn(edit Experiment) fails Refusal) -> Bool {
+  var is_changed = false
   if ui.is_pressed(:char('y'), help: help) {
-    _ = app.change(action)
+    is_changed = app.change(action)
     app.question = none
   }
 
   if ui.is_pressed(:char('n'), help: "cancel") { app.question = none }
   if ui.is_pressed(:escape, help: "cancel") { app.question = none }
+  is_changed
 }

@@ -91,7 +91,7 @@ fn correction_dialog(edit app: App, words: Str) {
     heading("These words describe {count.with_noun("fired tile")}.", :yellow)
     ui.text("This is only for correcting a slip.")
     ui.text("A new setting needs a new experiment.")
-    confirm_keys(edit app, "correct the slip", (edit study) => study.correct_factor(at, factor))
+    _ = confirm_keys(edit app, "correct the slip", (edit study) => study.correct_factor(at, factor))
   })
 }
 
@@ -110,7 +110,7 @@ fn deletion_dialog(edit app: App) {
   ui.dialog("deletion", "Delete factor {factor_letter(at)}", () => {
     ui.text("Factor: {app.experiment.factors[at].name}")
     heading("{count.with_noun("fired tile")} would lose the record of this setting.", :yellow)
-    confirm_keys(edit app, "delete", (edit study) => study.remove_factor(at))
+    _ = confirm_keys(edit app, "delete", (edit study) => study.remove_factor(at))
   })
 }
 

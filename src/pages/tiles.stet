@@ -22,10 +22,8 @@ pub fn show(edit app: App) {
   if ui.is_pressed(:char('n'), help: "new") { add_tile(edit app) }
   if ui.is_pressed(:char('l'), help: "lay out") { app.ask(:layout(selected: 1)) }
   if app.question is :layout(selected) { layout_dialog(edit app, selected) }
-  if app.question is :gloss {
-    ask(edit app, "Gloss of tile {app.experiment.tiles[app.tile].number}", enter_gloss)
-  }
-
+  if app.question is :gloss { ask(edit app, gloss_title(app), enter_gloss) }
+  if app.question is :made(gloss) { made_dialog(edit app, gloss) }
   if app.question is :batch { ask(edit app, batch_title(app), enter_batch) }
   if app.question is :move(batch) { move_dialog(edit app, batch) }
 }
@@ -89,7 +87,8 @@ fn layout_dialog(edit app: App, selected: Size) {
   })
 }
 
-// Moves on to the next tile afterward, so that many can be entered without the arrows.
+fn gloss_title(app: App) -> Text { "Gloss of tile {app.experiment.tiles[app.tile].number}" }
+
 fn enter_gloss(edit app: App, answer: Str) -> Bool {
   gloss = read_gloss(answer) else {
     app.notice = "Gloss is a number from 0 up with at most two decimals, such as 62.5."
@@ -97,9 +96,31 @@ fn enter_gloss(edit app: App, answer: Str) -> Bool {
   }
 
   row = app.tile
-  is_entered = app.change((edit study) => study.set_gloss(row, gloss))
-  if is_entered and row + 1 < app.experiment.tiles.size { app.tile = row + 1 }
+  if app.experiment.is_flagged(app.experiment.tiles[row]) {
+    app.ask(:made(gloss))
+    return false
+  }
+
+  if app.change((edit study) => study.set_gloss(row, gloss)) { move_on(edit app) }
   true
+}
+
+fn made_dialog(edit app: App, gloss: Gloss) {
+  row = app.tile
+  ui.dialog("made", gloss_title(app), () => {
+    heading("Tile {app.experiment.tiles[row].number} is forbidden.", :yellow)
+    ui.text("Did you make it?")
+    if confirm_keys(edit app, "record {gloss}", (edit study) => study.confirm_gloss(row, gloss)) {
+      move_on(edit app)
+    }
+  })
+}
+
+// Selects the next tile that isn't flagged, so that many glosses can be entered without the arrows.
+fn move_on(edit app: App) {
+  next = app.tile + 1
+  passed = app.experiment.tiles[next..].find_where(tile => not app.experiment.is_flagged(tile))
+  app.tile = next + (passed else return)
 }
 
 fn read_gloss(text: Str) -> Gloss? { Gloss.of(try Hundredths.read(text)) }
@@ -131,7 +152,7 @@ fn move_dialog(edit app: App, batch: Batch) {
     ui.text("Old: batch {app.experiment.tiles[row].batch}")
     ui.text("New: batch {batch}")
     heading("This tile has been fired.", :yellow)
-    confirm_keys(edit app, "move it", (edit study) => study.correct_batch(row, batch))
+    _ = confirm_keys(edit app, "move it", (edit study) => study.correct_batch(row, batch))
   })
 }
 
@@ -181,7 +202,7 @@ fn gloss_cell(tile: Tile, study: Experiment) {
     ui.label("broken", style: Style { color: :red }, align: :right)
   } else if tile.gloss is some(gloss) {
     ui.label("{gloss}", align: :right)
-  } else if not study.is_to_make(tile) {
+  } else if study.is_flagged(tile) {
     ui.label("forbidden", style: Style { color: :red }, align: :right)
   }
 }
