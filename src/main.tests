@@ -6,7 +6,7 @@ import server/scenarios {
 }
 import ./driver { down }
 import ./experiment { Tile }
-import ./samples { fired_starter }
+import ./samples { fired_starter, usually_fired }
 
 fn screen(program: HostProcess) -> Text {
   var pane = tui.Pane.new(80, 24, 0)
@@ -255,6 +255,62 @@ test "adding a factor and deleting it counts as a change, though it leaves no tr
     program.type_text("q")
     expect program.wait_for_exit(2s) == 1 and saved_study() == Experiment.starter(0)
     expect program.terminal_output().contains(json.encode(fired_starter()))
+  })
+}
+
+const out_of_date = "Something else has changed the file. Reopen it before you make any tiles."
+
+// Returns the contents of each file, by its path.
+fn all_files() -> Map<Text, List<u8>> { main_host().edit_disk(disk => copy disk.files) }
+
+// Returns a copy that was opened before another one forbade high heat with a thick coat.
+fn outdated_copy() -> HostProcess {
+  (first, second) = (start(), start())
+  first.type_text("6n {down} \r")
+  quit(first)
+  second
+}
+
+// Returns what's left on the terminal, as one line.
+fn last_words(program: HostProcess) -> Text { screen(program).replace("\n", "") }
+
+test "a second copy warns on Order, and prints no sheet, once the first has changed the file"
+    with scenarios {
+  ending = each("p", "q")
+  scenarios.run(main, autostart: false, () => {
+    quit(start())
+    second = outdated_copy()
+    files = all_files()
+    press(second, "4", out_of_date)
+    second.type_text(ending)
+    expect second.wait_for_exit(2s) == if ending == "p" { 1 } else { 0 }
+    expect not screen(second).contains("Step") and all_files() == files
+    expect last_words(second).contains("no order was printed: something else has changed the file")
+      == (ending == "p")
+  })
+}
+
+test "a second copy warns when it's asked for a recipe or a suggestion" with scenarios {
+  (keys, answer) = each(("2g", "kiln heat: 1260 °C"), ("3\r", "15 more tiles"))
+  scenarios.run(main, autostart: false, () => {
+    write_file("glaze.json", json.encode(usually_fired()))
+    second = outdated_copy()
+    press(second, keys, out_of_date)
+    expect screen(second).contains(answer)
+  })
+}
+
+test "a file that's only missing gets no warning, and p prints the sheet and writes it again"
+    with scenarios {
+  scenarios.run(main, autostart: false, () => {
+    quit(start())
+    (program, study) = (start(), saved_study())
+    remove_file("glaze.json")
+    press(program, "4", "Step")
+    expect not screen(program).contains("file")
+    program.type_text("p")
+    expect program.wait_for_exit(2s) == 0 and saved_study() == study
+    expect screen(program).contains(order.sheet(study).join("\n"))
   })
 }
 
