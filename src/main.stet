@@ -29,6 +29,11 @@ const save_delay = 200ms
 type State { app: App, book: Notebook }
 type Failure { message: LogLine }
 
+// The file may change at any time while the screen is open, so a sheet needs a check after that.
+claim before print_order(_) {
+  after run_on_screen returned _ { Notebook.check_file returned _ }
+}
+
 fn print_order(study: Experiment) { Console.print(order.sheet(study).join("\n")) }
 
 // Work goes on after a failed save, which is tried again for as long as the warning is shown.

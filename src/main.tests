@@ -314,6 +314,67 @@ test "a file that's only missing gets no warning, and p prints the sheet and wri
   })
 }
 
+table Meddling               | is_change: Bool {
+  nothing                    | false
+  deleted                    | false
+  changed_and_put_back       | false
+  forbade                    | true
+  emptied                    | true
+  deleted_and_started_afresh | true
+}
+
+fn meddle(how: Meddling) {
+  had = read_file("glaze.json") else ""
+  match how {
+    :nothing => {}
+    :deleted => remove_file("glaze.json")
+    :forbade | :changed_and_put_back => {
+      other = start()
+      other.type_text("6n \r")
+      quit(other)
+    }
+    :emptied => write_file("glaze.json", "")
+    :deleted_and_started_afresh => write_file("glaze.json", json.encode(Experiment.starter(1)))
+  }
+
+  if how == :changed_and_put_back { write_file("glaze.json", had) }
+}
+
+test "whatever happens to the file, and whenever, p prints the file's own order or none"
+    with scenarios {
+  (how, last_change) = (each(Meddling.all), each(LastChange.all))
+  is_order_open = each(false, true)
+  scenarios.run(main, autostart: false, () => {
+    write_file("glaze.json", json.encode(Experiment.starter(0)))
+    program = start()
+    if last_change is :saved | :undone { press(program, "\r62.5\r", "62.50") }
+    if last_change == :undone { press(program, "u", "Press r") }
+    if is_order_open { press(program, "4", "Step") }
+    scenarios.wait(1s)
+
+    meddle(how)
+    left = read_file("glaze.json")
+    if last_change == :not_yet_saved {
+      program.type_text(if is_order_open { "s" } else { "b" })
+    }
+
+    if not is_order_open {
+      press(program, "4", "Step")
+      expect screen(program).contains(out_of_date) == how.is_change
+    }
+
+    program.type_text("p")
+    code = program.wait_for_exit(10s)
+    if how.is_change {
+      expect code == 1 and read_file("glaze.json") == left and not screen(program).contains("Step")
+      expect last_words(program).contains("no order was printed")
+      expect last_words(program).contains("something else has changed the file")
+    } else {
+      expect code == 0 and screen(program).contains(run_command("glaze.json --order").stdout.trim())
+    }
+  })
+}
+
 test "a design that's split in two batches loses nothing but its spare tile, and is saved"
     with scenarios {
   scenarios.run(main, autostart: false, () => {

@@ -47,7 +47,13 @@ pub fn Notebook.save(edit self, path: Path, study: Experiment) {
 }
 
 // Fails if someone else has written the file, which a save with nothing to write doesn't notice.
-pub fn Notebook.check_file(self, path: Path) { @check_is_own(io.read(path)) }
+pub fn Notebook.check_file(self, path: Path) {
+  claim if succeeds {
+    any io.read(from, _) returned contents { from == path and @own_versions.has(contents) }
+  }
+
+  @check_is_own(io.read(path))
+}
 
 fn Notebook.check_is_own(self, contents: [u8]) {
   if not @own_versions.any(own => own == contents) { fail ChangedElsewhere {} }
