@@ -18,6 +18,7 @@
 12. The recipe comes from the estimates as they are now, and the tile that's added is the one that was shown.
 13. Looking at the recipe changes nothing.
 14. No suggested tile or recipe goes in a batch that has a fired tile.
+15. No sheet is printed from a copy whose file something else has changed.
 
 ## Other rules
 - The effects, simplest first, are the average, each shift, each factor, and each pair of factors acting together. Three or more factors acting together are taken to do nothing.
@@ -62,4 +63,6 @@
 - On the sheet, in the recipe and in the list of forbidden combinations, two levels whose words look alike get their signs, as in `thick (+)`, and if two factors' names look alike, every factor gets its letter.
 - When factors are out of sight in the table or on the Order page, it says how many, and on which side. One that's partly cut off counts as out of sight. The starter's seven factors and sixteen tiles fit in 80 by 24, with their batches too.
 - Undo goes back as far as the start of this run.
+- Once something else has changed the file, `p` prints no sheet, says why, and exits with 1. Opening Order, or asking for a suggestion or a recipe, still shows it, but warns that the file has changed and that I should reopen it. The warning stays until its cause is gone. A plain quit of a run that changed nothing exits with 0.
+- That goes by the file as it is at the time, so one that's missing, or has been put back as it was, hasn't changed. One that can't be read gets a warning of its own, and no sheet.
 - A failed save is shown and tried again. A file that something else has changed is never overwritten. A file that's missing when the program ends is written again, as the last save. If this run made any change, even one that it undid, and at the end something else has changed the file, that's a failed last save. If the last save fails, the experiment is printed as JSON, and the exit code is 1.

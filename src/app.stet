@@ -62,6 +62,9 @@ pub type App {
   pub notice: Text = "",
   // A message that stays until its cause is gone.
   pub warning: Text = "",
+  // Whether she has just asked what to make, and why this copy may not be the one to ask.
+  pub wants_file_check: Bool = false,
+  pub file_warning: Text = "",
   // The experiment as it was before each change, with the latest last.
   history: List<Frozen<Experiment>> = [],
   // What `undo` has taken back since the last change.

@@ -9,7 +9,7 @@ import terminal
 import extra/term_ui as ui
 import ./app { App }
 import ./experiment { Experiment }
-import ./notebook { Notebook }
+import ./notebook { ChangedElsewhere, Notebook }
 import ./order
 import ./view
 
@@ -25,6 +25,7 @@ Options is cli.Cli { file as "FILE" }
 // How long the program has to finish after a signal such as SIGTERM.
 const time_to_stop = 5s
 const save_delay = 200ms
+const recheck_delay = 1s
 
 type State { app: App, book: Notebook }
 type Failure { message: LogLine }
@@ -44,6 +45,23 @@ fn autosave(path: Path, edit state: State) {
   }
 }
 
+// Looks at the file when she asks what to make, and then for as long as the warning is shown.
+fn watch_file(path: Path, edit state: State) {
+  is_due = not state.app.file_warning.is_empty() and ui.every("recheck", recheck_delay)
+  if not is_due and not state.app.wants_file_check { return }
+
+  state.app.wants_file_check = false
+  state.app.file_warning.clear()
+  state.book.check_file(path) catch e {
+    state.app.file_warning = match e {
+      ChangedElsewhere(_) =>
+        "Something else has changed the file. Reopen it before you make any tiles."
+      io.Error(failure) if failure.reason is :missing => ""
+      io.Error(failure) => "Can't tell whether the file has changed: {failure}"
+    }
+  }
+}
+
 // What this run changed may have been saved long ago, and since been replaced by an older copy.
 fn save_at_end(path: Path, edit state: State) {
   state.book.save(path, state.app.experiment)
@@ -56,6 +74,7 @@ fn run_on_screen(path: Path, edit state: State) -> ui.Ending {
     ui.run(edit state, (edit draft, edit provider) => with ui.View = edit provider {
       view.show(edit draft.app)
       autosave(path, edit draft)
+      watch_file(path, edit draft)
     })
   }) catch e {
     fail Failure { message: "can't use the terminal: {e}" }
@@ -78,10 +97,15 @@ fn run(options: Options) -> u8 {
   ending = run_on_screen(path, edit state)
   save_at_end(path, edit state) catch e {
     Console.print(json.encode(state.app.experiment))
+    if state.app.wants_sheet { Log.line("tiles: no order was printed") }
     fail Failure { message: "can't save the experiment, so it's printed above: {e}" }
   }
 
-  if state.app.wants_sheet { print_order(state.app.experiment) }
+  if state.app.wants_sheet {
+    state.book.check_file(path) catch e { fail Failure { message: "no order was printed: {e}" } }
+    print_order(state.app.experiment)
+  }
+
   match ending {
     :quit => 0
     :interrupted => 130  // as a shell reports Ctrl-C

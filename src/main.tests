@@ -238,7 +238,8 @@ test "if an older copy has replaced the file, a run that made a change prints th
     expect read_file("glaze.json") == older
     expect program.terminal_output().contains(json.encode(study)) == is_lost
     if is_lost and ending != "term" { expect code == 1 }
-    if not is_lost and ending is "q" | "4p" { expect code == 0 }
+    if not is_lost and ending == "q" { expect code == 0 }
+    if ending == "4p" { expect code == 1 }
   })
 }
 
@@ -311,6 +312,31 @@ test "a file that's only missing gets no warning, and p prints the sheet and wri
     program.type_text("p")
     expect program.wait_for_exit(2s) == 0 and saved_study() == study
     expect screen(program).contains(order.sheet(study).join("\n"))
+  })
+}
+
+test "the warning stays for as long as its cause, even beside a failed save" with scenarios {
+  scenarios.run(main, autostart: false, () => {
+    quit(start())
+    had = read_file("glaze.json") else ""
+    second = outdated_copy()
+    press(second, "b4", "Not saved: something else has changed the file since it was opened")
+    press(second, down, out_of_date)
+    expect scenarios.consistently(3s, () => screen(second).contains(out_of_date))
+
+    write_file("glaze.json", had)
+    expect becomes_true(2s, () => not screen(second).contains("changed the file"))
+  })
+}
+
+test "a file that can't be read may have changed, so p prints no sheet" with scenarios {
+  scenarios.run(main, autostart: false, () => {
+    quit(start())
+    program = start()
+    main_host().edit_disk(disk => disk.denied = ["glaze.json"])
+    press(program, "4", "Can't tell whether the file has changed")
+    program.type_text("p")
+    expect program.wait_for_exit(2s) == 1 and not screen(program).contains("Step")
   })
 }
 

@@ -33,8 +33,8 @@ pub fn show(edit app: App) {
     ui.text(app.notice, style: Style { color: :yellow, bold: true })
   }
 
-  if not app.warning.is_empty() {
-    ui.text(app.warning, style: Style { color: :red, bold: true })
+  for warning in [app.warning, app.file_warning] {
+    if not warning.is_empty() { ui.text(warning, style: Style { color: :red, bold: true }) }
   }
 
   ui.key_help()
@@ -49,6 +49,7 @@ fn page_bar(edit app: App) {
       if ui.is_pressed(:char(Char("123456789"[at]))) {
         app.page = page
         app.close_recipe()
+        if page == :order { app.wants_file_check = true }
       }
     }
   })

@@ -30,7 +30,11 @@ pub fn show(edit app: App) {
     }))
   })
 
-  if ui.is_pressed(:enter, help: "suggest") { app.suggest() }
+  if ui.is_pressed(:enter, help: "suggest") {
+    app.suggest()
+    app.wants_file_check = true
+  }
+
   has_tiles = app.proposal is some(proposal) and not proposal.trials.is_empty()
   if has_tiles and ui.is_pressed(:char('a'), help: "add to the table") { app.accept_proposal() }
 }
