@@ -6,7 +6,7 @@ import server/scenarios {
 }
 import ./driver { down }
 import ./experiment { Tile }
-import ./samples { fired_starter, usually_fired }
+import ./samples { fired_starter, usual_gloss, usually_fired }
 
 fn screen(program: HostProcess) -> Text {
   var pane = tui.Pane.new(80, 24, 0)
@@ -397,6 +397,51 @@ test "whatever happens to the file, and whenever, p prints the file's own order 
       expect last_words(program).contains("something else has changed the file")
     } else {
       expect code == 0 and screen(program).contains(run_command("glaze.json --order").stdout.trim())
+    }
+  })
+}
+
+// Returns the paths of the files that have appeared since these were listed.
+fn new_files(had: Map<Text, List<u8>>) -> List<Text> {
+  all_files().keys().filter(path => not had.has(path))
+}
+
+// Enters the usual glosses in a copy that can't save them, since another has shuffled the order.
+fn copy_with_unsaved_glosses() -> HostProcess {
+  (first, second) = (start(), start())
+  first.type_text("4s")
+  quit(first)
+  keys = Experiment.starter(0).tiles.map(tile => "\r{usual_gloss(tile.levels)}\r").join("")
+  press(second, keys + "2", "From 16 tiles")
+  press(second, "", "Not saved")
+  second
+}
+
+test "glosses that can't be saved go to a new file, even if the terminal is closed" with scenarios {
+  run_as_written()  // Otherwise the new seed may be chosen to be the old one.
+  scenarios.run(main, autostart: false, () => {
+    quit(start())
+    expect all_files().size == 1
+
+    for is_closed in [true, false] {
+      program = copy_with_unsaved_glosses()
+      had = all_files()
+      if is_closed { program.signal(:hup) } else { program.type_text("q") }
+      code = program.wait_for_exit(10s)
+
+      expect had.all((path, contents) => all_files().get(path) == contents)
+      expect new_files(had).size == 1
+      kept = copy new_files(had)[0]
+      study = json.decode_saved<Experiment>(read_file(kept) else "")
+      expect study.tiles == usually_fired().tiles
+      if not is_closed {
+        expect code == 1 and program.terminal_output().contains(json.encode(study))
+        expect last_words(program).contains(kept)
+      }
+
+      reopened = start(kept)
+      press(reopened, "2", "From 16 tiles")
+      quit(reopened)
     }
   })
 }

@@ -3,6 +3,7 @@
 import fcntl
 import json
 import os
+import pathlib
 import pty
 import re
 import select
@@ -21,19 +22,29 @@ def plain(drawn):
     return re.sub(" +", " ", text)
 
 
-def session(path, *steps):
-    """Types each step's keys and waits for its text to be drawn, and then quits."""
+def open_terminal():
     ours, theirs = pty.openpty()
     fcntl.ioctl(theirs, termios.TIOCSWINSZ, struct.pack("HHHH", 40, 100, 0, 0))
+    return ours, theirs
+
+
+def press(terminal, keys, expected):
+    """Types the keys, and waits for the text to be drawn."""
+    os.write(terminal, keys.encode())
+    drawn = b""
+    while expected not in plain(drawn):
+        assert select.select([terminal], [], [], 60)[0], f"no {expected} in {plain(drawn)}"
+        drawn += os.read(terminal, 65536)
+
+
+def session(path, *steps):
+    """Types each step's keys and waits for its text to be drawn, and then quits."""
+    ours, theirs = open_terminal()
     modes = termios.tcgetattr(theirs)
     child = subprocess.Popen([PROGRAM, path], stdin=theirs, stdout=theirs, stderr=theirs)
     try:
         for keys, expected in [("", "quit"), *steps]:
-            os.write(ours, keys.encode())
-            drawn = b""
-            while expected not in plain(drawn):
-                assert select.select([ours], [], [], 60)[0], f"no {expected} in {plain(drawn)}"
-                drawn += os.read(ours, 65536)
+            press(ours, keys, expected)
 
         os.write(ours, b"q")
         while child.poll() is None and select.select([ours], [], [], 1)[0]:
@@ -133,7 +144,46 @@ def large_recipe(path):
     assert making_order(path) == [added["number"]]
 
 
+def take_terminal():
+    """Makes the terminal this process's own, so that closing it sends SIGHUP."""
+    os.setsid()
+    fcntl.ioctl(0, termios.TIOCSCTTY, 0)
+
+
+def closed_terminal(folder, before_start):
+    """Closes the terminal of a copy with sixteen unsaved glosses, which a new file has to keep."""
+    path = folder / "lab" / "glaze.json"
+    path.parent.mkdir(exist_ok=True)
+    tiles = session(path)["tiles"]
+    ours, theirs = open_terminal()
+    child = subprocess.Popen(
+        [PROGRAM, path],
+        stdin=theirs,
+        stdout=theirs,
+        stderr=theirs,
+        cwd=folder,
+        env={**os.environ, "HOME": str(folder)},
+        preexec_fn=before_start,
+    )
+    os.close(theirs)
+    try:
+        press(ours, "", "quit")
+        session(path, ("4s", "Step"))
+        press(ours, measurements(tiles) + "2", "From 16 tiles")
+        had = {file: file.read_bytes() for file in folder.rglob("*.json")}
+        os.close(ours)
+        assert child.wait(30) != 0
+    finally:
+        child.kill()
+
+    assert all(file.read_bytes() == contents for file, contents in had.items())
+    (kept,) = set(folder.rglob("*.json")) - set(had)
+    session(kept, ("2", "From 16 tiles"))
+
+
 with tempfile.TemporaryDirectory() as folder:
+    closed_terminal(pathlib.Path(folder), take_terminal)
+    closed_terminal(pathlib.Path(folder), None)
     whole_study(os.path.join(folder, "glaze.json"))
     looking_at_recipe(os.path.join(folder, "glaze.json"))
     large_study(os.path.join(folder, "large.json"))
