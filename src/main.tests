@@ -446,6 +446,56 @@ test "glosses that can't be saved go to a new file, even if the terminal is clos
   })
 }
 
+type Obstacle = nothing | file_deleted | file_replaced | file_denied | folder_deleted | disk_full
+
+test "however a run ends, what she entered is in a file if one can be written" with scenarios {
+  ending = each("q", "4p", "\x03", "term", "hup", "end of input")
+  (obstacle, was_saved) = (each(Obstacle.all), each(false, true))
+  scenarios.run(main, autostart: false, () => {
+    var study = fired_starter()
+    write_file("lab/glaze.json", json.encode(study))
+    program = start("lab/glaze.json")
+    press(program, "\r62.5\r", "62.50")
+    study.set_gloss(0, 62.5)
+    if was_saved { scenarios.wait(1s) }
+
+    match obstacle {
+      :nothing => {}
+      :file_deleted | :disk_full => remove_file("lab/glaze.json")
+      :file_replaced => write_file("lab/glaze.json", json.encode(Experiment.starter(0)))
+      :file_denied => main_host().edit_disk(disk => disk.denied = ["lab/glaze.json"])
+      :folder_deleted => remove_lab_folder()
+    }
+
+    if obstacle == :disk_full { main_host().edit_disk(disk => disk.free_bytes = 0) }
+    had = all_files()
+    match ending {
+      "term" => program.signal(:term)
+      "hup" => program.signal(:hup)
+      "end of input" => program.close_input()
+      else => program.type_text(ending)
+    }
+
+    expect program.wait_for_exit(10s) is not none
+    if obstacle == :disk_full {
+      expect all_files() == had and last_words(program).contains("couldn't be written either")
+      return
+    }
+
+    var kept = "lab/glaze.json"
+    if obstacle is :nothing | :file_deleted {
+      expect all_files().keys() == [kept]
+    } else {
+      expect had.all((path, contents) => all_files().get(path) == contents)
+      expect new_files(had).size == 1
+      kept = new_files(had)[0]
+      expect last_words(program).contains(kept)
+    }
+
+    expect json.decode_saved<Experiment>(read_file(kept) else "") == study
+  })
+}
+
 test "a design that's split in two batches loses nothing but its spare tile, and is saved"
     with scenarios {
   scenarios.run(main, autostart: false, () => {
