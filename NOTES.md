@@ -66,3 +66,4 @@
 - Once something else has changed the file, `p` prints no sheet, says why, and exits with 1. Opening Order, or asking for a suggestion or a recipe, still shows it, but warns that the file has changed and that I should reopen it. The warning stays until its cause is gone. A plain quit of a run that changed nothing exits with 0.
 - That goes by the file as it is at the time, so one that's missing, or has been put back as it was, hasn't changed. One that can't be read gets a warning of its own, and no sheet.
 - A failed save is shown and tried again. A file that something else has changed is never overwritten. A file that's missing when the program ends is written again, as the last save. If this run made any change, even one that it undid, and at the end something else has changed the file, that's a failed last save. If the last save fails, the experiment is printed as JSON, and the exit code is 1.
+- Whenever the last save fails, even with the terminal closed, the experiment is first written to a new file, which never replaces another. The failure's message names it, or says that it couldn't be written either. README.md gives its name and place.

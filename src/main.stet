@@ -11,6 +11,7 @@ import ./app { App }
 import ./experiment { Experiment }
 import ./notebook { ChangedElsewhere, Notebook }
 import ./order
+import ./rescue
 import ./view
 
 // Shows what a small set of test tiles can tell apart. The experiment is kept in FILE, and a new
@@ -68,6 +69,12 @@ fn save_at_end(path: Path, edit state: State) {
   if state.app.has_made_changes() { state.book.check_file(path) }
 }
 
+// Returns where the experiment was kept, or why it wasn't.
+fn keep_elsewhere(study: Experiment) -> LogLine {
+  kept = rescue.keep(study) catch e { return "A new file couldn't be written either: {e}" }
+  "It's also in the new file {kept}"
+}
+
 // Takes over the terminal, runs the view until it ends, and then puts the terminal back.
 fn run_on_screen(path: Path, edit state: State) -> ui.Ending {
   (ending, received) = terminal.full_screen(time_to_stop, screen => with ScreenIo = screen.io() {
@@ -86,6 +93,13 @@ fn run_on_screen(path: Path, edit state: State) -> ui.Ending {
 }
 
 fn run(options: Options) -> u8 {
+  // After a failed last save, a new file is tried. That comes first, since printing to a terminal
+  // that's been closed may end the program.
+  claim after save_at_end failed _ { rescue.keep called }
+  claim before Console.print(_) {
+    after save_at_end failed _ { rescue.keep called }
+  }
+
   path = options.file.path()
   book = Notebook.open(path) catch e { fail Failure { message: "can't read the experiment: {e}" } }
   if options.order {
@@ -96,9 +110,10 @@ fn run(options: Options) -> u8 {
   var state = State { app: App.new(book.saved else Experiment.starter(order.new_seed())), book }
   ending = run_on_screen(path, edit state)
   save_at_end(path, edit state) catch e {
+    outcome = keep_elsewhere(state.app.experiment)
     Console.print(json.encode(state.app.experiment))
     if state.app.wants_sheet { Log.line("tiles: no order was printed") }
-    fail Failure { message: "can't save the experiment, so it's printed above: {e}" }
+    fail Failure { message: "can't save the experiment, so it's printed above: {e}. {outcome}" }
   }
 
   if state.app.wants_sheet {

@@ -496,6 +496,48 @@ test "however a run ends, what she entered is in a file if one can be written" w
   })
 }
 
+test "the new file goes in the home folder if the working one can't take it" with scenarios {
+  is_home_blocked = each(false, true)
+  scenarios.run(main, autostart: false, settings: ["HOME=/home/ana"], () => {
+    write_file("lab/glaze.json", json.encode(fired_starter()))
+    write_file("unsaved-tiles", "not a folder")
+    write_file(if is_home_blocked { "/home/ana/unsaved-tiles" } else { "/home/ana/notes" }, "")
+    program = start("lab/glaze.json")
+    remove_lab_folder()
+    had = all_files()
+    program.type_text("q")
+    expect program.wait_for_exit(2s) == 1
+    expect program.terminal_output().contains(json.encode(fired_starter()))
+
+    kept = "/home/ana/unsaved-tiles/experiment-1.json"
+    if is_home_blocked {
+      expect all_files() == had and last_words(program).contains("couldn't be written either")
+    } else {
+      expect new_files(had) == [kept] and last_words(program).contains(kept)
+      expect json.decode_saved<Experiment>(read_file(kept) else "") == fired_starter()
+    }
+  })
+}
+
+test "copies that fail at the same time each get a new file" with scenarios {
+  scenarios.run(main, autostart: false, () => {
+    write_file("glaze.json", json.encode(Experiment.starter(0)))
+    glosses = ["11.11", "22.22", "33.33"]
+    copies = glosses.map(_ => start())
+    write_file("glaze.json", json.encode(Experiment.starter(1)))
+    for at, program in copies { program.type_text("\r{glosses[at]}\rq") }
+
+    for at, program in copies {
+      expect program.wait_for_exit(5s) == 1
+      named = all_files().keys().filter(path => last_words(program).contains(path))
+      expect named.size == 1 and (read_file(named[0]) else "").contains(glosses[at])
+    }
+
+    expect all_files().keys().sorted()
+      == ["glaze.json"] + [1, 2, 3].map(number => "unsaved-tiles/experiment-{number}.json")
+  })
+}
+
 test "a design that's split in two batches loses nothing but its spare tile, and is saved"
     with scenarios {
   scenarios.run(main, autostart: false, () => {

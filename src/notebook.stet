@@ -18,7 +18,11 @@ ChangedElsewhere is Shown {
 }
 
 // The screen is frozen while a save waits for another one.
-const longest_wait = 1s
+pub const longest_wait = 1s
+
+pub fn contents_of(study: Experiment) -> List<u8> {
+  concat([json.pretty(json.encode(study)), "\n"])
+}
 
 // A file that's missing is a new notebook, but one that can't be read is a failure.
 pub fn Notebook.open(path: Path) -> Notebook {
@@ -34,7 +38,7 @@ pub fn Notebook.open(path: Path) -> Notebook {
 pub fn Notebook.save(edit self, path: Path, study: Experiment) {
   if @saved == study and io.stat(path) is not none { return }
 
-  contents = concat([json.pretty(json.encode(study)), "\n"])
+  contents = contents_of(study)
   @saved = none
   @own_versions.push_unique(contents)
   io.update(path, wait: longest_wait, found => {
