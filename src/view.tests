@@ -2,7 +2,7 @@ import extra/term_ui as ui
 import ./app { Page }
 import ./driver { Driver, down, panel_lines, right }
 import ./experiment { Experiment, Factor }
-import ./samples { measure, study_with_factors, trial_from_bits }
+import ./samples { measure, study_with_factors, trial_from_bits, usually_fired }
 import ./trial { Level, factor_letter }
 
 test "u takes back one change at a time" {
@@ -19,6 +19,17 @@ test "a result that's undone from another page is announced, and r brings it bac
   expect lab.press("\r62.5\r2u").contains("Took back the last change")
   expect lab.press("r").contains("62.50")
   expect lab.press("u1br").contains("There's nothing to redo.")
+}
+
+test "an undo names the gloss that it takes or replaces, and other undos name none" {
+  var lab = Driver.new(Experiment.starter(0))
+  for tile in usually_fired().tiles { _ = lab.press("\r{tile.gloss else 0}\r") }
+  expect lab.press("2gau").contains("Took back the last change. Press r to redo it.")
+  expect lab.press("u").contains("Erased tile 16's gloss of 62.00. Press r to bring it back.")
+  _ = lab.press("r")
+  expect lab.app.experiment == usually_fired()
+  expect lab.press_on(16, "\r63\ru")
+    .contains("Replaced tile 16's gloss of 63.00 with 62.00. Press r to bring it back.")
 }
 
 table Step      | keys: Str {
