@@ -117,12 +117,12 @@ test "only a copy joins a batch that has been in the kiln, and just then it says
   }
 }
 
-// Returns each measured tile's number and gloss.
+// Returns each measured tile's number and gloss, as a message would name them.
 fn measurements(study: Experiment) -> List<Text> {
-  study.tiles.filter_map(tile => "{tile.number}: {try tile.gloss}")
+  study.tiles.filter_map(tile => "tile {tile.number}'s gloss of {try tile.gloss}")
 }
 
-test "no keys break the screen, and only x, Enter, u, r and the y for one change a gloss" (
+test "no keys break the screen, few change a gloss, and none drops one without naming it" (
   choices: List<u8>,
   width: u8,
   height: u8,
@@ -139,6 +139,10 @@ test "no keys break the screen, and only x, Enter, u, r and the y for one change
     _ = lab.press("")
     if event is not :key(:char('x' | 'u' | 'r') | :enter, _) and not is_confirmed {
       expect measurements(lab.app.experiment) == before
+    }
+
+    for had in before {
+      expect measurements(lab.app.experiment).has(had) or lab.app.notice.contains(had)
     }
   }
 }
@@ -197,15 +201,17 @@ test "whatever loses a gloss says which, and how to get it back, and nothing els
     screen = lab.press(entry.keys.last_bytes(1))
     after = copy lab.app.experiment
     lost = before.tiles.first_where(tile => {
-      tile.gloss is some(gloss) and not measurements(after).has("{tile.number}: {gloss}")
+      tile.gloss is some(gloss)
+        and not measurements(after).has("tile {tile.number}'s gloss of {gloss}")
     })
 
     if lost is none {
-      expect not screen.contains("bring it back")
-    } else if entry == :undo {
-      expect screen.contains("Press r to redo it")
+      expect not screen.contains("bring it back") and not screen.contains("'s gloss")
     } else if lost is some(tile) and tile.gloss is some(gloss) {
-      message = screen.lines().first_where(line => line.contains("u to bring it back")) else ""
+      (way_back, way_on) = if entry == :undo { ("r", "u") } else { ("u", "r") }
+      message = screen.lines()
+          .first_where(line => line.contains("Press {way_back} to bring it back"))
+        else ""
       now = after.tiles.first_where(kept => kept.number == tile.number)?.gloss
       expect message.contains("tile {tile.number}'s gloss of {gloss}")
       expect if now is some(new) {
@@ -214,9 +220,9 @@ test "whatever loses a gloss says which, and how to get it back, and nothing els
         not message.contains("with")
       }
 
-      _ = lab.press("u")
+      _ = lab.press(way_back)
       expect lab.app.experiment == before
-      _ = lab.press("r")
+      _ = lab.press(way_on)
     }
   }
 }
