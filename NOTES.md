@@ -19,6 +19,7 @@
 13. Looking at the recipe changes nothing.
 14. No suggested tile or recipe goes in a batch that has a fired tile.
 15. No sheet is printed from a copy whose file something else has changed.
+16. The program never drops a gloss without naming it, or keeping it in a file if one can be written.
 
 ## Other rules
 - The effects, simplest first, are the average, each shift, each factor, and each pair of factors acting together. Three or more factors acting together are taken to do nothing.
@@ -38,7 +39,7 @@
 - Once any tile is outside batch 1, the table and the sheet show each tile's batch.
 - A fired tile's levels can't be changed, it can't be deleted, and a table that has one can't be laid out again.
 - A measured tile that's marked as broken keeps its gloss unused, and gets it back if the mark is removed, unless `x` has erased it.
-- Erasing a gloss or entering a different one over it, or redoing either, shows a message with the tile, the gloss that went, any that replaced it, and that `u` brings it back. Where no gloss is lost, there's no such message.
+- Erasing a gloss or entering a different one over it, or redoing either, shows a message with the tile, the gloss that went, any that replaced it, and that `u` brings it back. An undo that removes or replaces a gloss says the same, with `r`. Where no gloss is lost, there's no such message.
 - A new tile is a copy of the selected one, in the same batch. If that batch has a fired tile, a message names it, and says to use `m` if the copy will be fired later. Deleting a tile doesn't renumber the others.
 - A new or suggested tile gets the number after the highest that the table has had, also in a later run. Laying out a standard design starts afresh from 1, and undoing an addition gives its numbers back. A file that has no record of deleted numbers goes on from its highest.
 - A new factor is low in every tile that's already there.

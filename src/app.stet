@@ -132,7 +132,7 @@ pub fn App.change(edit self, action: fn(edit Experiment) fails Refusal) -> Bool 
   if changed != @experiment {
     @history.push(Frozen.of(@experiment))
     @undone.clear()
-    @notice = lost_gloss_notice(@experiment, changed)
+    @notice = lost_gloss_notice(@experiment, changed, way_back: 'u') else ""
     @switch_to(changed)
   }
 
@@ -142,19 +142,21 @@ pub fn App.change(edit self, action: fn(edit Experiment) fails Refusal) -> Bool 
 // Returns whether this run has made a change, even if it was then taken back.
 pub fn App.has_made_changes(self) -> Bool { not @history.is_empty() or not @undone.is_empty() }
 
-// Names the gloss that a change loses, or is empty if it loses none. A change has at most one.
-fn lost_gloss_notice(was: Experiment, now: Experiment) -> Text {
+// Names the gloss that a change loses, if any, and the key that restores it. A change has at most
+// one.
+fn lost_gloss_notice(was: Experiment, now: Experiment, way_back: Char) -> Text? {
   glosses = Map.of_pairs(now.tiles.filter_map(tile => (tile.number, try tile.gloss)))
   for tile in was.tiles {
     lost = tile.gloss else continue
     subject = "tile {tile.number}'s gloss of {lost}"
-    gloss = glosses.get(tile.number) else return "Erased {subject}. Press u to bring it back."
+    gloss =
+      glosses.get(tile.number) else return "Erased {subject}. Press {way_back} to bring it back."
     if gloss != lost {
-      return "Replaced {subject} with {gloss}. Press u to bring it back."
+      return "Replaced {subject} with {gloss}. Press {way_back} to bring it back."
     }
   }
 
-  ""
+  none
 }
 
 pub fn App.ask(edit self, question: Question, suggestion: Str = "") {
@@ -178,8 +180,9 @@ pub fn App.undo(edit self) {
   }
 
   @undone.push(Frozen.of(@experiment))
+  @notice = lost_gloss_notice(@experiment, earlier.value, way_back: 'r')
+    else "Took back the last change. Press r to redo it."
   @switch_to(earlier.value)
-  @notice = "Took back the last change. Press r to redo it."
 }
 
 pub fn App.redo(edit self) {
@@ -196,7 +199,7 @@ pub fn App.redo(edit self) {
   }
 
   @history.push(Frozen.of(@experiment))
-  @notice = lost_gloss_notice(@experiment, later.value)
+  @notice = lost_gloss_notice(@experiment, later.value, way_back: 'u') else ""
   @switch_to(later.value)
 }
 

@@ -196,7 +196,7 @@ test "however it ends after the file is lost, the experiment is saved or else pr
     program = start("lab/glaze.json")
     if last_change != :in_earlier_run { press(program, "\r62.5\r", "62.50") }
     if last_change == :saved { scenarios.wait(1s) }
-    if last_change == :undone { press(program, "u", "Took back") }
+    if last_change == :undone { press(program, "u", "62.50 with 50.00") }
     if last_change is :saved | :not_yet_saved { study.set_gloss(0, 62.5) }
 
     if mishap == :folder_deleted { remove_lab_folder() } else { remove_file("lab/glaze.json") }
@@ -225,7 +225,7 @@ test "if an older copy has replaced the file, a run that made a change prints th
     write_file("glaze.json", json.encode(study))
     program = start()
     if last_change != :in_earlier_run { press(program, "\r62.5\r", "62.50") }
-    if last_change == :undone { press(program, "u", "Took back") }
+    if last_change == :undone { press(program, "u", "62.50 with 50.00") }
     if last_change != :not_yet_saved { scenarios.wait(1s) }
     if last_change is :saved | :not_yet_saved { study.set_gloss(0, 62.5) }
 
@@ -374,7 +374,7 @@ test "whatever happens to the file, and whenever, p prints the file's own order 
     write_file("glaze.json", json.encode(Experiment.starter(0)))
     program = start()
     if last_change is :saved | :undone { press(program, "\r62.5\r", "62.50") }
-    if last_change == :undone { press(program, "u", "Press r") }
+    if last_change == :undone { press(program, "u", "Erased") }
     if is_order_open { press(program, "4", "Step") }
     scenarios.wait(1s)
 

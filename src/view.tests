@@ -16,7 +16,7 @@ test "u takes back one change at a time" {
 
 test "a result that's undone from another page is announced, and r brings it back" {
   var lab = Driver.new(Experiment.starter(0))
-  expect lab.press("\r62.5\r2u").contains("Took back the last change")
+  expect lab.press("\r62.5\r2u").contains("Erased tile 1's gloss of 62.50. Press r")
   expect lab.press("r").contains("62.50")
   expect lab.press("u1br").contains("There's nothing to redo.")
 }
