@@ -406,9 +406,9 @@ pub fn Experiment.set_gloss(edit self, row: Size, gloss: Gloss?) {
   @tiles[row].gloss = gloss
 }
 
-// Gives a flagged tile its gloss, so she has to have confirmed that she made it.
+// Gives even a flagged tile its first gloss, so she has to have confirmed that she made it.
 pub fn Experiment.confirm_gloss(edit self, row: Size, gloss: Gloss) {
-  require row < @tiles.size and @is_flagged(@tiles[row])
+  require row < @tiles.size and not @tiles[row].is_fired()
   claim @tiles == (old @tiles).with_item_at(row, Tile { ..(old @tiles)[row], gloss })
 
   @tiles[row].gloss = gloss
