@@ -1,7 +1,7 @@
 # Notes
 
 ## Open questions about the spec
-- **What should `g` show when the glossiest settings are forbidden?** The ticket doesn't say, and rule 3 rules out showing them. I show the glossiest allowed settings, and mark each factor that gave way. The other choice is to show no recipe.
+- **Should `p` print if something else changed the file, and it was then deleted?** The ticket says that a missing file isn't a change, and the program often can't know what it held. So `p` prints this copy's sheet and writes the file again. The other choice is to refuse for the rest of a run that has once seen a change.
 
 ## Rules that must always hold
 1. Two effects whose columns are identical or exactly opposite are always reported together, and neither gets sole credit. The one exception is that the average's estimate may name a shift's twins without the shift.
@@ -56,6 +56,7 @@
 - A suggestion describes the table as it would be with the suggested tiles. Effects that would still be twins then are named together, with their signs, as in `B = -AB`.
 - With up to 12 factors, follow-up tiles are chosen from every allowed trial. With more they're chosen from a sample, and the screen says only that none that were tried can clear an effect.
 - The recipe is the allowed tile that should give the most gloss, going by the factors that count. A factor counts if its estimate stands alone and doesn't show as 0.00. Any other is marked as undecided, and adds nothing at either level. Pairs and standard errors play no part.
+- When the glossiest settings are forbidden, `g` shows the glossiest allowed ones.
 - Recipes are compared by the estimates before they're rounded for the screen. Of two that tie, the one that's low in the first factor where they differ wins.
 - A factor that's set against its estimate, or is undecided and high, is marked as avoiding a forbidden combination.
 - If no factor counts, or else if every tile is forbidden, `g` says which, and shows no recipe.
