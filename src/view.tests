@@ -34,7 +34,7 @@ test "an undo names the gloss that it takes or replaces, and other undos name no
 
 table Step      | keys: Str {
   flip          | "1 "
-  measure       | "1\r62.5\r"
+  measure       | "1\r62.5\ry"
   erase         | "1x"
   break_tile    | "1b"
   copy_tile     | "1n"
