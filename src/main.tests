@@ -315,6 +315,22 @@ test "a file that's only missing gets no warning, and p prints the sheet and wri
   })
 }
 
+test "a file that's changed and then deleted is just missing" with scenarios {
+  scenarios.run(main, autostart: false, () => {
+    quit(start())
+    study = saved_study()
+    second = outdated_copy()
+    press(second, "4", out_of_date)
+    remove_file("glaze.json")
+    expect becomes_true(2s, () => not screen(second).contains("file"))
+
+    second.type_text("p")
+    expect second.wait_for_exit(2s) == 0 and order.sheet(study).size == 1 + 16
+    expect screen(second).contains(order.sheet(study).join("\n"))
+    expect saved_study() == study and study.rules == [] and all_files().keys() == ["glaze.json"]
+  })
+}
+
 test "the warning stays for as long as its cause, even beside a failed save" with scenarios {
   scenarios.run(main, autostart: false, () => {
     quit(start())
@@ -516,6 +532,29 @@ test "the new file goes in the home folder if the working one can't take it" wit
       expect new_files(had) == [kept] and last_words(program).contains(kept)
       expect json.decode_saved<Experiment>(read_file(kept) else "") == fired_starter()
     }
+  })
+}
+
+test "the new file takes the lowest number that's free, and leaves the others alone"
+    with scenarios {
+  run_as_written()  // Otherwise the new seed may be chosen to be the old one.
+  scenarios.run(main, autostart: false, () => {
+    quit(start())
+    for number in [1, 3] {
+      write_file("unsaved-tiles/experiment-{number}.json", "mine {number}")
+    }
+
+    (first, second) = (start(), start())
+    first.type_text("4s")
+    quit(first)
+
+    had = all_files()
+    second.type_text("\r54\rq")
+    kept = "unsaved-tiles/experiment-2.json"
+    expect second.wait_for_exit(2s) == 1 and last_words(second).contains(kept)
+    expect new_files(had) == [kept]
+    expect json.decode_saved<Experiment>(read_file(kept) else "").tiles[0].gloss == 54
+    expect had.all((path, contents) => all_files().get(path) == contents)
   })
 }
 

@@ -32,6 +32,20 @@ test "an undo names the gloss that it takes or replaces, and other undos name no
     .contains("Replaced tile 16's gloss of 63.00 with 62.00. Press r to bring it back.")
 }
 
+test "a refusal closes its dialog, unless another answer could be taken" {
+  (keys, refusal, stays_open) = each(
+    ("\r50\r", "it can't be measured", false),
+    ("l\r", "the table can't be replaced", false),
+    ("5n\r", "can't be blank", true),
+    ("6n\r", "Choose a level", true),
+  )
+  var lab = Driver.new(Experiment.starter(0))
+  _ = lab.press("b")
+  before = copy lab.app.experiment
+  expect lab.press(keys).contains(refusal) and lab.app.experiment == before
+  expect (lab.app.question is not none) == stays_open
+}
+
 table Step      | keys: Str {
   flip          | "1 "
   measure       | "1\r62.5\ry"

@@ -150,6 +150,27 @@ test "a factor that's a shift's twin is undecided" {
     == [Tile { number: 17, levels: trial_of("------+"), batch: 3 }]
 }
 
+test "a recipe that's alone in a new batch measures only that batch's shift" {
+  var lab = Driver.new(usually_fired(), (80, 60))
+  before = lab.recipe()
+  _ = lab.press("a\r20\r")
+  lines = lab.estimates()
+  expect lines[2].starts_with("58.00 ±0.00 average")
+    and lines[3].starts_with("-46.00 ±0.00 batch 2 ")
+  expect lines.has("+10.00 ±0.00 ██████████ A kiln heat, 1220 °C → 1260 °C")
+  expect lab.recipe() == before
+}
+
+test "a factor that was never varied stops every recipe" {
+  var lab = Driver.new(usually_fired(), (80, 60))
+  _ = lab.press("5nsieve\r")
+  expect lab.estimates().has("+10.00 ±0.00 ██████████ A - AH together")
+  screen = lab.press("g")
+  expect screen.contains("No factor counts") and not is_recipe(screen)
+  _ = lab.press("u")
+  expect lab.recipe() == lines_of("+-????+")
+}
+
 test "an estimate counts unless it shows as 0.00" {
   var lab = Driver.new(Experiment.starter(0))
   _ = lab.press("\r50\r".repeat(15) + "\r50.08\r")

@@ -1,6 +1,7 @@
 import /src/driver { Driver, panel_lines }
 import /src/effects { Effect }
 import /src/exact
+import /src/experiment { Experiment }
 import /src/samples { drawn_study, fired_starter, sixteen_trials, study_of }
 
 // Types in a gloss of 50, which heat raises by 12 and which grinding × cooling moves by 6.
@@ -30,6 +31,16 @@ test "a broken tile doesn't count as a gloss of zero" {
   var lab = measured_lab()
   screen = lab.press("b2")
   expect screen.contains("From 15 tiles. None is spare") and screen.contains("+12.00")
+}
+
+test "what three factors do together is credited to another effect" {
+  var lab = Driver.new(Experiment.starter(0), (80, 60))
+  for tile in copy lab.app.experiment.tiles {
+    highs = [1, 2, 4].count(factor => tile.levels[factor] == :high)
+    _ = lab.press(if highs is 1 | 3 { "\r60\r" } else { "\r50\r" })
+  }
+
+  expect lab.estimates()[2] == "+10.00 ±0.00 ██████████ A kiln heat, 1220 °C → 1260 °C"
 }
 
 test "it says so if nothing has been measured" {

@@ -1,5 +1,5 @@
-import /src/driver { Driver, down, escape }
-import /src/experiment { Factor }
+import /src/driver { Driver, down, escape, up }
+import /src/experiment { Experiment, Factor }
 import /src/samples { sixteen_trials, study_of }
 
 // Forbids high heat with a thin coat, which tiles 2, 6, 10 and 14 have.
@@ -15,6 +15,15 @@ test "a combination can be forbidden, and allowed again" {
   _ = lab.open(:forbidden)
   expect lab.press("d").contains("Nothing is forbidden")
   expect lab.app.experiment == study_of(sixteen_trials())
+}
+
+test "forbidding a combination again closes the dialog, and is no change" {
+  var lab = Driver.new(Experiment.starter(0))
+  screen = lab.press("6n {down} \rn {up} \r")
+  expect lab.app.question is none and screen.count("kiln heat: 1260 °C and coat: thick") == 1
+  expect lab.app.experiment.rules.size == 1
+  expect lab.press("u").contains("Nothing is forbidden")
+  expect lab.press("u").contains("There's nothing to undo.")
 }
 
 test "a tile that was measured before it was forbidden still counts" {

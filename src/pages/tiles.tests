@@ -245,6 +245,21 @@ test "each new tile gets the number after the highest that the table has had" (s
   }
 }
 
+test "with no tile number left, a and n say so and add nothing" {
+  last = Int.max_value()
+  file = json.encode(Experiment.starter(0)).replace(`"number":16`, `"number":` + "{last - 1}")
+  study = json.decode_saved<Experiment>(file)
+  var lab = Driver.new(study)
+  expect lab.press("3\r").contains("14 more tiles")
+  expect lab.press("a").contains("no tile number left") and lab.app.experiment == study
+  expect lab.press("u").contains("There's nothing to undo.")
+
+  _ = lab.press("1n")
+  expect numbers(lab.app.experiment) == numbers(study) + [last]
+  expect lab.press("n").contains("no tile number left")
+  expect numbers(lab.app.experiment) == numbers(study) + [last]
+}
+
 fn batches(study: Experiment) -> List<Int> { study.tiles.map(tile => tile.batch) }
 
 test "m moves an unfired tile at once, n copies its batch, and a new layout is all batch 1" {
