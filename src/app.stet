@@ -1,7 +1,7 @@
 // The state of the interface. Every change to the experiment goes through `App.change`.
 import ./design { Design }
 import ./estimates { Report }
-import ./experiment { Experiment, Gloss, Refusal, adds_tiles, is_fresh }
+import ./experiment { Experiment, Factor, Gloss, Refusal, Unconfirmed, adds_tiles, is_fresh }
 import ./follow_up { Proposal }
 import ./forbidden { Combination, is_allowed }
 import ./recipe { Recipe }
@@ -28,15 +28,23 @@ pub table Field | title: Str {
 // What an open dialog is asking for.
 pub type Question =
   | gloss
-  | made(gloss: Gloss)  // whether she made the selected tile, which is flagged as forbidden
   | batch
-  | move(to: Batch)  // whether to move the selected tile, after firing
   | layout(selected: Size)
   | new_factor
   | factor_field
-  | correction(words: Text)  // whether to give the selected field these words, after firing
-  | factor_deletion          // whether to delete the selected factor, after firing
   | rule(Combination)
+  | confirmation(RiskyChange)
+
+// A change that she may have to confirm. A page hands it to `App.attempt`, the experiment says
+// whether to ask, and the question then holds the change until `y` calls `App.confirm`.
+pub type RiskyChange =
+  | gloss(row: Size, gloss: Gloss)
+  | batch(row: Size, batch: Batch)
+  | wording(at: Size, factor: Factor)
+  | factor_removal(at: Size)
+
+// What became of a change. After `refused`, the notice says why.
+pub type Outcome = made | refused | unconfirmed
 
 pub type App {
   pub readonly experiment: Experiment,
@@ -114,9 +122,9 @@ pub fn App.new(take start: Experiment) -> App {
   }
 }
 
-// Makes all of a change, or else none of it and says why. Returns whether it was allowed.
-pub fn App.change(edit self, action: fn(edit Experiment) fails Refusal) -> Bool {
-  claim result or @experiment == old @experiment
+// Makes all of a change, or none of it.
+pub fn App.change(edit self, action: fn(edit Experiment) fails Refusal | Unconfirmed) -> Outcome {
+  claim result == :made or @experiment == old @experiment
   claim if @experiment == old @experiment {
     @history == old @history and @undone == old @undone
   } else {
@@ -124,9 +132,11 @@ pub fn App.change(edit self, action: fn(edit Experiment) fails Refusal) -> Bool 
   }
 
   var changed = @experiment
-  action(edit changed) catch refusal {
-    @notice = refusal.message
-    return false
+  action(edit changed) catch failure {
+    return match failure {
+      Refusal(refusal) => @refuse(refusal.message)
+      Unconfirmed(_) => :unconfirmed
+    }
   }
 
   if changed != @experiment {
@@ -136,7 +146,43 @@ pub fn App.change(edit self, action: fn(edit Experiment) fails Refusal) -> Bool 
     @switch_to(changed)
   }
 
-  true
+  :made
+}
+
+pub fn App.refuse(edit self, reason: Str) -> Outcome {
+  @notice = reason
+  :refused
+}
+
+// Makes the change, or refuses it, or asks her to confirm it.
+pub fn App.attempt(edit self, take change: RiskyChange) -> Outcome {
+  outcome = @apply(change, is_confirmed: false)
+  if outcome == :unconfirmed { @ask(:confirmation(change)) }
+  outcome
+}
+
+// Makes the change that she's being asked about.
+pub fn App.confirm(edit self) {
+  some(:confirmation(change)) = @question.take() else panic("she's being asked to confirm")
+  _ = @apply(change, is_confirmed: true)
+}
+
+fn App.apply(edit self, change: RiskyChange, is_confirmed: Bool) -> Outcome {
+  outcome = @change((edit study) => match change {
+    :gloss(row, gloss) => study.set_gloss(row, gloss, is_confirmed)
+    :batch(row, batch) => study.set_batch(row, batch, is_confirmed)
+    :wording(at, factor) => study.reword_factor(at, factor, is_confirmed)
+    :factor_removal(at) => study.remove_factor(at, is_confirmed)
+  })
+
+  if outcome == :made and change is :gloss(row, _) { @select_tile_after(row) }
+  outcome
+}
+
+// Selects the next tile that isn't flagged, so that many glosses can be entered without the arrows.
+fn App.select_tile_after(edit self, row: Size) {
+  passed = @experiment.tiles[row + 1..].find_where(tile => not @experiment.is_flagged(tile))
+  @tile = row + 1 + (passed else return)
 }
 
 // Returns whether this run has made a change, even if it was then taken back.
@@ -236,7 +282,7 @@ pub fn App.accept_proposal(edit self) {
 
 fn App.add_and_show(edit self, trials: [Trial], batch: Batch) {
   first = @experiment.tiles.size
-  if not @change((edit study) => study.add_tiles(trials, batch)) { return }
+  if @change((edit study) => study.add_tiles(trials, batch)) != :made { return }
 
   numbers = @experiment.tiles[first..].map(tile => tile.number)
   @notice = match numbers {

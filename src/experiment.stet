@@ -1,4 +1,7 @@
 // Everything that the technician has entered, and the ways in which she may change it.
+//
+// A change that's never allowed fails with a `Refusal`. One that she has to confirm takes
+// `is_confirmed`, and without that it fails with `Unconfirmed`, if there's no reason to refuse it.
 import json { Json }
 import ./design { Design, clears_no_twin }
 import ./effects
@@ -53,26 +56,19 @@ pub type Experiment {
   // Only entering or erasing a tile's own gloss can lose a measurement.
   claim every method except [set_gloss] { keeps_measurements(old @tiles, @tiles) }
   // A forbidden tile is left off the sheet, so a gloss for it may be meant for another. It takes
-  // one only when she confirms that.
-  claim every method except [confirm_gloss] {
-    measures_no_forbidden(old @tiles, @tiles, old @rules)
-  }
+  // one only when she confirms that, as `set_gloss` claims.
+  claim every method except [set_gloss] { measures_no_forbidden(old @tiles, @tiles, old @rules) }
   // A fired tile keeps its number, levels, gloss, broken mark and batch. Each of these five methods
   // says just what it changes.
-  claim every method except [set_gloss, toggle_broken, correct_batch, add_factor, remove_factor] {
-    every tile in old @tiles {
-      (tile.gloss is none and not tile.is_broken) or @tiles.has(tile)
-    }
+  claim every method except [set_gloss, toggle_broken, set_batch, add_factor, remove_factor] {
+    keeps_fired_tiles(old @tiles, @tiles)
   }
   // Levels go by position, so they'd mean something else if the factors moved.
-  claim every method except [add_factor, rename_factor, correct_factor, remove_factor] {
-    @factors == old @factors
-  }
-  // A fired tile also keeps the words that say what it was made at, unless she corrects them.
-  claim every method except [add_factor, correct_factor, remove_factor] {
-    every tile in old @tiles {
-      (tile.gloss is none and not tile.is_broken) or reads_the_same(tile, old @factors, @factors)
-    }
+  claim every method except [add_factor, reword_factor, remove_factor] { @factors == old @factors }
+  // A fired tile also keeps the words that say what it was made at, unless she confirms a
+  // correction, as `reword_factor` claims.
+  claim every method except [add_factor, reword_factor, remove_factor] {
+    keeps_fired_words(old @tiles, old @factors, @factors)
   }
   // A combination stays forbidden until she allows it again.
   claim every method except [remove_rule, add_factor, remove_factor] {
@@ -105,6 +101,16 @@ spec fn measures_no_forbidden(was: [Tile], now: [Tile], rules: [Combination]) ->
   }
 }
 
+spec fn keeps_fired_tiles(was: [Tile], now: [Tile]) -> Bool {
+  every tile in was { (tile.gloss is none and not tile.is_broken) or now.has(tile) }
+}
+
+spec fn keeps_fired_words(tiles: [Tile], was: [Factor], now: [Factor]) -> Bool {
+  every tile in tiles {
+    (tile.gloss is none and not tile.is_broken) or reads_the_same(tile, was, now)
+  }
+}
+
 spec fn reads_the_same(tile: Tile, was: [Factor], now: [Factor]) -> Bool {
   every at, level in tile.levels {
     now[at].name == was[at].name
@@ -133,21 +139,20 @@ spec fn has_extra_factor(wide: Experiment, narrow: Experiment, at: Int) -> Bool 
     })
 }
 
-// Why a change wasn't made.
+// Why a change can't be made, even if she confirms it.
 pub table Refusal   | message: Str {
   already_fired     | "That tile has been fired. Erase its result first if it's wrong."
   tile_is_broken    | "That tile is marked as broken, so it can't be measured."
-  tile_is_forbidden | "That tile is forbidden, so a gloss for it has to be confirmed."
   has_results       | "Some tiles have been fired, so the table can't be replaced."
   blank_label       | "A factor's name and levels can't be blank."
-  words_are_fired   | "Those words describe fired tiles, so a change has to be confirmed."
-  batch_is_fired    | "That tile has been fired, so a move has to be confirmed."
   last_factor       | "An experiment needs at least one factor."
   factor_was_varied | "Measured tiles differ in that factor, so its effect can't be left out."
   factor_in_rule    | "A forbidden combination names that factor. Delete the combination first."
   empty_rule        | "Choose a level for at least one factor."
   out_of_numbers    | "There's no tile number left after the last one."
 }
+
+pub data Unconfirmed {}
 
 pub fn Tile.is_fired(self) -> Bool { @gloss is not none or @is_broken }
 
@@ -222,32 +227,22 @@ pub fn Experiment.count_reworded(self, at: Size, factor: Factor) -> Size {
   })
 }
 
-// Returns why the factor can't have these words, even as a correction.
-pub fn Experiment.wording_refusal(self, at: Size, factor: Factor) -> Refusal? {
+// Words that describe a fired tile change only if she confirms that they were a slip.
+pub fn Experiment.reword_factor(
+  edit self,
+  at: Size,
+  take factor: Factor,
+  is_confirmed: Bool = false,
+) {
   require at < @factors.size
+  claim @factors == if fails { old @factors } else { (old @factors).with_item_at(at, factor) }
+  claim is_confirmed or keeps_fired_words(old @tiles, old @factors, @factors)
 
-  if factor.has_blank() { return :blank_label }
+  if factor.has_blank() { fail Refusal.blank_label }
 
   // A corrected slip looks just like a new setting, which would change what's forbidden.
-  if factor != @factors[at] and @is_in_rule(at) { return :factor_in_rule }
-  none
-}
-
-// Changes words that no fired tile was made at.
-pub fn Experiment.rename_factor(edit self, at: Size, take factor: Factor) {
-  require at < @factors.size
-  claim @factors == if fails { old @factors } else { (old @factors).with_item_at(at, factor) }
-
-  if @count_reworded(at, factor) > 0 { fail Refusal.words_are_fired }
-  @correct_factor(at, factor)
-}
-
-// Changes the words for the fired tiles too, so she has to have confirmed that they were a slip.
-pub fn Experiment.correct_factor(edit self, at: Size, take factor: Factor) {
-  require at < @factors.size
-  claim @factors == if fails { old @factors } else { (old @factors).with_item_at(at, factor) }
-
-  if @wording_refusal(at, factor) is some(refusal) { fail refusal }
+  if factor != @factors[at] and @is_in_rule(at) { fail Refusal.factor_in_rule }
+  if @count_reworded(at, factor) > 0 and not is_confirmed { fail Unconfirmed {} }
   @factors[at] = factor
 }
 
@@ -255,24 +250,18 @@ fn Experiment.is_in_rule(self, factor: Size) -> Bool {
   @rules.any(rule => rule[factor] is not none)
 }
 
-// Returns why the factor can't be deleted, even if she confirms it.
-pub fn Experiment.removal_refusal(self, at: Size) -> Refusal? {
-  require at < @factors.size
-
-  if @factors.size == 1 { return :last_factor }
-  if @is_in_rule(at) { return :factor_in_rule }
-
-  // Without this, whatever the factor did would be credited to the effects that it's mixed with.
+fn Experiment.differs_among_measured(self, factor: Size) -> Bool {
   measured = @tiles.filter(tile => tile.gloss is not none)
-  if measured.any(tile => tile.levels[at] != measured[0].levels[at]) { return :factor_was_varied }
-  none
+  measured.any(tile => tile.levels[factor] != measured[0].levels[factor])
 }
 
 pub fn Experiment.count_fired(self) -> Size { @tiles.count(tile => tile.is_fired()) }
 
-pub fn Experiment.remove_factor(edit self, at: Size) {
+// Fired tiles lose the record of a setting only if she confirms that.
+pub fn Experiment.remove_factor(edit self, at: Size, is_confirmed: Bool = false) {
   require at < @factors.size
   claim if fails { self == old self } else { has_extra_factor(old self, self, at) }
+  claim is_confirmed or keeps_fired_tiles(old @tiles, @tiles)
 
   // No two glosses that came from different settings are made to look like repeats.
   claim if succeeds {
@@ -283,7 +272,12 @@ pub fn Experiment.remove_factor(edit self, at: Size) {
     }
   }
 
-  if @removal_refusal(at) is some(refusal) { fail refusal }
+  if @factors.size == 1 { fail Refusal.last_factor }
+  if @is_in_rule(at) { fail Refusal.factor_in_rule }
+
+  // Without this, whatever the factor did would be credited to the effects that it's mixed with.
+  if @differs_among_measured(at) { fail Refusal.factor_was_varied }
+  if @count_fired() > 0 and not is_confirmed { fail Unconfirmed {} }
   _ = @factors.remove(at)
   for edit tile in @tiles { _ = tile.levels.remove(at) }
   for edit rule in @rules { _ = rule.remove(at) }
@@ -347,23 +341,17 @@ pub fn Experiment.flip(edit self, row: Size, factor: Size) {
   @tiles[row].levels[factor] = @tiles[row].levels[factor].opposite()
 }
 
-// Puts a tile that hasn't been fired in this batch.
-pub fn Experiment.move_tile(edit self, row: Size, batch: Batch) {
+// A fired tile moves to another batch only if she confirms that.
+pub fn Experiment.set_batch(edit self, row: Size, batch: Batch, is_confirmed: Bool = false) {
   require row < @tiles.size
   spec was = (old @tiles)[row]
-  claim fails == was.is_fired()
+  claim fails == (was.is_fired() and batch != was.batch and not is_confirmed)
   claim @tiles
     == if fails { old @tiles } else { (old @tiles).with_item_at(row, Tile { ..was, batch }) }
+  claim is_confirmed or keeps_fired_tiles(old @tiles, @tiles)
 
-  if @tiles[row].is_fired() { fail Refusal.batch_is_fired }
-  @correct_batch(row, batch)
-}
-
-// Moves even a fired tile, so she has to have confirmed it.
-pub fn Experiment.correct_batch(edit self, row: Size, batch: Batch) {
-  require row < @tiles.size
-  claim @tiles == (old @tiles).with_item_at(row, Tile { ..(old @tiles)[row], batch })
-
+  tile = @tiles[row]
+  if tile.is_fired() and batch != tile.batch and not is_confirmed { fail Unconfirmed {} }
   @tiles[row].batch = batch
 }
 
@@ -391,25 +379,23 @@ pub spec fn is_fresh(batch: Int, tiles: [Tile]) -> Bool {
   }
 }
 
-// Enters a tile's gloss, or with none erases it.
-pub fn Experiment.set_gloss(edit self, row: Size, gloss: Gloss?) {
+// Enters a tile's gloss, or with none erases it. A flagged tile takes one only if she confirms that
+// she made it.
+pub fn Experiment.set_gloss(edit self, row: Size, gloss: Gloss?, is_confirmed: Bool = false) {
   require row < @tiles.size
   claim @tiles.size == (old @tiles).size
   claim every other in 0..@tiles.size { other == row or @tiles[other] == (old @tiles)[other] }
   claim if succeeds { @tiles[row] == Tile { ..(old @tiles)[row], gloss } }
   claim if fails { @tiles == old @tiles }
   spec was = (old @tiles)[row]
-  claim fails == (gloss is not none and (was.is_broken or (old self).is_flagged(was)))
+  claim fails
+    == (gloss is not none and (was.is_broken or ((old self).is_flagged(was) and not is_confirmed)))
+  claim is_confirmed or measures_no_forbidden(old @tiles, @tiles, old @rules)
 
-  if @tiles[row].is_broken and gloss is not none { fail Refusal.tile_is_broken }
-  if @is_flagged(@tiles[row]) and gloss is not none { fail Refusal.tile_is_forbidden }
-  @tiles[row].gloss = gloss
-}
-
-// Gives even a flagged tile its first gloss, so she has to have confirmed that she made it.
-pub fn Experiment.confirm_gloss(edit self, row: Size, gloss: Gloss) {
-  require row < @tiles.size and not @tiles[row].is_fired()
-  claim @tiles == (old @tiles).with_item_at(row, Tile { ..(old @tiles)[row], gloss })
+  if gloss is not none {
+    if @tiles[row].is_broken { fail Refusal.tile_is_broken }
+    if @is_flagged(@tiles[row]) and not is_confirmed { fail Unconfirmed {} }
+  }
 
   @tiles[row].gloss = gloss
 }

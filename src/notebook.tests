@@ -16,7 +16,7 @@ test "everything reads back as it was saved" {
   study.toggle_broken(1)
   study.add_rule([none, :low, none, none, none, none, :high])
   study.reshuffle(77)
-  study.correct_batch(0, 4)
+  study.set_batch(0, 4, is_confirmed: true)
 
   var book = Notebook.open("glaze.json")
   expect book.saved is none

@@ -74,7 +74,7 @@ test "each tile to be made has one row, with its own levels under their factors'
 
 test "a label from a file can't start a row of its own" {
   var study = study_of(trials_of("+------"))
-  study.rename_factor(0, Factor { name: "heat", low: "cool", high: "hot\n   2     9  cool" })
+  study.reword_factor(0, Factor { name: "heat", low: "cool", high: "hot\n   2     9  cool" })
   expect sheet(study).size == 2
 }
 
@@ -93,7 +93,7 @@ test "firing a tile leaves the others in their order" (seed: u32, choice: u8) {
 
 test "once any tile is outside batch 1, even a fired one, the sheet gives each tile's batch" {
   var study = study_of(trials_of("+-+-+-+ -+-+-+-"))
-  study.move_tile(0, 12)
+  study.set_batch(0, 12)
   expect sheet(study) == [
     "Step  Tile  Batch  kiln heat  coat   grinding  soak    cooling  silica  clay   Gloss",
     "   1     2      1  1220 °C    thick  1 h       40 min  slow     35%     buff",
@@ -111,7 +111,7 @@ test "the order goes batch by batch, and each batch keeps the order that it had"
   var study = Experiment.starter(seed)
   before = numbers(study)
   batches = [1, 2, 10]
-  for row, choice in choices { study.move_tile(row, batches[choice % 3]) }
+  for row, choice in choices { study.set_batch(row, batches[choice % 3]) }
   expect numbers(study)
     == batches.flat_map(batch => before.filter(number => study.tiles[number - 1].batch == batch))
 }
@@ -128,7 +128,7 @@ test "every order is about as likely as any other" {
 
 test "the sheet can be followed when two levels, or two factors, have the same words" {
   var study = study_of(trials_of("-+----- -------"))
-  study.rename_factor(1, Factor { name: "soak", low: "thick", high: "thick" })
+  study.reword_factor(1, Factor { name: "soak", low: "thick", high: "thick" })
   expect sheet(study) == [
     "Step  Tile  A kiln heat  B soak     C grinding  D soak  E cooling  F silica  G clay  Gloss",
     "   1     1  1220 °C      thick (+)  1 h         10 min  slow       25%       buff",
@@ -157,7 +157,7 @@ fn all_read_differently(texts: [Text]) -> Bool {
 test "whatever the words are, different settings never read the same" (labels: [[Label; 3]; 2]) {
   var study = study_with_factors(2)
   for at, [name, low, high] in labels {
-    study.rename_factor(at, Factor { name: name.words, low: low.words, high: high.words })
+    study.reword_factor(at, Factor { name: name.words, low: low.words, high: high.words })
   }
 
   study.add_tiles(trials_of("-- +- -+ ++"), 1)

@@ -115,7 +115,7 @@ fn draw_batches(edit study: Experiment, edit rng: random.Rng) {
         else => tile.levels[a] == tile.levels[b]
       }
 
-      if is_moved { study.correct_batch(row, batch) }
+      if is_moved { study.set_batch(row, batch, is_confirmed: true) }
     }
   }
 }

@@ -148,7 +148,7 @@ test "no keys break the screen, few change a gloss, and none drops one without n
     events = lab.session.active_events()
     event = events[choice % events.size]
     before = measurements(lab.app.experiment)
-    is_confirmed = lab.app.question is :made(_) and event is :key(:char('y'), _)
+    is_confirmed = lab.app.question is :confirmation(:gloss(_, _)) and event is :key(:char('y'), _)
     lab.session.send_event(event)
     _ = lab.press("")
     if event is not :key(:char('x' | 'u' | 'r') | :enter, _) and not is_confirmed {
@@ -245,7 +245,7 @@ test "no page cuts a factor's name or levels short" (lengths: [u8; 3]) {
   starts = lengths.map(length => "word ".repeat(length % 20))
   (name, low, high) = (starts[0], starts[1], starts[2])
   var study = study_with_factors(1)
-  study.rename_factor(0, Factor { name: "{name}heat", low: "{low}cool", high: "{high}hot" })
+  study.reword_factor(0, Factor { name: "{name}heat", low: "{low}cool", high: "{high}hot" })
   var lab = Driver.new(study, (80, 60))
   _ = lab.press("nn \r60\r")
   lab.app.tile = 0
@@ -288,7 +288,7 @@ test "whatever a tall terminal shows can be scrolled to in a short one" (bits: u
   set_time_limit(120s)
   var study = study_with_factors(8)
   for at in 0..8 {
-    study.rename_factor(at, Factor {
+    study.reword_factor(at, Factor {
       name: "the bath at stage{at}",
       low: "cool{at}",
       high: "hot{at}",
@@ -322,7 +322,7 @@ test "each factor is in sight, or is counted on the side where it's hidden" (
   count = 1 + extra_factors % 14
   var study = study_with_factors(count)
   for at in 0..count {
-    study.rename_factor(at, Factor { name: "x{at}", low: "[cool{at}]", high: "hot" })
+    study.reword_factor(at, Factor { name: "x{at}", low: "[cool{at}]", high: "hot" })
   }
 
   batch = 1 + extra_batches % 2

@@ -1,8 +1,7 @@
 // Small pieces that several pages use.
 import extra/term_ui as ui
 import extra/tui { Style }
-import ./app { App }
-import ./experiment { Experiment, Refusal }
+import ./app { App, Outcome }
 
 pub const scroll_bar_width = 1
 const no_break_space = "\u{a0}"
@@ -61,28 +60,22 @@ pub fn paragraph_list(name: Str, paragraphs: [Text], selected: Size) -> Size {
   chosen
 }
 
-// A dialog that edits `app.typed`. At Enter it calls `accept`, and closes if that returns true.
-pub fn ask(edit app: App, title: Str, accept: fn(edit App, Str) -> Bool) {
+// A dialog that edits `app.typed`. At Enter it calls `accept`, and closes if that made a change.
+pub fn ask(edit app: App, title: Str, accept: fn(edit App, Str) -> Outcome) {
   ui.dialog("question", title, () => {
     if ui.text_input("answer", edit app.typed) {
       answer = copy app.typed.trim()
-      if accept(edit app, answer) { app.question = none }
+      if accept(edit app, answer) == :made { app.question = none }
     }
 
     if ui.is_pressed(:escape, help: "cancel") { app.question = none }
   })
 }
 
-// The keys of a dialog that asks before it changes the record of fired tiles. Only `y` does that.
-// Enter does nothing, since it may be the key that opened the dialog. Returns true at the change.
-pub fn confirm_keys(edit app: App, help: Str, action: fn(edit Experiment) fails Refusal) -> Bool {
-  var is_changed = false
-  if ui.is_pressed(:char('y'), help: help) {
-    is_changed = app.change(action)
-    app.question = none
-  }
-
+// The keys of a dialog that asks her to confirm a change, which only `y` does. Enter does nothing,
+// since it may be the key that opened the dialog.
+pub fn confirm_keys(edit app: App, help: Str) {
+  if ui.is_pressed(:char('y'), help: help) { app.confirm() }
   if ui.is_pressed(:char('n'), help: "cancel") { app.question = none }
   if ui.is_pressed(:escape, help: "cancel") { app.question = none }
-  is_changed
 }

@@ -86,7 +86,7 @@ test "a adds the recipe as one tile each time, and one u takes it back" {
 
 test "with no batch number left, a says so and adds nothing" {
   var study = usually_fired()
-  for row in 0..16 { study.correct_batch(row, Int.max_value()) }
+  for row in 0..16 { study.set_batch(row, Int.max_value(), is_confirmed: true) }
 
   var lab = Driver.new(study)
   screen = lab.press("2ga")
@@ -141,7 +141,7 @@ test "a break closes its batch to the recipe, and n says when its copy joins a f
 
 test "a factor that's a shift's twin is undecided" {
   var study = usually_fired()
-  for row in 1..16 by 2 { study.correct_batch(row, 2) }
+  for row in 1..16 by 2 { study.set_batch(row, 2, is_confirmed: true) }
 
   var lab = Driver.new(study)
   expect lab.recipe() == lines_of("?-????+")
@@ -230,7 +230,7 @@ test "an undo, a redo, a page or Escape closes the recipe, and a then adds nothi
 
 test "names and levels that look alike are told apart" {
   var study = usually_fired()
-  study.correct_factor(1, Factor { name: "Clay", low: "thick", high: "Thick" })
+  study.reword_factor(1, Factor { name: "Clay", low: "thick", high: "Thick" }, is_confirmed: true)
   var lab = Driver.new(study)
   lines = lab.recipe()
   expect lines[1] == "B Clay: thick (-)" and lines[6] == "G clay: white"
@@ -240,7 +240,7 @@ test "a recipe that doesn't fit scrolls, and none of its words is cut" {
   var study = study_with_factors(10)
   for at in 0..10 {
     name = "{"long ".repeat(4 * at)}name{at}"
-    study.rename_factor(at, Factor { name, low: "low{at}", high: "high{at}" })
+    study.reword_factor(at, Factor { name, low: "low{at}", high: "high{at}" })
   }
 
   study.lay_out(32)

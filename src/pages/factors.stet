@@ -1,6 +1,6 @@
 // The factors' names, and what low and high mean for each.
 import extra/term_ui as ui
-import /src/app { App, Field }
+import /src/app { App, Field, Outcome }
 import /src/experiment { Factor }
 import /src/trial { factor_letter }
 import /src/widgets { ask, cell, confirm_keys, heading, right_column }
@@ -15,7 +15,6 @@ const columns = [
 pub fn show(edit app: App) {
   ui.panel("Factors", height: :fill, () => factor_table(edit app))
 
-  at = app.factor
   if ui.is_pressed(:left) {
     app.field = if app.field == :high { :low } else { :name }
   }
@@ -24,14 +23,17 @@ pub fn show(edit app: App) {
     app.field = if app.field == :name { :low } else { :high }
   }
 
-  if ui.is_pressed(:enter, help: "edit") { app.ask(:factor_field, field_text(app, at, app.field)) }
+  if ui.is_pressed(:enter, help: "edit") {
+    app.ask(:factor_field, field_text(app.experiment.factors[app.factor], app.field))
+  }
+
   if ui.is_pressed(:char('n'), help: "new") { app.ask(:new_factor) }
-  if ui.is_pressed(:char('d'), help: "delete") { delete_factor(edit app) }
+  if ui.is_pressed(:char('d'), help: "delete") { _ = app.attempt(:factor_removal(app.factor)) }
 
   if app.question is :new_factor { ask(edit app, "Name of the new factor", add_factor) }
   if app.question is :factor_field { ask(edit app, field_title(app), set_field) }
-  if app.question is :correction(words) { correction_dialog(edit app, words) }
-  if app.question is :factor_deletion { deletion_dialog(edit app) }
+  if app.question is :confirmation(:wording(at, factor)) { confirm_wording(edit app, at, factor) }
+  if app.question is :confirmation(:factor_removal(at)) { confirm_removal(edit app, at) }
 }
 
 fn factor_table(edit app: App) {
@@ -40,12 +42,12 @@ fn factor_table(edit app: App) {
     if column == 0 { return ui.label(factor_letter(row), align: :right) }
 
     field = Field.all[column - 1]
-    cell(field_text(app, row, field), is_selected: row == app.factor and field == app.field)
+    text = field_text(app.experiment.factors[row], field)
+    cell(text, is_selected: row == app.factor and field == app.field)
   })
 }
 
-fn field_text(app: App, at: Size, field: Field) -> Text {
-  factor = app.experiment.factors[at]
+fn field_text(factor: Factor, field: Field) -> Text {
   match field {
     :name => factor.name
     :low => factor.low
@@ -67,55 +69,33 @@ fn reworded(app: App, words: Str) -> Factor {
   factor
 }
 
-fn set_field(edit app: App, answer: Str) -> Bool {
-  (at, factor) = (app.factor, reworded(app, answer))
-  if app.experiment.wording_refusal(at, factor) is some(refusal) {
-    app.notice = refusal.message
-    return false
-  }
-
-  if app.experiment.count_reworded(at, factor) > 0 {
-    app.ask(:correction(words: answer))
-    return false
-  }
-
-  app.change((edit study) => study.rename_factor(at, factor))
+fn set_field(edit app: App, answer: Str) -> Outcome {
+  app.attempt(:wording(app.factor, reworded(app, answer)))
 }
 
-fn correction_dialog(edit app: App, words: Str) {
-  (at, factor) = (app.factor, reworded(app, words))
+fn confirm_wording(edit app: App, at: Size, factor: Factor) {
   count = app.experiment.count_reworded(at, factor)
-  ui.dialog("correction", field_title(app), () => {
-    ui.text("Old: {field_text(app, at, app.field)}")
-    ui.text("New: {words}")
+  ui.dialog("confirm wording", field_title(app), () => {
+    ui.text("Old: {field_text(app.experiment.factors[at], app.field)}")
+    ui.text("New: {field_text(factor, app.field)}")
     heading("These words describe {count.with_noun("fired tile")}.", :yellow)
     ui.text("This is only for correcting a slip.")
     ui.text("A new setting needs a new experiment.")
-    _ = confirm_keys(edit app, "correct the slip", (edit study) => study.correct_factor(at, factor))
+    confirm_keys(edit app, "correct the slip")
   })
 }
 
-fn delete_factor(edit app: App) {
-  at = app.factor
-  if app.experiment.count_fired() > 0 and app.experiment.removal_refusal(at) is none {
-    return app.ask(:factor_deletion)
-  }
-
-  _ = app.change((edit study) => study.remove_factor(at))
-}
-
-fn deletion_dialog(edit app: App) {
-  at = app.factor
+fn confirm_removal(edit app: App, at: Size) {
   count = app.experiment.count_fired()
-  ui.dialog("deletion", "Delete factor {factor_letter(at)}", () => {
+  ui.dialog("confirm removal", "Delete factor {factor_letter(at)}", () => {
     ui.text("Factor: {app.experiment.factors[at].name}")
     heading("{count.with_noun("fired tile")} would lose the record of this setting.", :yellow)
-    _ = confirm_keys(edit app, "delete", (edit study) => study.remove_factor(at))
+    confirm_keys(edit app, "delete")
   })
 }
 
-fn add_factor(edit app: App, name: Str) -> Bool {
-  is_added = app.change((edit study) => study.add_factor(Factor { name, low: "low", high: "high" }))
-  if is_added { app.factor = app.experiment.factors.size - 1 }
-  is_added
+fn add_factor(edit app: App, name: Str) -> Outcome {
+  outcome = app.change((edit study) => study.add_factor(Factor { name, low: "low", high: "high" }))
+  if outcome == :made { app.factor = app.experiment.factors.size - 1 }
+  outcome
 }

@@ -208,7 +208,7 @@ test "a shift that's a factor's twin shares its estimate, and the factor has non
     (0, "60.00 ±0.00 average + 0.5 A together", "-10.00 ±0.00 batch 2 - A together"),
   )
   var study = fired_starter()
-  for row in first_moved..16 by 2 { study.correct_batch(row, 2) }
+  for row in first_moved..16 by 2 { study.set_batch(row, 2, is_confirmed: true) }
 
   var lab = Driver.new(study, (80, 60))
   lines = lab.estimates()

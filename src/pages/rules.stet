@@ -43,8 +43,8 @@ fn rule_dialog(edit app: App, take draft: Combination) {
       app.question = :rule(rule)
     }
 
-    if ui.is_pressed(:enter, help: "forbid") and app.change((edit study) => study.add_rule(rule)) {
-      app.question = none
+    if ui.is_pressed(:enter, help: "forbid") {
+      if app.change((edit study) => study.add_rule(rule)) == :made { app.question = none }
     }
 
     if ui.is_pressed(:escape, help: "cancel") { app.question = none }

@@ -54,7 +54,7 @@ test "a rule stays with its factors when others come and go" {
 test "the level that's about to be forbidden is shown, even after a long name" {
   var study = study_of([])
   name = "peak kiln temperature at the middle shelf"
-  study.rename_factor(0, Factor { name, low: "cone 6", high: "cone 8" })
+  study.reword_factor(0, Factor { name, low: "cone 6", high: "cone 8" })
   var lab = Driver.new(study)
   expect lab.press("6n ").contains("cone 8")
 }

@@ -218,7 +218,7 @@ test "a mixed shift can be chosen, and takes a repeat from its batch and one fro
 
 test "a shift and the factor that's its twin are cleared together" {
   var study = fired_starter()
-  for row in 1..16 by 2 { study.correct_batch(row, 2) }
+  for row in 1..16 by 2 { study.set_batch(row, 2, is_confirmed: true) }
   var lab = Driver.new(study)
   screen = lab.press("3{down}{down}\r")
   expect screen.contains("In batch 3, 2 more tiles would clear")

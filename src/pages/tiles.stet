@@ -70,7 +70,7 @@ fn add_tile(edit app: App) {
   all_low = List.filled(app.experiment.factors.size, Level.low)
   selected: read Tile? = app.experiment.tiles.get(app.tile)
   (levels, batch) = (selected?.levels else all_low, selected?.batch else 1)
-  if not app.change((edit study) => study.add_tile(levels, batch)) { return }
+  if app.change((edit study) => study.add_tile(levels, batch)) != :made { return }
 
   app.tile = app.experiment.tiles.size - 1
   if app.experiment.is_batch_fired(batch) {
