@@ -68,11 +68,12 @@ pub type App {
   pub typed: Text = "",
   // A message that stays on the screen until the next key.
   pub notice: Text = "",
-  // A message that stays until its cause is gone.
-  pub warning: Text = "",
-  // Whether she has just asked what to make, and why this copy may not be the one to ask.
-  pub wants_file_check: Bool = false,
-  pub file_warning: Text = "",
+  // Messages that stay until their cause is gone: that the experiment couldn't be saved, and that
+  // something else has changed its file, or may have.
+  pub failed_save_warning: Text = "",
+  pub changed_file_warning: Text = "",
+  // Whether she has just opened Order, or asked for a suggestion or a recipe.
+  has_asked_what_to_make: Bool = false,
   // The experiment as it was before each change, with the latest last.
   history: List<Frozen<Experiment>> = [],
   // What `undo` has taken back since the last change.
@@ -205,6 +206,16 @@ fn lost_gloss_notice(was: Experiment, now: Experiment, way_back: Char) -> Text? 
   none
 }
 
+pub fn App.open_page(edit self, page: Page) {
+  @page = page
+  @close_recipe()
+  if page == :order { @has_asked_what_to_make = true }
+}
+
+// Returns whether she has asked what to make since the last call. The answer came from this copy of
+// the experiment, so it's time to look at whether the file has changed.
+pub fn App.take_file_check(edit self) -> Bool { replace(edit @has_asked_what_to_make, false) }
+
 pub fn App.ask(edit self, question: Question, suggestion: Str = "") {
   @question = question
   @typed = suggestion
@@ -254,6 +265,7 @@ pub fn App.select_goal(edit self, goal: Size) {
 }
 
 pub fn App.suggest(edit self) {
+  @has_asked_what_to_make = true
   @proposal = proposal_for(@experiment, @design.value, @goal)
   if @proposal is none { @notice = out_of_batches }
 }
@@ -296,8 +308,14 @@ fn App.add_and_show(edit self, trials: [Trial], batch: Batch) {
 
 pub fn App.show_recipe(edit self) {
   // Looking changes nothing else, not even what can be undone or redone.
-  claim identical(self, App { ..old self, recipe: @recipe, notice: @notice })
+  claim identical(self, App {
+    ..old self,
+    recipe: @recipe,
+    notice: @notice,
+    has_asked_what_to_make: true,
+  })
 
+  @has_asked_what_to_make = true
   @recipe = recipe.best(@experiment, @report.value) catch reason {
     @notice = reason.message
     return

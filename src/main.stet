@@ -41,20 +41,21 @@ fn print_order(study: Experiment) { Console.print(order.sheet(study).join("\n"))
 // Work goes on after a failed save, which is tried again for as long as the warning is shown.
 fn autosave(path: Path, edit state: State) {
   if state.book.saved != state.app.experiment and ui.every("save", save_delay) {
-    state.app.warning.clear()
-    state.book.save(path, state.app.experiment) catch e { state.app.warning = "Not saved: {e}" }
+    state.app.failed_save_warning.clear()
+    state.book.save(path, state.app.experiment) catch e {
+      state.app.failed_save_warning = "Not saved: {e}"
+    }
   }
 }
 
 // Looks at the file when she asks what to make, and then for as long as the warning is shown.
 fn watch_file(path: Path, edit state: State) {
-  is_due = not state.app.file_warning.is_empty() and ui.every("recheck", recheck_delay)
-  if not is_due and not state.app.wants_file_check { return }
+  is_due = not state.app.changed_file_warning.is_empty() and ui.every("recheck", recheck_delay)
+  if not state.app.take_file_check() and not is_due { return }
 
-  state.app.wants_file_check = false
-  state.app.file_warning.clear()
+  state.app.changed_file_warning.clear()
   state.book.check_file(path) catch e {
-    state.app.file_warning = match e {
+    state.app.changed_file_warning = match e {
       ChangedElsewhere(_) =>
         "Something else has changed the file. Reopen it before you make any tiles."
       io.Error(failure) if failure.reason is :missing => ""

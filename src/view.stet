@@ -33,7 +33,7 @@ pub fn show(edit app: App) {
     ui.text(app.notice, style: Style { color: :yellow, bold: true })
   }
 
-  for warning in [app.warning, app.file_warning] {
+  for warning in [app.failed_save_warning, app.changed_file_warning] {
     if not warning.is_empty() { ui.text(warning, style: Style { color: :red, bold: true }) }
   }
 
@@ -46,11 +46,7 @@ fn page_bar(edit app: App) {
       is_open = page == app.page
       title = if is_open { "[{at + 1} {page.title}]" } else { " {at + 1} {page.title} " }
       ui.label(title, style: Style { bold: is_open, color: if is_open { :cyan } else { :usual } })
-      if ui.is_pressed(:char(Char("123456789"[at]))) {
-        app.page = page
-        app.close_recipe()
-        if page == :order { app.wants_file_check = true }
-      }
+      if ui.is_pressed(:char(Char("123456789"[at]))) { app.open_page(page) }
     }
   })
 }

@@ -17,10 +17,7 @@ pub fn show(edit app: App) {
   if app.recipe is some(shown) { return best_tile.show(edit app, shown) }
 
   estimates_panel(app)
-  if ui.is_pressed(:char('g'), help: "glossiest recipe") {
-    app.show_recipe()
-    app.wants_file_check = true
-  }
+  if ui.is_pressed(:char('g'), help: "glossiest recipe") { app.show_recipe() }
 }
 
 fn estimates_panel(app: App) {

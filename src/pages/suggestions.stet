@@ -30,10 +30,7 @@ pub fn show(edit app: App) {
     }))
   })
 
-  if ui.is_pressed(:enter, help: "suggest") {
-    app.suggest()
-    app.wants_file_check = true
-  }
+  if ui.is_pressed(:enter, help: "suggest") { app.suggest() }
 
   has_tiles = app.proposal is some(proposal) and not proposal.trials.is_empty()
   if has_tiles and ui.is_pressed(:char('a'), help: "add to the table") { app.accept_proposal() }
