@@ -42,7 +42,7 @@ pub fn Notebook.save(edit self, path: Path, study: Experiment) {
   @saved = none
   @own_versions.push_unique(contents)
   io.update(path, wait: longest_wait, found => {
-    if found is some(bytes) { @check_is_own(bytes) }
+    if @is_changed(found) { fail ChangedElsewhere {} }
     contents
   })
 
@@ -50,15 +50,23 @@ pub fn Notebook.save(edit self, path: Path, study: Experiment) {
   @own_versions = [contents]
 }
 
-// Fails if someone else has written the file, which a save with nothing to write doesn't notice.
-pub fn Notebook.check_file(self, path: Path) {
+pub fn Notebook.has_file_changed(self, path: Path) -> Bool {
+  contents = io.read(path) catch io.Error { reason: :missing, .. } { return @is_changed(none) }
+  @is_changed(contents)
+}
+
+// Reads the file back after a save, which doesn't notice a change if it had nothing to write. A
+// save leaves a file, so this also fails if there's none.
+pub fn Notebook.verify_save(self, path: Path) {
   claim if succeeds {
     any io.read(from, _) returned contents { from == path and @own_versions.has(contents) }
   }
 
-  @check_is_own(io.read(path))
+  if @is_changed(io.read(path)) { fail ChangedElsewhere {} }
 }
 
-fn Notebook.check_is_own(self, contents: [u8]) {
-  if not @own_versions.any(own => own == contents) { fail ChangedElsewhere {} }
+// Returns whether something else wrote what was found in the file. A missing file hasn't changed,
+// whatever it held before, so a save may write it again.
+fn Notebook.is_changed(self, found: [u8]?) -> Bool {
+  found is some(contents) and not @own_versions.any(own => own == contents)
 }
