@@ -1,51 +1,36 @@
 // These tests run the real main on a simulated machine, where waiting takes no time.
 import json
-import extra/tui
 import server/scenarios {
-  CommandResult, HostProcess, becomes_true, main_host, read_file, remove_file, run_command,
-  start_command, write_file,
+  CommandResult, becomes_true, main_host, read_file, remove_file, run_command, start_command,
+  write_file,
 }
 import ./driver { down }
 import ./experiment { Tile }
+import ./machine {
+  Ending, all_files, are_intact, end, is_saved, last_words, new_files, out_of_date, outdated_copy,
+  press, quit, remove_lab_folder, saved_study, screen, start,
+}
 import ./samples { fired_starter, usual_gloss, usually_fired }
 
-fn screen(program: HostProcess) -> Text {
-  var pane = tui.Pane.new(80, 24, 0)
-  _ = pane.push(program.terminal_output().bytes)
-  pane.frame(0).text()
-}
-
-// Types the keys, and waits for the screen to show the text.
-fn press(program: HostProcess, keys: Str, expected: Str) {
-  program.type_text(keys)
-  expect becomes_true(2s, () => screen(program).contains(expected))
-}
-
-fn start(path: Str = "glaze.json") -> HostProcess {
-  program = start_command(path, has_terminal: true)
-  press(program, "", "Gloss")
-  program
-}
-
-fn is_saved(text: Str) -> Bool { (read_file("glaze.json") else "").contains(text) }
-
 test "a result is there next time, however the program ended" with scenarios {
-  ending = each("q", "\x03", "term", "kill")
+  ending = each(Ending.quit, Ending.ctrl_c, Ending.sigterm)
   scenarios.run(main, autostart: false, () => {
     first = start()
     press(first, "\r62.5\r", "62.50")
-    match ending {
-      "term" => first.signal(:term)
-      "kill" => {
-        expect becomes_true(1s, () => is_saved("62.50"))
-        first.signal(:kill)
-      }
-      else => first.type_text(ending)
-    }
+    code = end(first, ending)
+    if ending == :quit { expect code == 0 }
+    if ending == :ctrl_c { expect code == 130 }
+    press(start(), "", "62.50")
+  })
+}
 
-    code = first.wait_for_exit(10s)
-    if ending == "q" { expect code == 0 }
-    if ending == "\x03" { expect code == 130 }
+test "a result is saved within a second, and is there after the program is killed" with scenarios {
+  scenarios.run(main, autostart: false, () => {
+    first = start()
+    press(first, "\r62.5\r", "62.50")
+    expect becomes_true(1s, () => is_saved("62.50"))
+    first.signal(:kill)
+    _ = first.wait_for_exit(10s)
     press(start(), "", "62.50")
   })
 }
@@ -108,15 +93,6 @@ test "it says so if there's no terminal, or no order to print" with scenarios {
   })
 }
 
-fn quit(program: HostProcess) {
-  program.type_text("q")
-  expect program.wait_for_exit(2s) == 0
-}
-
-fn saved_study() -> Experiment {
-  json.decode_saved<Experiment>(read_file("glaze.json") else "")
-}
-
 test "a deleted tile's number isn't given out again, until the table is laid out afresh"
     with scenarios {
   scenarios.run(main, autostart: false, () => {
@@ -168,11 +144,6 @@ test "a file that's deleted while it's open is written again at the end" with sc
   })
 }
 
-fn remove_lab_folder() {
-  remove_file("lab/glaze.json")
-  main_host().edit_disk(disk => disk.folders.retain((name, _) => name != "lab"))
-}
-
 test "if its folder is gone too, the experiment is printed" with scenarios {
   scenarios.run(main, autostart: false, () => {
     write_file("lab/glaze.json", json.encode(fired_starter()))
@@ -189,7 +160,7 @@ type LastChange = in_earlier_run | saved | not_yet_saved | undone
 
 test "however it ends after the file is lost, the experiment is saved or else printed"
     with scenarios {
-  ending = each("q", "4p", "\x03", "term")
+  ending = each(Ending.quit, Ending.print, Ending.ctrl_c, Ending.sigterm)
   (mishap, last_change) = (each(Mishap.all), each(LastChange.all))
   scenarios.run(main, autostart: false, () => {
     var study = fired_starter()
@@ -202,24 +173,23 @@ test "however it ends after the file is lost, the experiment is saved or else pr
 
     if mishap == :folder_deleted { remove_lab_folder() } else { remove_file("lab/glaze.json") }
     if mishap == :file_deleted_and_disk_full { main_host().edit_disk(disk => disk.free_bytes = 0) }
-    if ending == "term" { program.signal(:term) } else { program.type_text(ending) }
-    code = program.wait_for_exit(10s)
+    code = end(program, ending)
 
     is_printed = program.terminal_output().contains(json.encode(study))
     if mishap == :file_deleted {
       expect read_file("lab/glaze.json") is not none and not is_printed
-      expect json.decode_saved<Experiment>(read_file("lab/glaze.json") else "") == study
-      if ending is "q" | "4p" { expect code == 0 }
+      expect saved_study("lab/glaze.json") == study
+      if ending is :quit | :print { expect code == 0 }
     } else {
       expect is_printed
-      if ending != "term" { expect code == 1 }
+      if ending != :sigterm { expect code == 1 }
     }
   })
 }
 
 test "if an older copy has replaced the file, a run that made a change prints the experiment"
     with scenarios {
-  ending = each("q", "4p", "\x03", "term")
+  ending = each(Ending.quit, Ending.print, Ending.ctrl_c, Ending.sigterm)
   last_change = each(LastChange.all)
   scenarios.run(main, autostart: false, () => {
     var study = fired_starter()
@@ -232,15 +202,14 @@ test "if an older copy has replaced the file, a run that made a change prints th
 
     older = json.encode(Experiment.starter(0))
     write_file("glaze.json", older)
-    if ending == "term" { program.signal(:term) } else { program.type_text(ending) }
-    code = program.wait_for_exit(10s)
+    code = end(program, ending)
 
     is_lost = last_change != :in_earlier_run
     expect read_file("glaze.json") == older
     expect program.terminal_output().contains(json.encode(study)) == is_lost
-    if is_lost and ending != "term" { expect code == 1 }
-    if not is_lost and ending == "q" { expect code == 0 }
-    if ending == "4p" { expect code == 1 }
+    if is_lost and ending != :sigterm { expect code == 1 }
+    if not is_lost and ending == :quit { expect code == 0 }
+    if ending == :print { expect code == 1 }
   })
 }
 
@@ -260,28 +229,12 @@ test "adding a factor and deleting it counts as a change, though it leaves no tr
   })
 }
 
-const out_of_date = "Something else has changed the file. Reopen it before you make any tiles."
-
-// Returns the contents of each file, by its path.
-fn all_files() -> Map<Text, List<u8>> { main_host().edit_disk(disk => copy disk.files) }
-
-// Returns a copy that was opened before another one forbade high heat with a thick coat.
-fn outdated_copy() -> HostProcess {
-  (first, second) = (start(), start())
-  first.type_text("6n {down} \r")
-  quit(first)
-  second
-}
-
-// Returns what's left on the terminal, as one line.
-fn last_words(program: HostProcess) -> Text { screen(program).replace("\n", "") }
-
 test "a second copy warns on Order, and prints no sheet, once the first has changed the file"
     with scenarios {
   ending = each("p", "q")
   scenarios.run(main, autostart: false, () => {
     quit(start())
-    second = outdated_copy()
+    second = outdated_copy("6n {down} \r")
     files = all_files()
     press(second, "4", out_of_date)
     second.type_text(ending)
@@ -296,7 +249,7 @@ test "a second copy warns when it's asked for a recipe or a suggestion" with sce
   (keys, answer) = each(("2g", "kiln heat: 1260 °C"), ("3\r", "15 more tiles"))
   scenarios.run(main, autostart: false, () => {
     write_file("glaze.json", json.encode(usually_fired()))
-    second = outdated_copy()
+    second = outdated_copy("6n {down} \r")
     press(second, keys, out_of_date)
     expect screen(second).contains(answer)
   })
@@ -320,7 +273,7 @@ test "a file that's changed and then deleted is just missing" with scenarios {
   scenarios.run(main, autostart: false, () => {
     quit(start())
     study = saved_study()
-    second = outdated_copy()
+    second = outdated_copy("6n {down} \r")
     press(second, "4", out_of_date)
     remove_file("glaze.json")
     expect becomes_true(2s, () => not screen(second).contains("file"))
@@ -336,7 +289,7 @@ test "the warning stays for as long as its cause, even beside a failed save" wit
   scenarios.run(main, autostart: false, () => {
     quit(start())
     had = read_file("glaze.json") else ""
-    second = outdated_copy()
+    second = outdated_copy("6n {down} \r")
     press(second, "b4", "Not saved: something else has changed the file since it was opened")
     press(second, down, out_of_date)
     expect scenarios.consistently(3s, () => screen(second).contains(out_of_date))
@@ -418,40 +371,26 @@ test "whatever happens to the file, and whenever, p prints the file's own order 
   })
 }
 
-// Returns the paths of the files that have appeared since these were listed.
-fn new_files(had: Map<Text, List<u8>>) -> List<Text> {
-  all_files().keys().filter(path => not had.has(path))
-}
-
-// Enters the usual glosses in a copy that can't save them, since another has shuffled the order.
-fn copy_with_unsaved_glosses() -> HostProcess {
-  (first, second) = (start(), start())
-  first.type_text("4s")
-  quit(first)
-  keys = Experiment.starter(0).tiles.map(tile => "\r{usual_gloss(tile.levels)}\r").join("")
-  press(second, keys + "2", "From 16 tiles")
-  press(second, "", "Not saved")
-  second
-}
-
 test "glosses that can't be saved go to a new file, even if the terminal is closed" with scenarios {
   run_as_written()  // Otherwise the new seed may be chosen to be the old one.
   scenarios.run(main, autostart: false, () => {
     quit(start())
     expect all_files().size == 1
 
-    for is_closed in [true, false] {
-      program = copy_with_unsaved_glosses()
+    keys = Experiment.starter(0).tiles.map(tile => "\r{usual_gloss(tile.levels)}\r").join("")
+    for ending in [Ending.sighup, Ending.quit] {
+      program = outdated_copy("4s")
+      press(program, keys + "2", "From 16 tiles")
+      press(program, "", "Not saved")
       had = all_files()
-      if is_closed { program.signal(:hup) } else { program.type_text("q") }
-      code = program.wait_for_exit(10s)
+      code = end(program, ending)
 
-      expect had.all((path, contents) => all_files().get(path) == contents)
+      expect are_intact(had)
       expect new_files(had).size == 1
       kept = copy new_files(had)[0]
-      study = json.decode_saved<Experiment>(read_file(kept) else "")
+      study = saved_study(kept)
       expect study.tiles == usually_fired().tiles
-      if not is_closed {
+      if ending == :quit {
         expect code == 1 and program.terminal_output().contains(json.encode(study))
         expect last_words(program).contains(kept)
       }
@@ -466,7 +405,7 @@ test "glosses that can't be saved go to a new file, even if the terminal is clos
 type Obstacle = nothing | file_deleted | file_replaced | file_denied | folder_deleted | disk_full
 
 test "however a run ends, what she entered is in a file if one can be written" with scenarios {
-  ending = each("q", "4p", "\x03", "term", "hup", "end of input")
+  ending = each(Ending.all)
   (obstacle, was_saved) = (each(Obstacle.all), each(false, true))
   scenarios.run(main, autostart: false, () => {
     var study = fired_starter()
@@ -486,14 +425,7 @@ test "however a run ends, what she entered is in a file if one can be written" w
 
     if obstacle == :disk_full { main_host().edit_disk(disk => disk.free_bytes = 0) }
     had = all_files()
-    match ending {
-      "term" => program.signal(:term)
-      "hup" => program.signal(:hup)
-      "end of input" => program.close_input()
-      else => program.type_text(ending)
-    }
-
-    expect program.wait_for_exit(10s) is not none
+    expect end(program, ending) is not none
     if obstacle == :disk_full {
       expect all_files() == had and last_words(program).contains("couldn't be written either")
       return
@@ -503,13 +435,13 @@ test "however a run ends, what she entered is in a file if one can be written" w
     if obstacle is :nothing | :file_deleted {
       expect all_files().keys() == [kept]
     } else {
-      expect had.all((path, contents) => all_files().get(path) == contents)
+      expect are_intact(had)
       expect new_files(had).size == 1
       kept = new_files(had)[0]
       expect last_words(program).contains(kept)
     }
 
-    expect json.decode_saved<Experiment>(read_file(kept) else "") == study
+    expect saved_study(kept) == study
   })
 }
 
@@ -531,7 +463,7 @@ test "the new file goes in the home folder if the working one can't take it" wit
       expect all_files() == had and last_words(program).contains("couldn't be written either")
     } else {
       expect new_files(had) == [kept] and last_words(program).contains(kept)
-      expect json.decode_saved<Experiment>(read_file(kept) else "") == fired_starter()
+      expect saved_study(kept) == fired_starter()
     }
   })
 }
@@ -545,17 +477,14 @@ test "the new file takes the lowest number that's free, and leaves the others al
       write_file("unsaved-tiles/experiment-{number}.json", "mine {number}")
     }
 
-    (first, second) = (start(), start())
-    first.type_text("4s")
-    quit(first)
-
+    second = outdated_copy("4s")
     had = all_files()
     second.type_text("\r54\rq")
     kept = "unsaved-tiles/experiment-2.json"
     expect second.wait_for_exit(2s) == 1 and last_words(second).contains(kept)
     expect new_files(had) == [kept]
-    expect json.decode_saved<Experiment>(read_file(kept) else "").tiles[0].gloss == 54
-    expect had.all((path, contents) => all_files().get(path) == contents)
+    expect saved_study(kept).tiles[0].gloss == 54
+    expect are_intact(had)
   })
 }
 

@@ -1,0 +1,83 @@
+// Drives the program on a simulated machine, for the tests of main.
+import json
+import extra/tui
+import server/scenarios {
+  HostProcess, becomes_true, main_host, read_file, remove_file, start_command,
+}
+import ./experiment { Experiment }
+
+pub const out_of_date = "Something else has changed the file. Reopen it before you make any tiles."
+
+pub fn screen(program: HostProcess) -> Text {
+  var pane = tui.Pane.new(80, 24, 0)
+  _ = pane.push(program.terminal_output().bytes)
+  pane.frame(0).text()
+}
+
+// Returns what's left on the terminal, as one line.
+pub fn last_words(program: HostProcess) -> Text { screen(program).replace("\n", "") }
+
+// Types the keys, and waits for the screen to show the text.
+pub fn press(program: HostProcess, keys: Str, expected: Str) {
+  program.type_text(keys)
+  expect becomes_true(2s, () => screen(program).contains(expected))
+}
+
+pub fn start(path: Str = "glaze.json") -> HostProcess {
+  program = start_command(path, has_terminal: true)
+  press(program, "", "Gloss")
+  program
+}
+
+// Returns a copy that was opened before another one took these keys and quit.
+pub fn outdated_copy(keys: Str) -> HostProcess {
+  (first, second) = (start(), start())
+  first.type_text(keys)
+  quit(first)
+  second
+}
+
+pub fn quit(program: HostProcess) {
+  program.type_text("q")
+  expect program.wait_for_exit(2s) == 0
+}
+
+// The ways to end a run that let it finish.
+pub type Ending = quit | print | ctrl_c | sigterm | sighup | end_of_input
+
+// Returns the exit code, or none if the program is still running.
+pub fn end(program: HostProcess, ending: Ending) -> Int? {
+  match ending {
+    :quit => program.type_text("q")
+    :print => program.type_text("4p")
+    :ctrl_c => program.type_text("\x03")
+    :sigterm => program.signal(:term)
+    :sighup => program.signal(:hup)
+    :end_of_input => program.close_input()
+  }
+
+  program.wait_for_exit(10s)
+}
+
+pub fn is_saved(text: Str) -> Bool { (read_file("glaze.json") else "").contains(text) }
+
+pub fn saved_study(path: Str = "glaze.json") -> Experiment {
+  json.decode_saved<Experiment>(read_file(path) else "")
+}
+
+// The contents of each file, by its path.
+pub type Files = Map<Text, List<u8>>
+
+pub fn all_files() -> Files { main_host().edit_disk(disk => copy disk.files) }
+
+// Returns the paths of the files that have appeared since these were listed.
+pub fn new_files(had: Files) -> List<Text> { all_files().keys().filter(path => not had.has(path)) }
+
+pub fn are_intact(had: Files) -> Bool {
+  had.all((path, contents) => all_files().get(path) == contents)
+}
+
+pub fn remove_lab_folder() {
+  remove_file("lab/glaze.json")
+  main_host().edit_disk(disk => disk.folders.retain((name, _) => name != "lab"))
+}
