@@ -2,7 +2,7 @@
 import json
 import extra/tui
 import server/scenarios {
-  HostProcess, becomes_true, main_host, read_file, remove_file, start_command,
+  HostProcess, becomes_true, main_host, read_file, remove_file, start_command, write_file,
 }
 import ./experiment { Experiment }
 
@@ -77,7 +77,68 @@ pub fn are_intact(had: Files) -> Bool {
   had.all((path, contents) => all_files().get(path) == contents)
 }
 
-pub fn remove_lab_folder() {
-  remove_file("lab/glaze.json")
-  main_host().edit_disk(disk => disk.folders.retain((name, _) => name != "lab"))
+// The mishaps happen to this file, which has a folder of its own to lose.
+pub const lab_file = "lab/glaze.json"
+
+// What may happen to the file while it's open.
+pub table Mishap        | is_change: Bool | blocks_saving: Bool {
+  nothing               | false           | false
+  deleted               | false           | false
+  changed_and_put_back  | false           | false
+  edited_by_another     | true            | false
+  emptied               | true            | false
+  replaced              | true            | false
+  denied                | false           | true
+  folder_deleted        | false           | true
+  deleted_and_disk_full | false           | true
+}
+
+pub fn cause(mishap: Mishap) {
+  match mishap {
+    :nothing => {}
+    :deleted => remove_file(lab_file)
+    :changed_and_put_back => {
+      had = read_file(lab_file) else ""
+      cause(:edited_by_another)
+      write_file(lab_file, had)
+    }
+    :edited_by_another => {
+      other = start(lab_file)
+      other.type_text("6n \r")
+      quit(other)
+    }
+    :emptied => write_file(lab_file, "")
+    :replaced => write_file(lab_file, json.encode(Experiment.starter(1)))
+    :denied => main_host().edit_disk(disk => disk.denied = [lab_file])
+    :folder_deleted => {
+      remove_file(lab_file)
+      main_host().edit_disk(disk => disk.folders.retain((name, _) => name != "lab"))
+    }
+    :deleted_and_disk_full => {
+      remove_file(lab_file)
+      main_host().edit_disk(disk => disk.free_bytes = 0)
+    }
+  }
+}
+
+// What she has done in a run, before a mishap.
+pub type Work = nothing | entered_gloss | undid_gloss
+
+// Opens the study in `lab_file` and does the work. Returns the program, and what it then holds.
+pub fn start_and_work(take study: Experiment, work: Work) -> (HostProcess, Experiment) {
+  write_file(lab_file, json.encode(study))
+  program = start(lab_file)
+  if work != :nothing { press(program, "\r62.5\r", "62.50") }
+  if work == :undid_gloss {
+    lost = if study.tiles[0].gloss is some(gloss) {
+      "Replaced tile 1's gloss of 62.50 with {gloss}"
+    } else {
+      "Erased tile 1's gloss of 62.50"
+    }
+
+    press(program, "u", lost)
+  }
+
+  if work == :entered_gloss { study.set_gloss(0, 62.5) }
+  (program, study)
 }

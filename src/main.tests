@@ -7,8 +7,8 @@ import server/scenarios {
 import ./driver { down }
 import ./experiment { Tile }
 import ./machine {
-  Ending, all_files, are_intact, end, is_saved, last_words, new_files, out_of_date, outdated_copy,
-  press, quit, remove_lab_folder, saved_study, screen, start,
+  Ending, Mishap, Work, all_files, are_intact, cause, end, is_saved, lab_file, last_words,
+  new_files, out_of_date, outdated_copy, press, quit, saved_study, screen, start, start_and_work,
 }
 import ./samples { fired_starter, usual_gloss, usually_fired }
 
@@ -146,70 +146,47 @@ test "a file that's deleted while it's open is written again at the end" with sc
 
 test "if its folder is gone too, the experiment is printed" with scenarios {
   scenarios.run(main, autostart: false, () => {
-    write_file("lab/glaze.json", json.encode(fired_starter()))
-    program = start("lab/glaze.json")
-    remove_lab_folder()
+    (program, _) = start_and_work(fired_starter(), :nothing)
+    cause(:folder_deleted)
     program.type_text("q")
     expect program.wait_for_exit(2s) == 1
     expect program.terminal_output().contains(json.encode(fired_starter()))
   })
 }
 
-type Mishap = file_deleted | folder_deleted | file_deleted_and_disk_full
-type LastChange = in_earlier_run | saved | not_yet_saved | undone
-
-test "however it ends after the file is lost, the experiment is saved or else printed"
+test "however a run ends, what she entered is saved, or else printed and kept in a new file"
     with scenarios {
-  ending = each(Ending.quit, Ending.print, Ending.ctrl_c, Ending.sigterm)
-  (mishap, last_change) = (each(Mishap.all), each(LastChange.all))
+  set_time_limit(120s)
+  mishap: Mishap =
+    each(:nothing, :deleted, :replaced, :denied, :folder_deleted, :deleted_and_disk_full)
+  (ending, work, was_saved) = (each(Ending.all), each(Work.all), each(false, true))
   scenarios.run(main, autostart: false, () => {
-    var study = fired_starter()
-    write_file("lab/glaze.json", json.encode(study))
-    program = start("lab/glaze.json")
-    if last_change != :in_earlier_run { press(program, "\r62.5\r", "62.50") }
-    if last_change == :saved { scenarios.wait(1s) }
-    if last_change == :undone { press(program, "u", "62.50 with 50.00") }
-    if last_change is :saved | :not_yet_saved { study.set_gloss(0, 62.5) }
-
-    if mishap == :folder_deleted { remove_lab_folder() } else { remove_file("lab/glaze.json") }
-    if mishap == :file_deleted_and_disk_full { main_host().edit_disk(disk => disk.free_bytes = 0) }
+    (program, study) = start_and_work(fired_starter(), work)
+    if was_saved { scenarios.wait(1s) }
+    cause(mishap)
+    had = all_files()
     code = end(program, ending)
 
-    is_printed = program.terminal_output().contains(json.encode(study))
-    if mishap == :file_deleted {
-      expect read_file("lab/glaze.json") is not none and not is_printed
-      expect saved_study("lab/glaze.json") == study
-      if ending is :quit | :print { expect code == 0 }
+    is_unsaved = mishap.blocks_saving or (mishap.is_change and work != :nothing)
+    expect program.terminal_output().contains(json.encode(study)) == is_unsaved
+    if mishap == :deleted_and_disk_full {
+      expect all_files() == had and last_words(program).contains("couldn't be written either")
+    } else if is_unsaved {
+      expect are_intact(had) and new_files(had).size == 1
+      kept = copy new_files(had)[0]
+      expect last_words(program).contains(kept) and saved_study(kept) == study
+    } else if mishap.is_change {
+      expect all_files() == had
     } else {
-      expect is_printed
-      if ending != :sigterm { expect code == 1 }
+      expect all_files().keys() == [lab_file] and saved_study(lab_file) == study
     }
-  })
-}
 
-test "if an older copy has replaced the file, a run that made a change prints the experiment"
-    with scenarios {
-  ending = each(Ending.quit, Ending.print, Ending.ctrl_c, Ending.sigterm)
-  last_change = each(LastChange.all)
-  scenarios.run(main, autostart: false, () => {
-    var study = fired_starter()
-    write_file("glaze.json", json.encode(study))
-    program = start()
-    if last_change != :in_earlier_run { press(program, "\r62.5\r", "62.50") }
-    if last_change == :undone { press(program, "u", "62.50 with 50.00") }
-    if last_change != :not_yet_saved { scenarios.wait(1s) }
-    if last_change is :saved | :not_yet_saved { study.set_gloss(0, 62.5) }
-
-    older = json.encode(Experiment.starter(0))
-    write_file("glaze.json", older)
-    code = end(program, ending)
-
-    is_lost = last_change != :in_earlier_run
-    expect read_file("glaze.json") == older
-    expect program.terminal_output().contains(json.encode(study)) == is_lost
-    if is_lost and ending != :sigterm { expect code == 1 }
-    if not is_lost and ending == :quit { expect code == 0 }
-    if ending == :print { expect code == 1 }
+    match ending {
+      :quit => expect code == if is_unsaved { 1 } else { 0 }
+      :print => expect code == if is_unsaved or mishap.is_change { 1 } else { 0 }
+      :ctrl_c => expect code == if is_unsaved { 1 } else { 130 }
+      :sigterm | :sighup | :end_of_input => expect code is not none
+    }
   })
 }
 
@@ -310,63 +287,34 @@ test "a file that can't be read may have changed, so p prints no sheet" with sce
   })
 }
 
-table Meddling               | is_change: Bool {
-  nothing                    | false
-  deleted                    | false
-  changed_and_put_back       | false
-  forbade                    | true
-  emptied                    | true
-  deleted_and_started_afresh | true
-}
-
-fn meddle(how: Meddling) {
-  had = read_file("glaze.json") else ""
-  match how {
-    :nothing => {}
-    :deleted => remove_file("glaze.json")
-    :forbade | :changed_and_put_back => {
-      other = start()
-      other.type_text("6n \r")
-      quit(other)
-    }
-    :emptied => write_file("glaze.json", "")
-    :deleted_and_started_afresh => write_file("glaze.json", json.encode(Experiment.starter(1)))
-  }
-
-  if how == :changed_and_put_back { write_file("glaze.json", had) }
-}
-
 test "whatever happens to the file, and whenever, p prints the file's own order or none"
     with scenarios {
-  (how, last_change) = (each(Meddling.all), each(LastChange.all))
-  is_order_open = each(false, true)
+  mishap = each(Mishap.all.filter(one => not one.blocks_saving))
+  (work, is_order_open, edits_afterward) = (each(Work.all), each(false, true), each(false, true))
   scenarios.run(main, autostart: false, () => {
-    write_file("glaze.json", json.encode(Experiment.starter(0)))
-    program = start()
-    if last_change is :saved | :undone { press(program, "\r62.5\r", "62.50") }
-    if last_change == :undone { press(program, "u", "Erased") }
+    (program, _) = start_and_work(Experiment.starter(0), work)
     if is_order_open { press(program, "4", "Step") }
     scenarios.wait(1s)
 
-    meddle(how)
-    left = read_file("glaze.json")
-    if last_change == :not_yet_saved {
+    cause(mishap)
+    left = read_file(lab_file)
+    if edits_afterward {
       program.type_text(if is_order_open { "s" } else { "b" })
     }
 
     if not is_order_open {
       press(program, "4", "Step")
-      expect screen(program).contains(out_of_date) == how.is_change
+      expect screen(program).contains(out_of_date) == mishap.is_change
     }
 
     program.type_text("p")
     code = program.wait_for_exit(10s)
-    if how.is_change {
-      expect code == 1 and read_file("glaze.json") == left and not screen(program).contains("Step")
+    if mishap.is_change {
+      expect code == 1 and read_file(lab_file) == left and not screen(program).contains("Step")
       expect last_words(program).contains("no order was printed")
       expect last_words(program).contains("something else has changed the file")
     } else {
-      expect code == 0 and screen(program).contains(run_command("glaze.json --order").stdout.trim())
+      expect code == 0 and screen(program).contains(run_command("{lab_file} --order").stdout.trim())
     }
   })
 }
@@ -402,57 +350,14 @@ test "glosses that can't be saved go to a new file, even if the terminal is clos
   })
 }
 
-type Obstacle = nothing | file_deleted | file_replaced | file_denied | folder_deleted | disk_full
-
-test "however a run ends, what she entered is in a file if one can be written" with scenarios {
-  ending = each(Ending.all)
-  (obstacle, was_saved) = (each(Obstacle.all), each(false, true))
-  scenarios.run(main, autostart: false, () => {
-    var study = fired_starter()
-    write_file("lab/glaze.json", json.encode(study))
-    program = start("lab/glaze.json")
-    press(program, "\r62.5\r", "62.50")
-    study.set_gloss(0, 62.5)
-    if was_saved { scenarios.wait(1s) }
-
-    match obstacle {
-      :nothing => {}
-      :file_deleted | :disk_full => remove_file("lab/glaze.json")
-      :file_replaced => write_file("lab/glaze.json", json.encode(Experiment.starter(0)))
-      :file_denied => main_host().edit_disk(disk => disk.denied = ["lab/glaze.json"])
-      :folder_deleted => remove_lab_folder()
-    }
-
-    if obstacle == :disk_full { main_host().edit_disk(disk => disk.free_bytes = 0) }
-    had = all_files()
-    expect end(program, ending) is not none
-    if obstacle == :disk_full {
-      expect all_files() == had and last_words(program).contains("couldn't be written either")
-      return
-    }
-
-    var kept = "lab/glaze.json"
-    if obstacle is :nothing | :file_deleted {
-      expect all_files().keys() == [kept]
-    } else {
-      expect are_intact(had)
-      expect new_files(had).size == 1
-      kept = new_files(had)[0]
-      expect last_words(program).contains(kept)
-    }
-
-    expect saved_study(kept) == study
-  })
-}
-
 test "the new file goes in the home folder if the working one can't take it" with scenarios {
   is_home_blocked = each(false, true)
   scenarios.run(main, autostart: false, settings: ["HOME=/home/ana"], () => {
-    write_file("lab/glaze.json", json.encode(fired_starter()))
+    write_file(lab_file, json.encode(fired_starter()))
     write_file("unsaved-tiles", "not a folder")
     write_file(if is_home_blocked { "/home/ana/unsaved-tiles" } else { "/home/ana/notes" }, "")
-    program = start("lab/glaze.json")
-    remove_lab_folder()
+    program = start(lab_file)
+    cause(:folder_deleted)
     had = all_files()
     program.type_text("q")
     expect program.wait_for_exit(2s) == 1
