@@ -2,13 +2,8 @@
 import extra/term_ui as ui
 import ./app { App, Page }
 import ./experiment { Experiment }
+import ./keys { Stray }
 import ./view
-
-pub const up = "\x1b[A"
-pub const down = "\x1b[B"
-pub const right = "\x1b[C"
-pub const left = "\x1b[D"
-pub const escape = "\x1b"
 
 pub data Driver { app: App, session: ui.Session }
 
@@ -30,6 +25,15 @@ pub fn Driver.press_on(edit self, tile: Int, keys: Str) -> Text {
   _ = @open(:tiles)
   @app.tile = tile - 1
   @press(keys)
+}
+
+// Expects the open question to stay on the screen, and the experiment as it is, after each stray.
+pub fn Driver.expect_ignored(edit self, strays: [Stray]) {
+  expect @app.question is not none
+  (question, study) = (@press(""), copy @app.experiment)
+  for stray in strays {
+    expect @press(stray.keys) == question and @app.experiment == study
+  }
 }
 
 // Returns the lines on Estimates, with single spaces between their words.

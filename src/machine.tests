@@ -5,6 +5,7 @@ import server/scenarios {
   HostProcess, becomes_true, main_host, read_file, remove_file, start_command, write_file,
 }
 import ./experiment { Experiment }
+import ./keys { forbid_hot }
 
 pub const out_of_date = "Something else has changed the file. Reopen it before you make any tiles."
 
@@ -104,7 +105,7 @@ pub fn cause(mishap: Mishap) {
     }
     :edited_by_another => {
       other = start(lab_file)
-      other.type_text("6n \r")
+      other.type_text(forbid_hot)
       quit(other)
     }
     :emptied => write_file(lab_file, "")

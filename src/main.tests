@@ -4,8 +4,8 @@ import server/scenarios {
   CommandResult, becomes_true, main_host, read_file, remove_file, run_command, start_command,
   write_file,
 }
-import ./driver { down }
 import ./experiment { Tile }
+import ./keys { add_flux, add_follow_up, down, enter_heat_glosses, forbid_hot_and_thick }
 import ./machine {
   Ending, Mishap, Work, all_files, are_intact, cause, end, is_saved, lab_file, last_words,
   new_files, out_of_date, outdated_copy, press, quit, saved_study, screen, start, start_and_work,
@@ -104,7 +104,7 @@ test "a deleted tile's number isn't given out again, until the table is laid out
     press(second, "n", "17 >")
     press(second, "u", "Took back")
     press(second, "n", "17 >")
-    press(second, "d3\ra", "Added tiles 18 to")
+    press(second, "d{add_follow_up}", "Added tiles 18 to")
     second.type_text("l\rn")
     quit(second)
     expect saved_study().tiles.map(tile => tile.number) == List.filled_by(17, at => at + 1)
@@ -136,7 +136,7 @@ test "a file that's deleted while it's open is written again at the end" with sc
   scenarios.run(main, autostart: false, () => {
     write_file("glaze.json", json.encode(Experiment.starter(0)))
     program = start()
-    program.type_text("\r50\r\r60\r".repeat(8))
+    program.type_text(enter_heat_glosses)
     expect becomes_true(2s, () => saved_study() == fired_starter())
     remove_file("glaze.json")
     quit(program)
@@ -195,7 +195,7 @@ test "adding a factor and deleting it counts as a change, though it leaves no tr
   scenarios.run(main, autostart: false, () => {
     write_file("glaze.json", json.encode(fired_starter()))
     program = start()
-    press(program, "5nflux\rd", "16 fired tiles")
+    press(program, "{add_flux}d", "16 fired tiles")
     program.type_text("y")
     scenarios.wait(1s)
 
@@ -211,7 +211,7 @@ test "a second copy warns on Order, and prints no sheet, once the first has chan
   ending = each("p", "q")
   scenarios.run(main, autostart: false, () => {
     quit(start())
-    second = outdated_copy("6n {down} \r")
+    second = outdated_copy(forbid_hot_and_thick)
     files = all_files()
     press(second, "4", out_of_date)
     second.type_text(ending)
@@ -226,7 +226,7 @@ test "a second copy warns when it's asked for a recipe or a suggestion" with sce
   (keys, answer) = each(("2g", "kiln heat: 1260 °C"), ("3\r", "15 more tiles"))
   scenarios.run(main, autostart: false, () => {
     write_file("glaze.json", json.encode(usually_fired()))
-    second = outdated_copy("6n {down} \r")
+    second = outdated_copy(forbid_hot_and_thick)
     press(second, keys, out_of_date)
     expect screen(second).contains(answer)
   })
@@ -250,7 +250,7 @@ test "a file that's changed and then deleted is just missing" with scenarios {
   scenarios.run(main, autostart: false, () => {
     quit(start())
     study = saved_study()
-    second = outdated_copy("6n {down} \r")
+    second = outdated_copy(forbid_hot_and_thick)
     press(second, "4", out_of_date)
     remove_file("glaze.json")
     expect becomes_true(2s, () => not screen(second).contains("file"))
@@ -266,7 +266,7 @@ test "the warning stays for as long as its cause, even beside a failed save" wit
   scenarios.run(main, autostart: false, () => {
     quit(start())
     had = read_file("glaze.json") else ""
-    second = outdated_copy("6n {down} \r")
+    second = outdated_copy(forbid_hot_and_thick)
     press(second, "b4", "Not saved: something else has changed the file since it was opened")
     press(second, down, out_of_date)
     expect scenarios.consistently(3s, () => screen(second).contains(out_of_date))
@@ -435,6 +435,6 @@ test "a design that's split in two batches loses nothing but its spare tile, and
     press(second, "", "│ average batch 2 A B C D E F G")
     chains = Experiment.starter(7).design().unclear_groups().map(group => "│ {group.label()} ")
     expect chains.size == 7 and chains.all(chain => screen(second).contains(chain))
-    press(second, "\r50\r\r60\r".repeat(8) + "2", "From 16 tiles. None is spare")
+    press(second, enter_heat_glosses + "2", "From 16 tiles. None is spare")
   })
 }

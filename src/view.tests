@@ -1,7 +1,8 @@
 import extra/term_ui as ui
 import ./app { Page }
-import ./driver { Driver, down, panel_lines, right }
+import ./driver { Driver, panel_lines }
 import ./experiment { Experiment, Factor }
+import ./keys { add_flux, add_follow_up, add_recipe, down, forbid_hot, right }
 import ./samples { measure, study_with_factors, trial_from_bits, usually_fired }
 import ./trial { Level, factor_letter }
 
@@ -24,7 +25,7 @@ test "a result that's undone from another page is announced, and r brings it bac
 test "an undo names the gloss that it takes or replaces, and other undos name none" {
   var lab = Driver.new(Experiment.starter(0))
   for tile in usually_fired().tiles { _ = lab.press("\r{tile.gloss else 0}\r") }
-  expect lab.press("2gau").contains("Took back the last change. Press r to redo it.")
+  expect lab.press("{add_recipe}u").contains("Took back the last change. Press r to redo it.")
   expect lab.press("u").contains("Erased tile 16's gloss of 62.00. Press r to bring it back.")
   _ = lab.press("r")
   expect lab.app.experiment == usually_fired()
@@ -54,12 +55,12 @@ table Step      | keys: Str {
   copy_tile     | "1n"
   delete_tile   | "1d"
   move_tile     | "1m2\ry"
-  add_factor    | "5nflux\r"
+  add_factor    | add_flux
   delete_factor | "5dy"
-  forbid        | "6n \r"
+  forbid        | forbid_hot
   allow         | "6d"
-  follow_up     | "3\ra"
-  add_recipe    | "2ga"
+  follow_up     | add_follow_up
+  add_recipe    | add_recipe
   undo          | "u"
   redo          | "r"
 }

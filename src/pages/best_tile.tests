@@ -1,7 +1,8 @@
-import /src/driver { Driver, down, escape, panel_lines }
+import /src/driver { Driver, panel_lines }
 import /src/exact
 import /src/experiment { Experiment, Tile }
 import /src/forbidden
+import /src/keys { add_recipe, down, escape, forbid_cool, forbid_hot }
 import /src/order
 import /src/samples {
   drawn_study, study_with_factors, trial_from_bits, trial_of, usual_gloss, usually_fired,
@@ -77,7 +78,7 @@ test "a adds the recipe as one tile each time, and one u takes it back" {
   expect lab.app.experiment.tiles == usually_fired().tiles + [first]
   expect order.shuffled(lab.app.experiment) == [first]
 
-  _ = lab.press("2ga")
+  _ = lab.press(add_recipe)
   expect lab.app.experiment.tiles[16..] == [first, Tile { ..first, number: 18 }]
   expect lab.app.tile == 17
   _ = lab.press("u")
@@ -89,7 +90,7 @@ test "with no batch number left, a says so and adds nothing" {
   for row in 0..16 { study.set_batch(row, Int.max_value(), is_confirmed: true) }
 
   var lab = Driver.new(study)
-  screen = lab.press("2ga")
+  screen = lab.press(add_recipe)
   expect screen.contains("There's no batch number left") and is_recipe(screen)
   expect lab.app.experiment == study
 }
@@ -131,7 +132,7 @@ test "follow-up tiles that are asked for between the breaks and the glosses get 
 
 test "a break closes its batch to the recipe, and n says when its copy joins a fired batch" {
   var lab = Driver.new(usually_fired())
-  _ = lab.press("2gab2ga")
+  _ = lab.press("{add_recipe}b{add_recipe}")
   expect not lab.press("n").contains("already fired")
   expect lab.press_on(13, "bn")
     .contains("Batch 1 is already fired. If tile 20 will be fired later, use m to move it.")
@@ -215,7 +216,7 @@ test "the recipe goes around a forbidden combination, and says where" {
 
 test "with every tile forbidden, there's no recipe" {
   var lab = Driver.new(usually_fired())
-  screen = lab.press("6n \rn  \r2g")
+  screen = lab.press("{forbid_hot}{forbid_cool}2g")
   expect screen.contains("Every possible tile has a forbidden") and not is_recipe(screen)
 }
 

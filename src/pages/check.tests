@@ -1,6 +1,7 @@
-import /src/driver { Driver, down, expect_paragraphs, panel_lines }
+import /src/driver { Driver, expect_paragraphs, panel_lines }
 import /src/exact
 import /src/experiment { Experiment }
+import /src/keys { down }
 import /src/samples { drawn_study, sixteen_trials, study_of, trial_of }
 
 test "the check follows each change to the table" {

@@ -1,11 +1,12 @@
-import /src/driver { Driver, down, escape, left, panel_lines, right, up }
+import /src/driver { Driver, panel_lines }
 import /src/experiment { Experiment, Tile }
+import /src/keys {
+  Stray, add_flux, add_follow_up, clear_line, down, escape, forbid_hot_and_thick, left, right, up,
+}
 import /src/order
 import /src/samples {
   fired_starter, sixteen_trials, study_of, study_with_factors, trial_from_bits, trials_of,
 }
-
-const clear_line = "\x15"
 
 test "a factor's name and levels can be edited" {
   var lab = Driver.new(study_of([]))
@@ -67,7 +68,7 @@ test "moving the heat up a step doesn't bring back a forbidden combination" {
     _ = lab.press(escape)
   }
 
-  expect lab.press("3\ra").contains("Added tiles")
+  expect lab.press(add_follow_up).contains("Added tiles")
   expect order.sheet(lab.app.experiment)
       .filter(line => line.contains("1260 °C") and line.contains("thick"))
     == []
@@ -111,11 +112,10 @@ fn heat_estimate(edit lab: Driver) -> Text {
   "{figures.words().first() else ""} {levels.replace("┃", "").trim()}"
 }
 
-test "the mouse can't move the question to another factor" {
+test "neither a stray key nor the mouse can move the question to another factor" {
   var lab = Driver.new(fired_starter())
-  question = lab.press("5\r 2\r")
-  (click, wheel) = ("\x1b[<0;8;6M\x1b[<0;8;6m", "\x1b[<65;8;6M")
-  expect lab.press(each(click, wheel)) == question
+  _ = lab.press("5\r 2\r")
+  lab.expect_ignored(Stray.all)
   _ = lab.press("y")
   expect lab.app.experiment.factors[0].name == "kiln heat 2"
 }
@@ -132,7 +132,7 @@ test "only the words of a fired tile are asked about, and a refusal comes with n
 
   expect lab.press("\r{clear_line}\r").contains("can't be blank")
   _ = lab.press(escape)
-  refusal = lab.press("6n {down} \r5{up}{right}\r 2\r")
+  refusal = lab.press("{forbid_hot_and_thick}5{up}{right}\r 2\r")
   expect refusal.contains("Delete the combination first") and not refusal.contains("fired tile")
   expect lab.app.experiment.factors[0]
     == Factor { name: "kiln heat", low: "1220 °C", high: "1300 °C" }
@@ -148,20 +148,19 @@ fn fired_settings(tiles: [Tile], factors: [Factor]) -> List<List<Text>> {
   })
 }
 
-// Keys that mean something on a page, or that could be taken for a yes.
-table Stray | keys: Str {
-  enter     | "\r"
-  space     | " "
-  capital   | "Y"
-  tab       | "\t"
-  next_row  | "\x1b[B"
-  next_cell | "\x1b[C"
-  delete    | "d"
-  undo      | "u"
-  page      | "1"
-}
-
 type Fate = measured | broken | measured_and_broken | unfired
+
+// Returns a study of two factors, where each tile has its levels from these bits, and this fate.
+fn study_with_fates(tiles: [(u8, Fate)]) -> Experiment {
+  var study = study_with_factors(2)
+  for row, (bits, fate) in tiles {
+    study.add_tile(trial_from_bits(bits, 2))
+    if fate is :measured | :measured_and_broken { study.set_gloss(row, 50) }
+    if fate is :broken | :measured_and_broken { study.toggle_broken(row) }
+  }
+
+  study
+}
 
 test "what a fired tile was made at changes only by a y, after being told how many would change" (
   tiles: [(u8, Fate); 3],
@@ -170,13 +169,7 @@ test "what a fired tile was made at changes only by a y, after being told how ma
   is_confirmed: Bool,
 ) {
   set_time_limit(120s)
-  var study = study_with_factors(2)
-  for row, (bits, fate) in tiles {
-    study.add_tile(trial_from_bits(bits, 2))
-    if fate is :measured | :measured_and_broken { study.set_gloss(row, 50) }
-    if fate is :broken | :measured_and_broken { study.toggle_broken(row) }
-  }
-
+  var study = study_with_fates(tiles)
   if is_forbidden { study.add_rule([none, :high]) }
   for at, was in study.factors {
     for field in Field.all {
@@ -216,7 +209,8 @@ fn expect_rewording(
   }
 
   if count > 0 {
-    expect lab.press(stray.keys) == screen and lab.app.experiment == study
+    expect lab.app.experiment == study
+    lab.expect_ignored([stray])
     expect screen.contains("Old: {shown} ") and screen.contains("New: {typed} ")
     expect screen.contains(" {count} fired tile")
     _ = lab.press(if is_confirmed { "y" } else { "n" })
@@ -229,7 +223,7 @@ fn expect_rewording(
 
 test "deleting a factor after firing asks first, and a refusal comes with no question" {
   var lab = Driver.new(fired_starter())
-  question = lab.press("5nflux\rd")
+  question = lab.press("{add_flux}d")
   expect question.contains("Factor: flux") and question.contains("16 fired tiles")
   expect lab.press(each(escape, "n")).contains("flux") and lab.app.question is none
   expect not lab.press("dy").contains("flux") and lab.app.experiment == fired_starter()
@@ -243,13 +237,7 @@ test "a fired tile loses a factor only by a y, after being told how many would" 
   is_forbidden: Bool,
   stray: Stray,
 ) {
-  var study = study_with_factors(2)
-  for row, (bits, fate) in tiles {
-    study.add_tile(trial_from_bits(bits, 2))
-    if fate is :measured | :measured_and_broken { study.set_gloss(row, 50) }
-    if fate is :broken | :measured_and_broken { study.toggle_broken(row) }
-  }
-
+  var study = study_with_fates(tiles)
   if is_forbidden { study.add_rule([:high, none]) }
   heats = study.tiles.filter(tile => tile.gloss is not none).map(tile => tile.levels[0])
   fired = tiles.count(tile => tile.1 != :unfired)
@@ -263,7 +251,8 @@ test "a fired tile loses a factor only by a y, after being told how many would" 
 
   if fired > 0 {
     expect screen.contains("Factor: kiln heat") and screen.contains(" {fired} fired tile")
-    expect lab.press(stray.keys) == screen and lab.app.experiment == study
+    expect lab.app.experiment == study
+    lab.expect_ignored([stray])
     _ = lab.press("y")
   }
 

@@ -1,5 +1,6 @@
 import extra/tui
-import /src/driver { Driver, left, panel_lines, right }
+import /src/driver { Driver, panel_lines }
+import /src/keys { left, right }
 import /src/order
 import /src/samples { drawn_study, sixteen_trials, study_of }
 

@@ -1,16 +1,13 @@
-import /src/driver { Driver, down, escape, up }
+import /src/driver { Driver }
 import /src/experiment { Experiment, Factor }
+import /src/keys { down, escape, forbid_hot_and_thick, forbid_hot_and_thin }
 import /src/samples { sixteen_trials, study_of }
-
-// Forbids high heat with a thin coat, which tiles 2, 6, 10 and 14 have.
-fn forbid_hot_and_thin(edit lab: Driver) -> Text {
-  _ = lab.open(:forbidden)
-  lab.press("n {down}  \r")
-}
 
 test "a combination can be forbidden, and allowed again" {
   var lab = Driver.new(study_of(sixteen_trials()))
-  expect forbid_hot_and_thin(edit lab).contains("kiln heat: 1260 °C and coat: thin")
+  expect lab.press(forbid_hot_and_thin).contains("kiln heat: 1260 °C and coat: thin")
+
+  // Tiles 2, 6, 10 and 14 have that combination.
   expect lab.open(:tiles).count("forbidden") == 4 and lab.app.experiment.usable_trials().size == 12
   _ = lab.open(:forbidden)
   expect lab.press("d").contains("Nothing is forbidden")
@@ -19,7 +16,9 @@ test "a combination can be forbidden, and allowed again" {
 
 test "forbidding a combination again closes the dialog, and is no change" {
   var lab = Driver.new(Experiment.starter(0))
-  screen = lab.press("6n {down} \rn {up} \r")
+  _ = lab.press(forbid_hot_and_thick)
+  lab.app.factor = 0
+  screen = lab.press(forbid_hot_and_thick)
   expect lab.app.question is none and screen.count("kiln heat: 1260 °C and coat: thick") == 1
   expect lab.app.experiment.rules.size == 1
   expect lab.press("u").contains("Nothing is forbidden")
@@ -29,7 +28,7 @@ test "forbidding a combination again closes the dialog, and is no change" {
 test "a tile that was measured before it was forbidden still counts" {
   var lab = Driver.new(study_of(sixteen_trials()))
   _ = lab.press("{down}\r50\r")
-  _ = forbid_hot_and_thin(edit lab)
+  _ = lab.press(forbid_hot_and_thin)
   expect lab.app.experiment.usable_trials().size == 13 and lab.app.report.measured_tiles == 1
 }
 

@@ -1,6 +1,7 @@
-import /src/driver { Driver, down, expect_paragraphs, panel_lines }
+import /src/driver { Driver, expect_paragraphs, panel_lines }
 import /src/exact
 import /src/experiment { Experiment }
+import /src/keys { down, forbid_cool, forbid_hot, forbid_hot_and_thick, forbid_thick }
 import /src/samples {
   drawn_study, fired_starter, sixteen_trials, study_of, study_with_factors, trial_from_bits,
 }
@@ -36,8 +37,7 @@ test "a suggestion is dropped when the goal changes" {
 test "a suggestion made before a combination was forbidden can't be added" {
   var lab = open_lab()
   _ = lab.press("\r")
-  _ = lab.open(:forbidden)
-  _ = lab.press("n {down} \r")
+  _ = lab.press(forbid_hot_and_thick)
   _ = lab.open(:follow_up)
   expect lab.press("a").contains("Choose what") and lab.app.experiment.tiles.size == 16
 
@@ -47,8 +47,7 @@ test "a suggestion made before a combination was forbidden can't be added" {
 
 test "with every trial forbidden, there's nothing to add" {
   var lab = open_lab()
-  _ = lab.open(:forbidden)
-  _ = lab.press("n \rn  \r")
+  _ = lab.press(forbid_hot + forbid_cool)
   _ = lab.open(:follow_up)
   screen = lab.press("\ra")
   expect screen.contains("No allowed tiles can clear") and lab.app.experiment.tiles.size == 16
@@ -56,7 +55,7 @@ test "with every trial forbidden, there's nothing to add" {
 
 test "with too many factors to try every trial, it speaks only of those that it tried" {
   var lab = Driver.new(study_with_factors(13))
-  expect lab.press("6n \r3\r").contains("No allowed tiles that were tried can clear")
+  expect lab.press("{forbid_hot}3\r").contains("No allowed tiles that were tried can clear")
 }
 
 test "twins that no allowed tile can separate are still named together" {
@@ -191,7 +190,7 @@ test "a drift in the follow-up tiles isn't taken for the effects that they separ
 
 test "no tile is suggested only to measure a batch that it would begin" {
   var lab = Driver.new(fired_starter())
-  screen = lab.press("6n \rn{down} \r3\r")
+  screen = lab.press("{forbid_hot}{forbid_thick}3\r")
   expect screen.contains("In batch 2, 13 more tiles would clear")
   expect_paragraphs(panel_lines(screen, 1)[..2], [
     "No allowed tiles can clear",

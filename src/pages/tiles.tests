@@ -1,6 +1,9 @@
 import json
-import /src/driver { Driver, down, escape, left, panel_lines, right, up }
+import /src/driver { Driver, panel_lines }
 import /src/experiment { Experiment }
+import /src/keys {
+  Stray, add_flux, add_follow_up, down, escape, forbid_hot_and_thick, left, right, up,
+}
 import /src/samples { drawn_study, fired_starter, sixteen_trials, study_of, study_with_factors }
 
 test "Space switches the selected factor of the selected tile" {
@@ -27,7 +30,7 @@ test "the starter fits in 80 by 24, and an eighth factor is said to be out of si
   expect screen.contains("Tile  A  B  C  D  E  F  G") and not screen.contains("more to the")
   expect screen.contains("│   1 >-") and screen.contains("│  16  +")
 
-  at_a = lab.press("5nflux\r1{left.repeat(7)}")
+  at_a = lab.press("{add_flux}1{left.repeat(7)}")
   expect at_a.contains("1 more to the right") and not at_a.contains("to the left")
   at_h = lab.press(right.repeat(7))
   expect at_h.contains("1 more to the left") and not at_h.contains("to the right")
@@ -51,7 +54,7 @@ test "each gloss that's entered moves on to the next tile" {
 // High heat with a thick coat is forbidden, which flags tiles 4, 8, 12 and 16.
 fn lab_with_flags() -> Driver {
   var lab = Driver.new(Experiment.starter(0))
-  _ = lab.press("6n {down} \r1")
+  _ = lab.press("{forbid_hot_and_thick}1")
   lab
 }
 
@@ -77,10 +80,7 @@ test "a forbidden tile takes a gloss only once she says that she made it" {
   flagged = copy lab.app.experiment
   question = lab.press("{down.repeat(3)}\r62\r")
   expect question.contains("Tile 4 is forbidden.") and question.contains("Did you make it?")
-  (click, wheel) = ("\x1b[<0;8;6M\x1b[<0;8;6m", "\x1b[<65;8;6M")
-  for stray in ["\r", "56\r", " ", "Y", "\t", down, "d", "u", click, wheel] {
-    expect lab.press(stray) == question
-  }
+  lab.expect_ignored(Stray.all)
 
   _ = lab.press(each("n", escape))
   expect lab.app.question is none and lab.app.experiment == flagged
@@ -197,7 +197,7 @@ table Step     | keys: Str {
   copy_tile    | "1n"
   delete_first | "1\x1b[Hd"
   delete_last  | "1\x1b[Fd"
-  follow_up    | "3\ra"
+  follow_up    | add_follow_up
   lay_out      | "1l\x1b[A\r"
   undo         | "u"
   redo         | "r"
@@ -286,10 +286,7 @@ test "moving a fired tile shows both batches and waits for y, and u takes it bac
 
   question = lab.press("m2\r")
   expect question.contains("Old: batch 1") and question.contains("New: batch 2")
-  (click, wheel) = ("\x1b[<0;8;6M\x1b[<0;8;6m", "\x1b[<65;8;6M")
-  for stray in ["\r", " ", "Y", "\t", down, "d", "u", "2", click, wheel] {
-    expect lab.press(stray) == question
-  }
+  lab.expect_ignored(Stray.all)
 
   _ = lab.press(each(escape, "n"))
   expect lab.app.question is none and lab.app.experiment == fired_starter()
