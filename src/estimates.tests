@@ -36,13 +36,7 @@ fn is_near(found: F64?, wanted: F64?) -> Bool {
 }
 
 fn expect_exact_fit(study: Experiment) {
-  measured = study.tiles.filter(tile => tile.gloss is not none and not tile.is_broken)
-  trials = measured.map(tile => BatchTrial { levels: tile.levels, batch: tile.batch })
-  wanted = exact.fit(
-    exact.effects_of(study.factors.size, trials),
-    trials,
-    measured.filter_map(tile => Int((try tile.gloss).units)),
-  )
+  (measured, wanted) = (exact.measured_trials(study), exact.fit_study(study))
   found = report(study)
   expect found.measured_tiles == measured.size and found.spare_tiles == measured.size - wanted.size
   expect found.estimates.size == wanted.size

@@ -2,6 +2,7 @@
 // own algebra.
 import big { Integer }
 import ./effects { Effect }
+import ./experiment { Experiment, Tile }
 import ./trial { BatchTrial }
 
 pub fn sign_of(effect: Effect, trial: BatchTrial) -> Int {
@@ -131,6 +132,22 @@ pub fn fit(all: [Effect], trials: [BatchTrial], glosses: [Int]) -> List<Fitted> 
       },
     }
   })
+}
+
+// The model picks these for itself, and not by the program's `readings`.
+fn measured_tiles(study: Experiment) -> List<Tile> {
+  study.tiles.filter(tile => tile.gloss is not none and not tile.is_broken)
+}
+
+pub fn measured_trials(study: Experiment) -> List<BatchTrial> {
+  measured_tiles(study).map(tile => BatchTrial { levels: tile.levels, batch: tile.batch })
+}
+
+// Fits the glosses of the study's measured tiles.
+pub fn fit_study(study: Experiment) -> List<Fitted> {
+  trials = measured_trials(study)
+  glosses = measured_tiles(study).filter_map(tile => Int((try tile.gloss).units))
+  fit(effects_of(study.factors.size, trials), trials, glosses)
 }
 
 // Gives the same answer as `clear_effects`, by one elimination in place of one for each effect.

@@ -1,7 +1,8 @@
 import ./exact
 import ./forbidden { Combination }
 import ./samples {
-  drawn_study, fired_starter, sixteen_trials, study_of, study_with_factors, trial_from_bits,
+  drawn_study, fired_with_heat_effect, sixteen_trials, study_of, study_with_factors,
+  trial_from_bits,
 }
 import ./trial { Level }
 import ./wording
@@ -129,7 +130,7 @@ test "one chain of twins takes far fewer tiles than all of them" {
 }
 
 test "once the tiles are fired, a chain takes one more, for the new batch" {
-  study = fired_starter()
+  study = fired_with_heat_effect()
   chain = study.design().groups[each(8..15)].effects
   proposal = separate(study, 2, chain)
   expect proposal.trials.size <= 6 and expect_kept_promises(proposal, study, chain) == chain

@@ -10,7 +10,7 @@ import ./machine {
   Ending, Mishap, Work, all_files, are_intact, cause, end, is_saved, lab_file, last_words,
   new_files, out_of_date, outdated_copy, press, quit, saved_study, screen, start, start_and_work,
 }
-import ./samples { fired_starter, usual_gloss, usually_fired }
+import ./samples { fired_with_heat_effect, fired_with_three_effects, gloss_with_three_effects }
 
 test "a result is there next time, however the program ended" with scenarios {
   ending = each(Ending.quit, Ending.ctrl_c, Ending.sigterm)
@@ -137,20 +137,20 @@ test "a file that's deleted while it's open is written again at the end" with sc
     write_file("glaze.json", json.encode(Experiment.starter(0)))
     program = start()
     program.type_text(enter_heat_glosses)
-    expect becomes_true(2s, () => saved_study() == fired_starter())
+    expect becomes_true(2s, () => saved_study() == fired_with_heat_effect())
     remove_file("glaze.json")
     quit(program)
-    expect is_saved("gloss") and saved_study() == fired_starter()
+    expect is_saved("gloss") and saved_study() == fired_with_heat_effect()
   })
 }
 
 test "if its folder is gone too, the experiment is printed" with scenarios {
   scenarios.run(main, autostart: false, () => {
-    (program, _) = start_and_work(fired_starter(), :nothing)
+    (program, _) = start_and_work(fired_with_heat_effect(), :nothing)
     cause(:folder_deleted)
     program.type_text("q")
     expect program.wait_for_exit(2s) == 1
-    expect program.terminal_output().contains(json.encode(fired_starter()))
+    expect program.terminal_output().contains(json.encode(fired_with_heat_effect()))
   })
 }
 
@@ -161,7 +161,7 @@ test "however a run ends, what she entered is saved, or else printed and kept in
     each(:nothing, :deleted, :replaced, :denied, :folder_deleted, :deleted_and_disk_full)
   (ending, work, was_saved) = (each(Ending.all), each(Work.all), each(false, true))
   scenarios.run(main, autostart: false, () => {
-    (program, study) = start_and_work(fired_starter(), work)
+    (program, study) = start_and_work(fired_with_heat_effect(), work)
     if was_saved { scenarios.wait(1s) }
     cause(mishap)
     had = all_files()
@@ -193,7 +193,7 @@ test "however a run ends, what she entered is saved, or else printed and kept in
 test "adding a factor and deleting it counts as a change, though it leaves no trace"
     with scenarios {
   scenarios.run(main, autostart: false, () => {
-    write_file("glaze.json", json.encode(fired_starter()))
+    write_file("glaze.json", json.encode(fired_with_heat_effect()))
     program = start()
     press(program, "{add_flux}d", "16 fired tiles")
     program.type_text("y")
@@ -202,7 +202,7 @@ test "adding a factor and deleting it counts as a change, though it leaves no tr
     write_file("glaze.json", json.encode(Experiment.starter(0)))
     program.type_text("q")
     expect program.wait_for_exit(2s) == 1 and saved_study() == Experiment.starter(0)
-    expect program.terminal_output().contains(json.encode(fired_starter()))
+    expect program.terminal_output().contains(json.encode(fired_with_heat_effect()))
   })
 }
 
@@ -225,7 +225,7 @@ test "a second copy warns on Order, and prints no sheet, once the first has chan
 test "a second copy warns when it's asked for a recipe or a suggestion" with scenarios {
   (keys, answer) = each(("2g", "kiln heat: 1260 °C"), ("3\r", "15 more tiles"))
   scenarios.run(main, autostart: false, () => {
-    write_file("glaze.json", json.encode(usually_fired()))
+    write_file("glaze.json", json.encode(fired_with_three_effects()))
     second = outdated_copy(forbid_hot_and_thick)
     press(second, keys, out_of_date)
     expect screen(second).contains(answer)
@@ -325,7 +325,9 @@ test "glosses that can't be saved go to a new file, even if the terminal is clos
     quit(start())
     expect all_files().size == 1
 
-    keys = Experiment.starter(0).tiles.map(tile => "\r{usual_gloss(tile.levels)}\r").join("")
+    keys = Experiment.starter(0).tiles
+      .map(tile => "\r{gloss_with_three_effects(tile.levels)}\r")
+      .join("")
     for ending in [Ending.sighup, Ending.quit] {
       program = outdated_copy("4s")
       press(program, keys + "2", "From 16 tiles")
@@ -337,7 +339,7 @@ test "glosses that can't be saved go to a new file, even if the terminal is clos
       expect new_files(had).size == 1
       kept = copy new_files(had)[0]
       study = saved_study(kept)
-      expect study.tiles == usually_fired().tiles
+      expect study.tiles == fired_with_three_effects().tiles
       if ending == :quit {
         expect code == 1 and program.terminal_output().contains(json.encode(study))
         expect last_words(program).contains(kept)
@@ -353,7 +355,7 @@ test "glosses that can't be saved go to a new file, even if the terminal is clos
 test "the new file goes in the home folder if the working one can't take it" with scenarios {
   is_home_blocked = each(false, true)
   scenarios.run(main, autostart: false, settings: ["HOME=/home/ana"], () => {
-    write_file(lab_file, json.encode(fired_starter()))
+    write_file(lab_file, json.encode(fired_with_heat_effect()))
     write_file("unsaved-tiles", "not a folder")
     write_file(if is_home_blocked { "/home/ana/unsaved-tiles" } else { "/home/ana/notes" }, "")
     program = start(lab_file)
@@ -361,14 +363,14 @@ test "the new file goes in the home folder if the working one can't take it" wit
     had = all_files()
     program.type_text("q")
     expect program.wait_for_exit(2s) == 1
-    expect program.terminal_output().contains(json.encode(fired_starter()))
+    expect program.terminal_output().contains(json.encode(fired_with_heat_effect()))
 
     kept = "/home/ana/unsaved-tiles/experiment-1.json"
     if is_home_blocked {
       expect all_files() == had and last_words(program).contains("couldn't be written either")
     } else {
       expect new_files(had) == [kept] and last_words(program).contains(kept)
-      expect saved_study(kept) == fired_starter()
+      expect saved_study(kept) == fired_with_heat_effect()
     }
   })
 }

@@ -42,7 +42,7 @@ pub fn measure(edit study: Experiment, row: Size, hundredths: Int) {
 
 // Returns the starter with a gloss of 60 on the even tiles, which have high kiln heat, and 50 on
 // the odd ones.
-pub fn fired_starter() -> Experiment {
+pub fn fired_with_heat_effect() -> Experiment {
   var study = Experiment.starter(0)
   for row in 0..16 {
     study.set_gloss(row, if row % 2 == 1 { 60 } else { 50 })
@@ -52,17 +52,20 @@ pub fn fired_starter() -> Experiment {
 }
 
 // Returns 50, plus 10 for high kiln heat, 4 for a thin coat and 2 for white clay.
-pub fn usual_gloss(levels: Trial) -> Int {
+pub fn gloss_with_three_effects(levels: Trial) -> Int {
   heat = if levels[0] == :high { 10 } else { 0 }
   coat = if levels[1] == :low { 4 } else { 0 }
   clay = if levels[6] == :high { 2 } else { 0 }
   50 + heat + coat + clay
 }
 
-// Returns the starter with each tile's usual gloss.
-pub fn usually_fired() -> Experiment {
+// Returns the starter with that gloss on each tile, so that heat, coat and clay all count.
+pub fn fired_with_three_effects() -> Experiment {
   var study = Experiment.starter(0)
-  for row, tile in copy study.tiles { measure(edit study, row, 100 * usual_gloss(tile.levels)) }
+  for row, tile in copy study.tiles {
+    measure(edit study, row, 100 * gloss_with_three_effects(tile.levels))
+  }
+
   study
 }
 

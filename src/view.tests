@@ -3,7 +3,7 @@ import ./app { Page }
 import ./driver { Driver, panel_lines }
 import ./experiment { Experiment, Factor }
 import ./keys { add_flux, add_follow_up, add_recipe, down, forbid_hot, right }
-import ./samples { measure, study_with_factors, trial_from_bits, usually_fired }
+import ./samples { fired_with_three_effects, measure, study_with_factors, trial_from_bits }
 import ./trial { Level, factor_letter }
 
 test "u takes back one change at a time" {
@@ -24,11 +24,11 @@ test "a result that's undone from another page is announced, and r brings it bac
 
 test "an undo names the gloss that it takes or replaces, and other undos name none" {
   var lab = Driver.new(Experiment.starter(0))
-  for tile in usually_fired().tiles { _ = lab.press("\r{tile.gloss else 0}\r") }
+  for tile in fired_with_three_effects().tiles { _ = lab.press("\r{tile.gloss else 0}\r") }
   expect lab.press("{add_recipe}u").contains("Took back the last change. Press r to redo it.")
   expect lab.press("u").contains("Erased tile 16's gloss of 62.00. Press r to bring it back.")
   _ = lab.press("r")
-  expect lab.app.experiment == usually_fired()
+  expect lab.app.experiment == fired_with_three_effects()
   expect lab.press_on(16, "\r63\ru")
     .contains("Replaced tile 16's gloss of 63.00 with 62.00. Press r to bring it back.")
 }

@@ -5,7 +5,8 @@ import /src/forbidden
 import /src/keys { add_recipe, down, escape, forbid_cool, forbid_hot }
 import /src/order
 import /src/samples {
-  drawn_study, study_with_factors, trial_from_bits, trial_of, usual_gloss, usually_fired,
+  drawn_study, fired_with_three_effects, gloss_with_three_effects, study_with_factors,
+  trial_from_bits, trial_of,
 }
 import /src/trial { Trial }
 
@@ -48,18 +49,18 @@ fn Driver.recipe(edit self) -> List<Text> {
 fn is_recipe(screen: Str) -> Bool { screen.contains("The best tile to make next") }
 
 test "g shows the recipe in her own words, and looking changes nothing" {
-  var lab = Driver.new(usually_fired())
+  var lab = Driver.new(fired_with_three_effects())
   estimates = lab.open(:estimates)
   expect estimates.lines().last()?.contains("g glossiest recipe") == true
   expect lab.recipe() == lines_of("+-????+")
 
   expect lab.press(escape) == estimates
   expect lab.press("u").contains("There's nothing to undo.")
-  expect lab.app.experiment == usually_fired() and not lab.app.has_made_changes()
+  expect lab.app.experiment == fired_with_three_effects() and not lab.app.has_made_changes()
 }
 
 test "looking at the recipe loses neither a redo nor a suggestion" {
-  var lab = Driver.new(usually_fired())
+  var lab = Driver.new(fired_with_three_effects())
   suggestion = lab.press("bu3\r")
   expect is_recipe(lab.press("2g")) and not is_recipe(lab.press(escape))
   expect lab.open(:follow_up) == suggestion
@@ -68,25 +69,25 @@ test "looking at the recipe loses neither a redo nor a suggestion" {
 }
 
 test "a adds the recipe as one tile each time, and one u takes it back" {
-  var lab = Driver.new(usually_fired())
+  var lab = Driver.new(fired_with_three_effects())
   keys = copy lab.press("2g").lines().last() else ""
   expect keys.contains("a add to the table") and keys.contains("close") and keys.contains("u undo")
 
   screen = lab.press("a")
   first = Tile { number: 17, levels: trial_of("+-----+"), batch: 2 }
   expect screen.contains("[1 Tiles]") and screen.contains("Added tile 17.") and lab.app.tile == 16
-  expect lab.app.experiment.tiles == usually_fired().tiles + [first]
+  expect lab.app.experiment.tiles == fired_with_three_effects().tiles + [first]
   expect order.shuffled(lab.app.experiment) == [first]
 
   _ = lab.press(add_recipe)
   expect lab.app.experiment.tiles[16..] == [first, Tile { ..first, number: 18 }]
   expect lab.app.tile == 17
   _ = lab.press("u")
-  expect lab.app.experiment.tiles == usually_fired().tiles + [first]
+  expect lab.app.experiment.tiles == fired_with_three_effects().tiles + [first]
 }
 
 test "with no batch number left, a says so and adds nothing" {
-  var study = usually_fired()
+  var study = fired_with_three_effects()
   for row in 0..16 { study.set_batch(row, Int.max_value(), is_confirmed: true) }
 
   var lab = Driver.new(study)
@@ -96,7 +97,7 @@ test "with no batch number left, a says so and adds nothing" {
 }
 
 test "factors that broken tiles leave mixed are undecided, until the marks are removed" {
-  var lab = Driver.new(usually_fired())
+  var lab = Driver.new(fired_with_three_effects())
   for tile in [7, 13] { _ = lab.press_on(tile, "b") }
   expect lab.recipe() == lines_of("+??????")
 
@@ -113,7 +114,7 @@ test "follow-up tiles that are asked for between the breaks and the glosses get 
   for tile in copy lab.app.experiment.tiles {
     drift = if tile.number > 16 { 10 } else { 0 }
     if not tile.is_broken {
-      _ = lab.press_on(tile.number, "\r{usual_gloss(tile.levels) + drift}\r")
+      _ = lab.press_on(tile.number, "\r{gloss_with_three_effects(tile.levels) + drift}\r")
     }
   }
 
@@ -131,7 +132,7 @@ test "follow-up tiles that are asked for between the breaks and the glosses get 
 }
 
 test "a break closes its batch to the recipe, and n says when its copy joins a fired batch" {
-  var lab = Driver.new(usually_fired())
+  var lab = Driver.new(fired_with_three_effects())
   _ = lab.press("{add_recipe}b{add_recipe}")
   expect not lab.press("n").contains("already fired")
   expect lab.press_on(13, "bn")
@@ -141,7 +142,7 @@ test "a break closes its batch to the recipe, and n says when its copy joins a f
 }
 
 test "a factor that's a shift's twin is undecided" {
-  var study = usually_fired()
+  var study = fired_with_three_effects()
   for row in 1..16 by 2 { study.set_batch(row, 2, is_confirmed: true) }
 
   var lab = Driver.new(study)
@@ -152,7 +153,7 @@ test "a factor that's a shift's twin is undecided" {
 }
 
 test "a recipe that's alone in a new batch measures only that batch's shift" {
-  var lab = Driver.new(usually_fired(), (80, 60))
+  var lab = Driver.new(fired_with_three_effects(), (80, 60))
   before = lab.recipe()
   _ = lab.press("a\r20\r")
   lines = lab.estimates()
@@ -163,7 +164,7 @@ test "a recipe that's alone in a new batch measures only that batch's shift" {
 }
 
 test "a factor that was never varied stops every recipe" {
-  var lab = Driver.new(usually_fired(), (80, 60))
+  var lab = Driver.new(fired_with_three_effects(), (80, 60))
   _ = lab.press("5nsieve\r")
   expect lab.estimates().has("+10.00 ±0.00 ██████████ A - AH together")
   screen = lab.press("g")
@@ -201,7 +202,7 @@ test "with no gloss, or only a pair's effect, there's no recipe" {
 }
 
 test "the recipe goes around a forbidden combination, and says where" {
-  var study = usually_fired()
+  var study = fired_with_three_effects()
   study.add_rule([:high, :low, none, none, none, none, none])
   study.add_rule([none, none, :low, none, none, none, :high])
   var wanted = lines_of("++????+")
@@ -215,13 +216,13 @@ test "the recipe goes around a forbidden combination, and says where" {
 }
 
 test "with every tile forbidden, there's no recipe" {
-  var lab = Driver.new(usually_fired())
+  var lab = Driver.new(fired_with_three_effects())
   screen = lab.press("{forbid_hot}{forbid_cool}2g")
   expect screen.contains("Every possible tile has a forbidden") and not is_recipe(screen)
 }
 
 test "an undo, a redo, a page or Escape closes the recipe, and a then adds nothing" {
-  var lab = Driver.new(usually_fired())
+  var lab = Driver.new(fired_with_three_effects())
   _ = lab.press("bbu")
   expect is_recipe(lab.press("2g"))
   expect not is_recipe(lab.press(each("u", "r", "12", escape)))
@@ -230,7 +231,7 @@ test "an undo, a redo, a page or Escape closes the recipe, and a then adds nothi
 }
 
 test "names and levels that look alike are told apart" {
-  var study = usually_fired()
+  var study = fired_with_three_effects()
   study.reword_factor(1, Factor { name: "Clay", low: "thick", high: "Thick" }, is_confirmed: true)
   var lab = Driver.new(study)
   lines = lab.recipe()
@@ -260,11 +261,8 @@ test "a recipe that doesn't fit scrolls, and none of its words is cut" {
 
 // Returns each factor's estimate in the exact model, or 0 if it's mixed or the page shows 0.00.
 fn exact_gains(study: Experiment, page: [Text]) -> List<F64> {
-  readings = study.readings()
-  trials = readings.map(reading => reading.trial)
-  glosses = readings.map(reading => Int(reading.gloss.units))
   var gains = List.filled(7, 0.0)
-  for fitted in exact.fit(exact.effects_of(7, trials), trials, glosses) {
+  for fitted in exact.fit_study(study) {
     [(:main(at), _)] = fitted.terms else continue
     name = study.factors[at].name
     is_zero = page.any(

@@ -5,7 +5,7 @@ import /src/keys {
 }
 import /src/order
 import /src/samples {
-  fired_starter, sixteen_trials, study_of, study_with_factors, trial_from_bits, trials_of,
+  fired_with_heat_effect, sixteen_trials, study_of, study_with_factors, trial_from_bits, trials_of,
 }
 
 test "a factor's name and levels can be edited" {
@@ -86,22 +86,22 @@ test "a forbidden combination holds only its own factors' words, and only while 
 }
 
 test "rewording a level that tiles were fired at asks first, and only y does it" {
-  var lab = Driver.new(fired_starter())
+  var lab = Driver.new(fired_with_heat_effect())
   question = lab.press("5{right}{right}\r{clear_line}1300 °C\r")
-  expect lab.app.experiment == fired_starter()
+  expect lab.app.experiment == fired_with_heat_effect()
   for words in ["Old: 1260 °C", "New: 1300 °C", "8 fired tiles", "slip", "new experiment"] {
     expect question.contains(words)
   }
 
   expect lab.press("\r") == question
   expect not lab.press(each(escape, "n")).contains("1300 °C") and lab.app.question is none
-  expect lab.app.experiment == fired_starter()
+  expect lab.app.experiment == fired_with_heat_effect()
   expect heat_estimate(edit lab) == "+10.00 1220 °C → 1260 °C"
 
   _ = lab.press("5\r{clear_line}1300 °C\ry")
   expect heat_estimate(edit lab) == "+10.00 1220 °C → 1300 °C"
   _ = lab.press("u")
-  expect lab.app.experiment == fired_starter()
+  expect lab.app.experiment == fired_with_heat_effect()
   _ = lab.press("r")
   expect heat_estimate(edit lab) == "+10.00 1220 °C → 1300 °C"
 }
@@ -113,7 +113,7 @@ fn heat_estimate(edit lab: Driver) -> Text {
 }
 
 test "neither a stray key nor the mouse can move the question to another factor" {
-  var lab = Driver.new(fired_starter())
+  var lab = Driver.new(fired_with_heat_effect())
   _ = lab.press("5\r 2\r")
   lab.expect_ignored(Stray.all)
   _ = lab.press("y")
@@ -222,14 +222,14 @@ fn expect_rewording(
 }
 
 test "deleting a factor after firing asks first, and a refusal comes with no question" {
-  var lab = Driver.new(fired_starter())
+  var lab = Driver.new(fired_with_heat_effect())
   question = lab.press("{add_flux}d")
   expect question.contains("Factor: flux") and question.contains("16 fired tiles")
   expect lab.press(each(escape, "n")).contains("flux") and lab.app.question is none
-  expect not lab.press("dy").contains("flux") and lab.app.experiment == fired_starter()
+  expect not lab.press("dy").contains("flux") and lab.app.experiment == fired_with_heat_effect()
 
   expect lab.press("{up.repeat(6)}d").contains("differ in that factor") and lab.app.question is none
-  expect lab.app.experiment == fired_starter()
+  expect lab.app.experiment == fired_with_heat_effect()
 }
 
 test "a fired tile loses a factor only by a y, after being told how many would" (

@@ -2,7 +2,7 @@ import /src/driver { Driver, panel_lines }
 import /src/effects { Effect }
 import /src/exact
 import /src/experiment { Experiment }
-import /src/samples { drawn_study, fired_starter, sixteen_trials, study_of }
+import /src/samples { drawn_study, fired_with_heat_effect, sixteen_trials, study_of }
 
 // Types in a gloss of 50, which heat raises by 12 and which grinding × cooling moves by 6.
 fn measured_lab() -> Driver {
@@ -142,13 +142,7 @@ test "each estimate is shown with every effect in it, and with their signs and w
 ) {
   set_time_limit(120s)
   study = drawn_study(seed)
-  readings = study.readings()
-  trials = readings.map(reading => reading.trial)
-  fitted = exact.fit(
-    exact.effects_of(7, trials),
-    trials,
-    readings.map(reading => Int(reading.gloss.units)),
-  )
+  (trials, fitted) = (exact.measured_trials(study), exact.fit_study(study))
 
   var lab = Driver.new(study, (80, 600))
   var lines = panel_lines(lab.open(:estimates), 0)
@@ -176,7 +170,7 @@ test "each estimate is shown with every effect in it, and with their signs and w
 }
 
 test "each batch gets a shift, until its tiles break" {
-  var lab = Driver.new(fired_starter(), (80, 60))
+  var lab = Driver.new(fired_with_heat_effect(), (80, 60))
   without = lab.estimates()
   expect not without.any(line => line.contains("batch"))
 
@@ -207,7 +201,7 @@ test "a shift that's a factor's twin shares its estimate, and the factor has non
     (1, "50.00 ±0.00 average - 0.5 A together", "+10.00 ±0.00 batch 2 + A together"),
     (0, "60.00 ±0.00 average + 0.5 A together", "-10.00 ±0.00 batch 2 - A together"),
   )
-  var study = fired_starter()
+  var study = fired_with_heat_effect()
   for row in first_moved..16 by 2 { study.set_batch(row, 2, is_confirmed: true) }
 
   var lab = Driver.new(study, (80, 60))
@@ -224,7 +218,7 @@ test "the base is the lowest batch that has a measured tile" {
 }
 
 test "a larger drift changes its shift, and nothing else on the page" {
-  var lab = Driver.new(fired_starter(), (80, 60))
+  var lab = Driver.new(fired_with_heat_effect(), (80, 60))
   _ = lab.press_on(1, "nm2\r\r54\r")
   _ = lab.press_on(2, "nm2\r\r66\r")
   var lines = lab.estimates()

@@ -3,7 +3,8 @@ import /src/exact
 import /src/experiment { Experiment }
 import /src/keys { down, forbid_cool, forbid_hot, forbid_hot_and_thick, forbid_thick }
 import /src/samples {
-  drawn_study, fired_starter, sixteen_trials, study_of, study_with_factors, trial_from_bits,
+  drawn_study, fired_with_heat_effect, sixteen_trials, study_of, study_with_factors,
+  trial_from_bits,
 }
 import /src/trial { Batch, Level, in_batch }
 
@@ -151,7 +152,7 @@ test "suggested tiles go in the highest batch, or in the next if a tile there is
     ("nm5\r\r50\r", 6),
     ("nm5\r\r50\rb", 6),
   )
-  var lab = Driver.new(fired_starter())
+  var lab = Driver.new(fired_with_heat_effect())
   expect lab.press("{keys}3\r").contains("In batch {batch}, ")
 
   had = lab.app.experiment.tiles.size
@@ -160,18 +161,18 @@ test "suggested tiles go in the highest batch, or in the next if a tile there is
 }
 
 test "it says so if there's no number for the next batch" {
-  var lab = Driver.new(fired_starter())
+  var lab = Driver.new(fired_with_heat_effect())
   expect lab.press("m{Int.max_value()}\ry3\r").contains("no batch number left")
 }
 
 test "everything takes one more tile once the first ones are fired" {
-  var unfired = Driver.new(Experiment.starter(0)), fired = Driver.new(fired_starter())
+  var unfired = Driver.new(Experiment.starter(0)), fired = Driver.new(fired_with_heat_effect())
   expect unfired.press("3\r").contains("In batch 1, 14 more tiles would clear")
   expect fired.press("3\r").contains("In batch 2, 15 more tiles would clear")
 }
 
 test "a drift in the follow-up tiles isn't taken for the effects that they separate" {
-  var lab = Driver.new(fired_starter(), (80, 60))
+  var lab = Driver.new(fired_with_heat_effect(), (80, 60))
   screen = lab.press("3{down}\r")
   expect screen.contains("In batch 2, 6 more tiles would clear") and screen.contains("│ AB CE DF  ")
 
@@ -189,7 +190,7 @@ test "a drift in the follow-up tiles isn't taken for the effects that they separ
 }
 
 test "no tile is suggested only to measure a batch that it would begin" {
-  var lab = Driver.new(fired_starter())
+  var lab = Driver.new(fired_with_heat_effect())
   screen = lab.press("{forbid_hot}{forbid_thick}3\r")
   expect screen.contains("In batch 2, 13 more tiles would clear")
   expect_paragraphs(panel_lines(screen, 1)[..2], [
@@ -206,7 +207,7 @@ test "no tile is suggested only to measure a batch that it would begin" {
 
 test "a mixed shift can be chosen, and takes a repeat from its batch and one from the base" {
   (measuring, offer) = each(("", "In batch 2, 1 more tile"), ("\r54\r", "In batch 3, 2 more tiles"))
-  var lab = Driver.new(fired_starter())
+  var lab = Driver.new(fired_with_heat_effect())
   _ = lab.press("n m2\r{measuring}3")
   at = lab.app.design.unclear_groups().find_where(group => group.label() == "batch 2")
     else panic("it's mixed")
@@ -216,7 +217,7 @@ test "a mixed shift can be chosen, and takes a repeat from its batch and one fro
 }
 
 test "a shift and the factor that's its twin are cleared together" {
-  var study = fired_starter()
+  var study = fired_with_heat_effect()
   for row in 1..16 by 2 { study.set_batch(row, 2, is_confirmed: true) }
   var lab = Driver.new(study)
   screen = lab.press("3{down}{down}\r")
@@ -225,7 +226,7 @@ test "a shift and the factor that's its twin are cleared together" {
 }
 
 test "a shift's name isn't wrapped between its two words, in the check or in a suggestion" {
-  var study = fired_starter()
+  var study = fired_with_heat_effect()
   for batch in 2..9 { study.add_tile(List.filled(7, Level.low), Batch(batch)) }
   for batch in 9..16 {
     study.add_tile(trial_from_bits(1 << (batch - 9), 7), Batch(batch))

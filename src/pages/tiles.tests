@@ -4,7 +4,9 @@ import /src/experiment { Experiment }
 import /src/keys {
   Stray, add_flux, add_follow_up, down, escape, forbid_hot_and_thick, left, right, up,
 }
-import /src/samples { drawn_study, fired_starter, sixteen_trials, study_of, study_with_factors }
+import /src/samples {
+  drawn_study, fired_with_heat_effect, sixteen_trials, study_of, study_with_factors,
+}
 
 test "Space switches the selected factor of the selected tile" {
   var lab = Driver.new(Experiment.glaze_study())
@@ -152,7 +154,7 @@ test "a broken tile takes no gloss, and one marked by mistake gets its own back"
 }
 
 test "a gloss that's erased or replaced is announced, even on a broken tile" {
-  var lab = Driver.new(fired_starter())
+  var lab = Driver.new(fired_with_heat_effect())
   expect lab.press("bx").contains("Erased tile 1's gloss of 50.00. Press u to bring it back.")
   expect panel_lines(lab.press("ub"), 0)[1].contains("50.00")
   expect lab.press("{down}\r61\r")
@@ -271,16 +273,16 @@ test "m moves an unfired tile at once, n copies its batch, and a new layout is a
 }
 
 test "a batch that isn't a whole number from 1 up is refused" {
-  var lab = Driver.new(fired_starter())
+  var lab = Driver.new(fired_with_heat_effect())
   typed = each("0", "1.5", "", "-2", "2.0", "1e1", "2 3", "two", "9".repeat(19), "9".repeat(30))
   screen = lab.press("m{typed}\r")
   expect screen.contains("A batch is a whole number") and screen.contains("Batch of tile 1")
   _ = lab.press(escape)
-  expect lab.app.question is none and lab.app.experiment == fired_starter()
+  expect lab.app.question is none and lab.app.experiment == fired_with_heat_effect()
 }
 
 test "moving a fired tile shows both batches and waits for y, and u takes it back" {
-  var lab = Driver.new(fired_starter())
+  var lab = Driver.new(fired_with_heat_effect())
   _ = lab.press("m1\r")
   expect lab.app.question is none and not lab.app.has_made_changes()
 
@@ -289,14 +291,14 @@ test "moving a fired tile shows both batches and waits for y, and u takes it bac
   lab.expect_ignored(Stray.all)
 
   _ = lab.press(each(escape, "n"))
-  expect lab.app.question is none and lab.app.experiment == fired_starter()
+  expect lab.app.question is none and lab.app.experiment == fired_with_heat_effect()
 
   _ = lab.press("m2\ry")
-  var moved = fired_starter().tiles
+  var moved = fired_with_heat_effect().tiles
   moved[0].batch = 2
   expect lab.app.experiment.tiles == moved
   _ = lab.press("u")
-  expect lab.app.experiment == fired_starter()
+  expect lab.app.experiment == fired_with_heat_effect()
   _ = lab.press("r")
   expect lab.app.experiment.tiles == moved
 }
