@@ -2,11 +2,11 @@
 import extra/term_ui as ui
 import extra/tui { Style }
 import ./app { App, Page }
+import ./pages/estimates
 import ./pages/factors
-import ./pages/making
-import ./pages/results
-import ./pages/rules
-import ./pages/suggestions
+import ./pages/follow_up
+import ./pages/forbidden
+import ./pages/order
 import ./pages/tiles
 
 // This runs again after every key, so change the state only inside a handler.
@@ -19,11 +19,11 @@ pub fn show(edit app: App) {
   page_bar(edit app)
   match app.page {
     :tiles => tiles.show(edit app)
-    :estimates => results.show(edit app)
-    :follow_up => suggestions.show(edit app)
-    :order => making.show(edit app)
+    :estimates => estimates.show(edit app)
+    :follow_up => follow_up.show(edit app)
+    :order => order.show(edit app)
     :factors => factors.show(edit app)
-    :forbidden => rules.show(edit app)
+    :forbidden => forbidden.show(edit app)
   }
 
   if ui.is_pressed(:char('u'), help: "undo") { app.undo() }

@@ -7,14 +7,14 @@ import /src/estimates { Estimate, Report }
 import /src/experiment { Factor }
 import /src/span { is_zero }
 import /src/wording
-import ./best_tile
+import ./recipe
 
 const value_width = 9
 const error_width = 8
 const bar_width = 10
 
 pub fn show(edit app: App) {
-  if app.recipe is some(shown) { return best_tile.show(edit app, shown) }
+  if app.recipe is some(shown) { return recipe.show(edit app, shown) }
 
   estimates_panel(app)
   if ui.is_pressed(:char('g'), help: "glossiest recipe") { app.show_recipe() }
