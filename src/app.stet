@@ -158,7 +158,7 @@ pub fn App.refuse(edit self, reason: Str) -> Outcome {
 // Makes the change, or refuses it, or asks her to confirm it.
 pub fn App.attempt(edit self, take change: RiskyChange) -> Outcome {
   outcome = @apply(change, is_confirmed: false)
-  if outcome == :unconfirmed { @ask(:confirmation(change)) }
+  if outcome == :unconfirmed { @open_question(:confirmation(change)) }
   outcome
 }
 
@@ -216,7 +216,7 @@ pub fn App.open_page(edit self, page: Page) {
 // the experiment, so it's time to look at whether the file has changed.
 pub fn App.take_file_check(edit self) -> Bool { replace(edit @has_asked_what_to_make, false) }
 
-pub fn App.ask(edit self, question: Question, suggestion: Str = "") {
+pub fn App.open_question(edit self, question: Question, suggestion: Str = "") {
   @question = question
   @typed = suggestion
 }

@@ -54,11 +54,11 @@ fn sample(factor_count: Size, rules: [Combination]) -> List<Trial> {
 fn mend(wish: Trial, fixed: [Size], rules: [Combination]) -> Trial? {
   claim if result is some(mended) { is_allowed(mended, rules) }
 
-  broken = rules.filter(rule => matches(rule, wish))
-  if broken.is_empty() { return wish }
+  matching = rules.filter(rule => matches(rule, wish))
+  if matching.is_empty() { return wish }
 
-  choices = broken.map(rule => free_factors(rule, fixed)).min_by(factors => factors.size)
-    else panic("some rule is broken")
+  choices = matching.map(rule => free_factors(rule, fixed)).min_by(factors => factors.size)
+    else panic("some rule matches")
   var settled = copy fixed
   for factor in choices {
     settled.push(factor)

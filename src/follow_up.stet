@@ -83,13 +83,14 @@ pub fn separate(study: Experiment, batch: Batch, wanted: [Effect]) -> Proposal {
     gathered.push(pool[at])
   }
 
-  recipes = wanted
+  // An effect that can be cleared is a sum of the rows, with a weight for each.
+  weights_by_effect = wanted
     .map(effect => alone(effect, all))
     .filter(row => known.has(row))
     .map(row => known.weights(row))
   var needed = List<Trial>()
   for at, trial in gathered {
-    if recipes.any(weights => not is_zero(weights[first_new + at])) { needed.push(trial) }
+    if weights_by_effect.any(weights => not is_zero(weights[first_new + at])) { needed.push(trial) }
   }
 
   assess(study, needed, batch, wanted)

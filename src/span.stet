@@ -7,9 +7,9 @@ const rounding_error = 1e-7
 // All the combinations of the vectors that have been kept, which are independent and of one size.
 pub type Span { axes: List<Axis> = [] }
 
-// The directions have length 1 and are at right angles. `recipe` has the weights by which the
-// vectors kept so far add up to this direction.
-data Axis { direction: List<F64>, recipe: List<F64> }
+// The directions have length 1 and are at right angles. The vectors kept so far, each times its
+// entry in `weights`, add up to this direction.
+data Axis { direction: List<F64>, weights: List<F64> }
 
 pub fn Span.new() -> Span { Span {} }
 
@@ -23,9 +23,9 @@ pub fn Span.add(edit self, vector: [F64]) -> Bool {
   size = length(rest)
   if is_zero(size) { return false }
 
-  var recipe = @weights(vector).map(weight => -weight / size)
-  recipe.push(1.0 / size)
-  @axes.push(Axis { direction: rest.map(entry => entry / size), recipe })
+  var weights = @weights(vector).map(weight => -weight / size)
+  weights.push(1.0 / size)
+  @axes.push(Axis { direction: rest.map(entry => entry / size), weights })
   true
 }
 
@@ -58,7 +58,7 @@ pub fn Span.remainder(self, vector: [F64]) -> List<F64> {
 pub fn Span.weights(self, vector: [F64]) -> List<F64> {
   var total = List.filled(@axes.size, 0.0)
   for axis in @axes {
-    add_multiple(edit total, dot(axis.direction, vector), axis.recipe)
+    add_multiple(edit total, dot(axis.direction, vector), axis.weights)
   }
 
   total
@@ -66,7 +66,7 @@ pub fn Span.weights(self, vector: [F64]) -> List<F64> {
 
 // Returns the standard deviation of one of those weights, if each entry of the vector has one of 1.
 pub fn Span.weight_deviation(self, kept: Size) -> F64 {
-  length(@axes[kept..].map(axis => axis.recipe[kept]))
+  length(@axes[kept..].map(axis => axis.weights[kept]))
 }
 
 pub fn is_zero(value: F64) -> Bool { value.abs() < rounding_error }

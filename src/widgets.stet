@@ -61,7 +61,7 @@ pub fn paragraph_list(name: Str, paragraphs: [Text], selected: Size) -> Size {
 }
 
 // A dialog that edits `app.typed`. At Enter it calls `accept`, and closes if that made a change.
-pub fn ask(edit app: App, title: Str, accept: fn(edit App, Str) -> Outcome) {
+pub fn text_dialog(edit app: App, title: Str, accept: fn(edit App, Str) -> Outcome) {
   ui.dialog("question", title, () => {
     if ui.text_input("answer", edit app.typed) {
       answer = copy app.typed.trim()

@@ -4,7 +4,7 @@ import extra/tui { Style }
 import /src/app { App }
 import /src/design { Contrast }
 import /src/estimates { Estimate, Report }
-import /src/experiment { Factor }
+import /src/experiment { Experiment, Factor }
 import /src/span { is_zero }
 import /src/wording
 import ./recipe
@@ -27,8 +27,7 @@ fn estimates_panel(app: App) {
     }
 
     ui.text(summary(app.report.value), style: Style { dim: true })
-    has_batches = app.experiment.tiles.any(tile => tile.batch != 1 and not tile.is_broken)
-    if has_batches and app.report.base is some(base) {
+    if has_unbroken_batches(app.experiment) and app.report.base is some(base) {
       ui.text("The base is batch {base}, and the average is its own.", style: Style { dim: true })
     }
 
@@ -41,6 +40,12 @@ fn estimates_panel(app: App) {
       estimate_row(ranked[at], largest.abs(), app.experiment.factors)
     })
   })
+}
+
+// Unlike `Experiment.has_batches`, this leaves out broken tiles, since the page has to read as if
+// they had never been in the table.
+fn has_unbroken_batches(study: Experiment) -> Bool {
+  study.tiles.any(tile => tile.batch != 1 and not tile.is_broken)
 }
 
 fn is_average(estimate: Estimate) -> Bool { estimate.contrast.leader() == :average }

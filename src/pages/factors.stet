@@ -3,7 +3,7 @@ import extra/term_ui as ui
 import /src/app { App, Field, Outcome }
 import /src/experiment { Factor }
 import /src/trial { factor_letter }
-import /src/widgets { ask, cell, confirm_keys, heading, right_column }
+import /src/widgets { cell, confirm_keys, heading, right_column, text_dialog }
 
 const columns = [
   right_column("", 2),
@@ -24,14 +24,14 @@ pub fn show(edit app: App) {
   }
 
   if ui.is_pressed(:enter, help: "edit") {
-    app.ask(:factor_field, field_text(app.experiment.factors[app.factor], app.field))
+    app.open_question(:factor_field, field_text(app.experiment.factors[app.factor], app.field))
   }
 
-  if ui.is_pressed(:char('n'), help: "new") { app.ask(:new_factor) }
+  if ui.is_pressed(:char('n'), help: "new") { app.open_question(:new_factor) }
   if ui.is_pressed(:char('d'), help: "delete") { _ = app.attempt(:factor_removal(app.factor)) }
 
-  if app.question is :new_factor { ask(edit app, "Name of the new factor", add_factor) }
-  if app.question is :factor_field { ask(edit app, field_title(app), set_field) }
+  if app.question is :new_factor { text_dialog(edit app, "Name of the new factor", add_factor) }
+  if app.question is :factor_field { text_dialog(edit app, field_title(app), set_field) }
   if app.question is :confirmation(:wording(at, factor)) { confirm_wording(edit app, at, factor) }
   if app.question is :confirmation(:factor_removal(at)) { confirm_removal(edit app, at) }
 }

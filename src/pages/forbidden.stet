@@ -18,7 +18,7 @@ pub fn show(edit app: App) {
   })
 
   if ui.is_pressed(:char('n'), help: "new") {
-    app.ask(:rule(List.filled(app.experiment.factors.size, none)))
+    app.open_question(:rule(List.filled(app.experiment.factors.size, none)))
   }
 
   at = app.rule

@@ -4,13 +4,13 @@ import /src/app { App, Outcome }
 import /src/experiment { Gloss, Hundredths }
 import /src/layout
 import /src/trial { Batch }
-import /src/widgets { ask, confirm_keys, heading }
+import /src/widgets { confirm_keys, heading, text_dialog }
 
 pub fn show(edit app: App) {
   if app.question is :layout(selected) { layout_dialog(edit app, selected) }
-  if app.question is :gloss { ask(edit app, gloss_title(app), enter_gloss) }
+  if app.question is :gloss { text_dialog(edit app, gloss_title(app), enter_gloss) }
   if app.question is :confirmation(:gloss(_, gloss)) { confirm_gloss(edit app, gloss) }
-  if app.question is :batch { ask(edit app, batch_title(app), enter_batch) }
+  if app.question is :batch { text_dialog(edit app, batch_title(app), enter_batch) }
   if app.question is :confirmation(:batch(_, batch)) { confirm_batch(edit app, batch) }
 }
 

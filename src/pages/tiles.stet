@@ -20,7 +20,7 @@ pub fn show(edit app: App) {
   if ui.is_pressed(:right) and app.factor + 1 < app.experiment.factors.size { app.factor += 1 }
   if not app.experiment.tiles.is_empty() { selected_tile_keys(edit app) }
   if ui.is_pressed(:char('n'), help: "new") { add_tile(edit app) }
-  if ui.is_pressed(:char('l'), help: "lay out") { app.ask(:layout(selected: 1)) }
+  if ui.is_pressed(:char('l'), help: "lay out") { app.open_question(:layout(selected: 1)) }
   tile_dialogs.show(edit app)
 }
 
@@ -50,7 +50,7 @@ fn selected_tile_keys(edit app: App) {
     _ = app.change((edit study) => study.flip(row, factor))
   }
 
-  if ui.is_pressed(:enter, help: "gloss") { app.ask(:gloss) }
+  if ui.is_pressed(:enter, help: "gloss") { app.open_question(:gloss) }
   if ui.is_pressed(:char('x'), help: "erase gloss") {
     _ = app.change((edit study) => study.set_gloss(row, none))
   }
@@ -59,7 +59,7 @@ fn selected_tile_keys(edit app: App) {
     _ = app.change((edit study) => study.toggle_broken(row))
   }
 
-  if ui.is_pressed(:char('m'), help: "batch") { app.ask(:batch) }
+  if ui.is_pressed(:char('m'), help: "batch") { app.open_question(:batch) }
   if ui.is_pressed(:char('d'), help: "delete") {
     _ = app.change((edit study) => study.remove_tile(row))
   }
