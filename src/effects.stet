@@ -195,18 +195,7 @@ fn cannot_tell_apart(a: Effect, b: Effect, trials: [BatchTrial]) -> Bool {
 
 // Sorts the effects into groups, keeping their order both among the groups and within each.
 pub fn groups(effects: [Effect], trials: [BatchTrial]) -> List<Group> {
-  // No effect is left out.
-  claim every effect in effects {
-    any group in result { group.effects.has(effect) }
-  }
-
-  // Wherever an effect is, all of its twins are, and nothing else is.
-  claim every group in result {
-    every member in group.effects {
-      every other in effects { group.effects.has(other) == are_twins(member, other, trials) }
-    }
-  }
-
+  // No effect is left out, and wherever one is, all of its twins are, and nothing else is.
   claim are_groups_of(result, effects, trials)
 
   var found = List<Group>()

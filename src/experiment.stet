@@ -383,13 +383,11 @@ pub spec fn is_fresh(batch: Int, tiles: [Tile]) -> Bool {
 // she made it.
 pub fn Experiment.set_gloss(edit self, row: Size, gloss: Gloss?, is_confirmed: Bool = false) {
   require row < @tiles.size
-  claim @tiles.size == (old @tiles).size
-  claim every other in 0..@tiles.size { other == row or @tiles[other] == (old @tiles)[other] }
-  claim if succeeds { @tiles[row] == Tile { ..(old @tiles)[row], gloss } }
-  claim if fails { @tiles == old @tiles }
   spec was = (old @tiles)[row]
   claim fails
     == (gloss is not none and (was.is_broken or ((old self).is_flagged(was) and not is_confirmed)))
+  claim @tiles
+    == if fails { old @tiles } else { (old @tiles).with_item_at(row, Tile { ..was, gloss }) }
   claim is_confirmed or measures_no_forbidden(old @tiles, @tiles, old @rules)
 
   if gloss is not none {
@@ -457,10 +455,6 @@ spec fn is_trial_of(trial: BatchTrial, tile: Tile) -> Bool {
 
 // Returns the trials that have given a measurement, or still can.
 pub fn Experiment.usable_trials(self) -> List<BatchTrial> {
-  claim every trial in result {
-    any tile in @tiles { is_trial_of(trial, tile) and not tile.is_broken }
-  }
-
   // Each of those tiles gives its own trial, once.
   spec usable = usable_among(@tiles, @rules)
   claim result.size == usable.size
@@ -479,12 +473,6 @@ pub fn Experiment.design(self) -> Design {
 }
 
 pub fn Experiment.readings(self) -> List<Reading> {
-  claim every reading in result {
-    any tile in @tiles {
-      is_trial_of(reading.trial, tile) and tile.gloss == reading.gloss and not tile.is_broken
-    }
-  }
-
   // Each measured tile gives its own levels and batch with its own gloss, once.
   spec measured = measured_among(@tiles)
   claim result.size == measured.size
