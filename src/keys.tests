@@ -17,8 +17,10 @@ pub const add_flux = "5nflux\r"
 pub const add_follow_up = "3\ra"
 pub const add_recipe = "2ga"
 
+pub fn enter_glosses(glosses: [Int]) -> Text { glosses.map(gloss => "\r{gloss}\r").join("") }
+
 // From the first tile, this enters the glosses of `samples.fired_with_heat_effect`.
-pub const enter_heat_glosses = "\r50\r\r60\r".repeat(8)
+pub const enter_heat_glosses = enter_glosses([50, 60]).repeat(8)
 
 // What a question has to ignore: keys that mean something on a page or could be taken for a yes,
 // and the mouse.

@@ -18,6 +18,12 @@ pub fn screen(program: HostProcess) -> Text {
 // Returns what's left on the terminal, as one line.
 pub fn last_words(program: HostProcess) -> Text { screen(program).replace("\n", "") }
 
+// Expects the screen to show each of these, however far apart their words are.
+pub fn expect_rows(program: HostProcess, rows: [Str]) {
+  shown = screen(program).words().list().join(" ")
+  for row in rows { expect shown.contains(row) }
+}
+
 // Types the keys, and waits for the screen to show the text.
 pub fn press(program: HostProcess, keys: Str, expected: Str) {
   program.type_text(keys)

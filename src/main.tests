@@ -5,12 +5,17 @@ import server/scenarios {
   write_file,
 }
 import ./experiment { Tile }
-import ./keys { add_flux, add_follow_up, down, enter_heat_glosses, forbid_hot_and_thick }
-import ./machine {
-  Ending, Mishap, Work, all_files, are_intact, cause, end, is_saved, lab_file, last_words,
-  new_files, out_of_date, outdated_copy, press, quit, saved_study, screen, start, start_and_work,
+import ./keys {
+  add_flux, add_follow_up, down, enter_glosses, enter_heat_glosses, forbid_hot_and_thick,
 }
-import ./samples { fired_with_heat_effect, fired_with_three_effects, gloss_with_three_effects }
+import ./machine {
+  Ending, Mishap, Work, all_files, are_intact, cause, end, expect_rows, is_saved, lab_file,
+  last_words, new_files, out_of_date, outdated_copy, press, quit, saved_study, screen, start,
+  start_and_work,
+}
+import ./samples {
+  fired_with_heat_effect, fired_with_three_effects, gloss_with_three_effects, trials_of,
+}
 
 test "a result is there next time, however the program ended" with scenarios {
   ending = each(Ending.quit, Ending.ctrl_c, Ending.sigterm)
@@ -325,9 +330,8 @@ test "glosses that can't be saved go to a new file, even if the terminal is clos
     quit(start())
     expect all_files().size == 1
 
-    keys = Experiment.starter(0).tiles
-      .map(tile => "\r{gloss_with_three_effects(tile.levels)}\r")
-      .join("")
+    keys =
+      enter_glosses(Experiment.starter(0).tiles.map(tile => gloss_with_three_effects(tile.levels)))
     for ending in [Ending.sighup, Ending.quit] {
       program = outdated_copy("4s")
       press(program, keys + "2", "From 16 tiles")
@@ -438,5 +442,43 @@ test "a design that's split in two batches loses nothing but its spare tile, and
     chains = Experiment.starter(7).design().unclear_groups().map(group => "│ {group.label()} ")
     expect chains.size == 7 and chains.all(chain => screen(second).contains(chain))
     press(second, enter_heat_glosses + "2", "From 16 tiles. None is spare")
+  })
+}
+
+test "the README's worked example runs as it's shown" with scenarios {
+  scenarios.run(main, autostart: false, () => {
+    first = start()
+    expect_rows(first, ["1 >- - - - - - -", "2 + - - - + + +", "3 - + - - + + -"])
+    expect_rows(first, ["average A B C D E F G", "Factor error ≤ 0.50", "AB = CE = DF"])
+    expect end(first, :print) == 0
+    expect_rows(first, ["7 1220 °C thick 4 h 10 min slow 35% white"])
+
+    second = start()
+    second.type_text(enter_glosses([57, 63, 47, 66, 58, 60]) + "b{down}")
+    press(second, enter_glosses([63, 59, 61, 50, 64, 58, 63, 47, 65]), "65.00")
+    expect_rows(second, ["average A B C D E F G", "Factor error ≤ 0.71"])
+    press(second, "2", "From 15 tiles. None is spare")
+    expect_rows(second, [
+      "57.87 average gloss",
+      "+10.50 ██████████ A kiln heat",
+      "+6.75 ██████ AB + CE + DF together",
+      "-4.00 ████ B coat",
+      "+1.50 █ G clay",
+    ])
+
+    press(second, "3{down}\r", "In batch 2, 6 more tiles would clear")
+    press(second, "a", "Added tiles 17 to 22.")
+    press(second, enter_glosses([60, 64, 50, 66, 66, 66]) + "2", "From 21 tiles. None is spare")
+    expect_rows(second, [
+      "57.88 average gloss",
+      "+3.00 batch 2 compared with the base",
+      "+10.50 ██████████ A kiln heat",
+      "+6.00 ██████ AB kiln heat × coat",
+      "-4.00 ████ B coat",
+    ])
+    press(second, "g", "coat: thin")
+    quit(second)
+    expect saved_study().tiles[16..].map(tile => tile.levels)
+      == trials_of("------- +------ -+----- ++----- ++--+-- +++----")
   })
 }
